@@ -1,0 +1,70 @@
+// A cloud of larvae: how far it can drift, and where it settles.
+import ./point { Point }
+import ./species { Species }
+
+// Larvae from a shared town set out better fed. Each neighboring species adds this much.
+pub const range_per_neighbor = 35
+pub const lifespan_per_neighbor = 1
+
+pub data Brood {
+  species: Species,
+  parent: Size,   // The number of the colony that spawned it.
+  set_out: Size,  // The month in which it was spawned.
+  from: Point,
+  current: Point,   // How far the water that it was spawned into moves each month.
+  neighbors: Size,  // How many other species were living in its town.
+}
+
+pub fn Brood.range(self) -> Int { @species.range + @neighbors * range_per_neighbor }
+
+pub fn Brood.lifespan(self) -> Int { @species.lifespan + @neighbors * lifespan_per_neighbor }
+
+// The current carries the middle of the cloud, and the larvae swim out from there.
+pub fn Brood.middle(self, age: Int) -> Point {
+  Point(@from.x + @current.x * age, @from.y + @current.y * age)
+}
+
+// Whether some of the larvae can be at this place when they're `age` months old.
+pub fn Brood.covers(self, place: Point, age: Int) -> Bool {
+  claim if result { age <= @lifespan() and place.is_within(@range(), @from) }
+
+  1 <= age <= @lifespan()
+    and place.is_within(@range(), @from)
+    and place.is_within(@species.speed * age, @middle(age))
+}
+
+pub fn Brood.can_reach(self, place: Point) -> Bool { @covers(place, @lifespan()) }
+
+// A town as one species' larvae find it.
+pub data Site { at: Point, is_suitable: Bool }
+
+pub fn Brood.could_settle(self, site: Site) -> Bool { site.is_suitable and @can_reach(site.at) }
+
+// The position of the nearest suitable site in reach. The earlier one wins a tie.
+pub fn Brood.choose(self, sites: [Site]) -> Size? {
+  claim (result is none) == every site in sites { not @could_settle(site) }
+  claim if result is some(chosen) { @is_best(sites, chosen, sites.size) }
+
+  var nearest: Size? = none
+  for i, site in sites {
+    invariant (nearest is none) == every j in 0..i { not @could_settle(sites[j]) }
+    invariant if nearest is some(best) { @is_best(sites, best, i) }
+
+    if not @could_settle(site) { continue }
+    if nearest is some(best) and @remoteness(sites[best]) <= @remoteness(site) { continue }
+    nearest = i
+  }
+
+  nearest
+}
+
+fn Brood.remoteness(self, site: Site) -> Int { @from.squared_distance(site.at) }
+
+// Of the first `count` sites, `chosen` will do, and no other that would do is nearer, or is as near
+// and earlier.
+pub spec fn Brood.is_best(self, sites: [Site], chosen: Int, count: Int) -> Bool {
+  0 <= chosen < count <= sites.size and @could_settle(sites[chosen]) and every other in 0..count {
+    gap = @from.squared_distance(sites[other].at) - @from.squared_distance(sites[chosen].at)
+    not @could_settle(sites[other]) or gap > 0 or (gap == 0 and chosen <= other)
+  }
+}
