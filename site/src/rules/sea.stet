@@ -1,8 +1,10 @@
 // One crossing: the towns that the player furnishes, and what happens in them each month.
+import ./brood { Brood, Site }
 import ./chart { Chart }
 import ./family { Family }
 import ./larder { Kind, Larder, is_no_fuller }
 import ./point { Point }
+import ./species { Species }
 
 // The numbers of the two towns that every crossing starts with.
 pub const canyon = 0
@@ -83,4 +85,99 @@ pub fn Sea.lay(edit self, kind: Kind, place: Point) -> Size {
   @larder.add(kind, town)
   @laid.push(kind)
   town
+}
+
+// In each month the colonies eat, then the larvae drift, and then the grown colonies spawn.
+pub fn Sea.advance(edit self) {
+  claim is_no_fuller(@larder, old @larder)
+
+  fed = feed(edit @larder, @family)
+  @family.pass_month(fed)
+  var position = 0
+  while position < @family.adrift.size {
+    if not @drift(position) { position += 1 }
+  }
+
+  @family.lose_spent_larvae()
+  for number in 0..@family.colonies.size {
+    if @is_spawning(number) { @family.spawn(number, @chart.current_in(@month())) }
+  }
+}
+
+// The older colonies eat first. Returns the numbers of those that will live another month.
+fn feed(edit larder: Larder, family: Family) -> List<Int> {
+  claim is_no_fuller(larder, old larder)
+
+  var fed = List<Int>()
+  for number, colony in family.colonies {
+    if not colony.is_alive_in(family.month) { continue }
+    if colony.town == canyon or dine(edit larder, colony.species, colony.town) { fed.push(number) }
+  }
+
+  fed
+}
+
+// A colony eats its fill, or else what's left. Returns whether it got anything.
+fn dine(edit larder: Larder, species: Species, town: Int) -> Bool {
+  claim is_no_fuller(larder, old larder)
+  claim result == (larder.eaten > old larder.eaten)
+  claim larder.eaten <= old larder.eaten + species.appetite
+
+  var bites = 0
+  while bites < species.appetite {
+    material = species.next_meal(larder, town) else break
+    if larder.bite(town, material) { bites += 1 }
+  }
+
+  bites > 0
+}
+
+// The canyon welcomes everyone, and any town has room for one colony of each species.
+pub fn Sea.suits(self, species: Species, town: Int) -> Bool {
+  (town == canyon or species.can_live_in(@larder, town)) and not @family.lives_in(species, town)
+}
+
+fn Sea.sites(self, species: Species) -> List<Site> {
+  List.filled_by(@towns.size, town => Site { at: @towns[town], is_suitable: @suits(species, town) })
+}
+
+// The town that a brood is making for. It chooses afresh each month, so a new piece can lure it.
+pub fn Sea.destination(self, brood: Brood) -> Size? { brood.choose(@sites(brood.species)) }
+
+// Returns whether the brood has settled.
+fn Sea.drift(edit self, position: Size) -> Bool {
+  spec larvae = (old @family).adrift[position]
+  claim if not result { identical(self, old self) }
+  claim if result {
+    colony = @family.colonies[(old @family).colonies.size]
+    colony.origin == larvae
+      and colony.at == @towns[colony.town]
+      and (old self).suits(larvae.species, colony.town)
+      and every other, place in @towns {
+        if (old self).suits(larvae.species, other) and larvae.can_reach(place) {
+          larvae.from.squared_distance(colony.at) <= larvae.from.squared_distance(place)
+        }
+      }
+  }
+
+  town = @destination(@family.adrift[position]) else return false
+  @family.settle(position, town, @towns[town])
+}
+
+// Those who have reached the canyon have finished their journey.
+fn Sea.is_spawning(self, number: Size) -> Bool {
+  colony = @family.colonies[number]
+  colony.town != canyon and colony.species.spawns_at(@month() - colony.born)
+}
+
+pub fn Sea.has_arrived(self, species: Species) -> Bool { @family.lives_in(species, canyon) }
+
+pub type Outcome = under_way | won | lost(Species)
+
+pub fn Sea.outcome(self) -> Outcome {
+  if Species.all.first_where(species => not @family.survives(species)) is some(species) {
+    return :lost(species)
+  }
+
+  if Species.all.all(species => @has_arrived(species)) { :won } else { :under_way }
 }

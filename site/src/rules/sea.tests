@@ -26,3 +26,86 @@ test "each place where a piece can't go has its own refusal" {
   for _ in 0..3 { _ = sea.lay(:rock, plain.whale) }
   expect sea.lay(:rock, plain.whale) fails Refusal.town_full
 }
+
+fn run(edit sea: Sea, months: Int) {
+  for _ in 0..months { sea.advance() }
+}
+
+// Worms and crabs eat the whale's 80 portions in 20 months, and the clams eat the log's 20.
+test "left alone, the founders starve after twenty months" {
+  var sea = Sea(plain)
+  run(edit sea, 20)
+  expect sea.larder.eaten == 100 and sea.family.residents(whalefall).size == 3
+  run(edit sea, 1)
+  expect sea.family.residents(whalefall).is_empty()
+
+  // The last worm larvae set out in month 20, with eight months to live.
+  run(edit sea, 6)
+  expect sea.outcome() == :under_way
+  run(edit sea, 1)
+  expect sea.outcome() == :lost(:worms)
+}
+
+test "one shared town halfway carries everyone to the canyon" {
+  var sea = Sea(plain)
+  for kind in [Kind.skull, Kind.log, Kind.rock] { _ = sea.lay(kind, Point(400, 300)) }
+  run(edit sea, 30)
+  expect sea.family.colonies[3..].map(colony => (colony.species, colony.town, colony.born)) == [
+    (:worms, 2, 11), (:crabs, 2, 13), (:clams, 2, 15),
+    (:worms, canyon, 22), (:crabs, canyon, 26), (:clams, canyon, 30),
+  ]
+  expect sea.outcome() == :won
+}
+
+test "a piece that's dropped in time rescues larvae whose parent has starved" {
+  var sea = Sea(plain)
+  run(edit sea, 27)
+  town = sea.lay(:rib, Point(300, 300))
+  run(edit sea, 1)
+  expect sea.family.residents(town) == [:worms]
+  expect sea.family.colonies[3].origin?.set_out == 20
+}
+
+type Step { kind: Kind, column: u8, row: u8, months: u8 }
+
+test "in any game, all who live have eaten, and larvae that can settle do" (steps: List<Step>) {
+  var sea = Sea(Chart { ..plain, currents: [Point(10, 5), Point(-15, 0)] })
+  for step in steps {
+    place = Point(Int(step.column) % 12 * 60, Int(step.row) % 10 * 60)
+    if sea.landing(step.kind, place) is not :refused(_) { _ = sea.lay(step.kind, place) }
+    for _ in 0..step.months % 6 {
+      before = copy sea
+      sea.advance()
+      check_month(before, sea)
+    }
+  }
+}
+
+fn check_month(before: Sea, after: Sea) {
+  living = after.family.colonies.filter(colony => colony.is_alive_in(after.month()))
+  expect Set.of(living.map(colony => (colony.species, colony.town))).size == living.size
+  for town in whalefall..after.towns.size {
+    diners = living.filter(colony => colony.town == town and colony.born < after.month())
+    eaten = food_in(before, town) - food_in(after, town)
+    expect diners.size <= eaten <= diners.sum(colony => colony.species.appetite)
+  }
+
+  check_larvae(before, after)
+}
+
+fn check_larvae(before: Sea, after: Sea) {
+  newcomers = after.family.colonies[before.family.colonies.size..]
+  for brood in before.family.adrift {
+    is_lost = not after.family.adrift.has(brood) and not newcomers.any(it => it.origin == brood)
+    if is_lost { expect after.destination(brood) is none }
+  }
+
+  for brood in after.family.adrift {
+    // A brood whose goal has just been taken by a rival only chooses again next month.
+    if newcomers.any(colony => colony.species == brood.species) { continue }
+    town = after.destination(brood) else continue
+    expect not brood.covers(after.towns[town], after.month() - brood.set_out)
+  }
+}
+
+fn food_in(sea: Sea, town: Int) -> Int { sea.larder.pieces_in(town).sum(piece => piece.food) }
