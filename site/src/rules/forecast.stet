@@ -1,0 +1,66 @@
+// Nothing in the sea is left to chance, so it can be run ahead to see what will happen if the
+// player lays nothing more.
+import ./brood { Brood }
+import ./family { Colony }
+import ./point { Point }
+import ./sea { Sea, canyon }
+import ./species { Species }
+
+pub data Forecast { end: Sea, broods: List<Brood> }
+
+// The food is finite, so sooner or later each species has either arrived or died out.
+pub fn Forecast.new(now: Sea) -> Forecast {
+  var end = copy now
+  var broods = copy now.family.adrift
+  while Species.all.any(species => end.family.survives(species) and not end.has_arrived(species)) {
+    end.advance()
+    broods.append(end.family.adrift.filter(brood => brood.set_out == end.month()))
+  }
+
+  Forecast { end, broods }
+}
+
+pub type Fate = arrives(month: Int) | dies_out(month: Int)
+
+pub fn Forecast.fate(self, species: Species) -> Fate {
+  colonies = @colonies(species)
+  if colonies.first_where(colony => colony.town == canyon) is some(colony) {
+    return :arrives(colony.born)
+  }
+
+  starved = colonies.map(colony => colony.last_alive + 1)
+  lost =
+    @broods.filter(brood => brood.species == species and not colonies.any(it => it.origin == brood))
+  months = starved + lost.map(brood => brood.set_out + brood.lifespan())
+  :dies_out(months.max() else panic("every species has a founder"))
+}
+
+fn Forecast.colonies(self, species: Species) -> List<Colony> {
+  @end.family.colonies.filter(colony => colony.species == species)
+}
+
+// Where a species' chain ends: the place nearest the canyon that it still sends larvae from.
+pub fn Forecast.frontier(self, species: Species) -> Point? {
+  if @end.has_arrived(species) { return none }
+  own = @broods.filter(brood => brood.species == species)
+  own.min_by(brood => brood.from.squared_distance(@end.chart.canyon))?.from
+}
+
+// One brood for each different reach that the species' larvae will have from this place.
+pub fn Forecast.reaches(self, species: Species, from: Point) -> List<Brood> {
+  own = @broods.filter(brood => brood.species == species and brood.from == from)
+  Map.of(own, brood => ((brood.current, brood.neighbors), brood)).values()
+}
+
+// The species that will start a colony in this town after the given month.
+pub fn Forecast.settlers(self, town: Int, after: Int) -> List<Species> {
+  Species.all.filter(species => @colonies(species).any(it => it.town == town and it.born > after))
+}
+
+// The town where the species' chain breaks because its last colony starves before it can spawn.
+pub fn Forecast.hungry_town(self, species: Species) -> Size? {
+  foremost = try @colonies(species)
+    .min_by(it => (it.at.squared_distance(@end.chart.canyon), it.born - it.last_alive))
+  is_too_brief = foremost.last_alive - foremost.born < species.maturity
+  if foremost.town != canyon and is_too_brief { foremost.town } else { none }
+}
