@@ -1,0 +1,3 @@
+.stage { grid-area: stage; position: relative; overflow: hidden; background: var(--abyss) }
+
+canvas { position: absolute; inset: 0; width: 100%; height: 100%; touch-action: none }
