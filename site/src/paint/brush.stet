@@ -16,6 +16,11 @@ pub fn Spot.toward(self, other: Spot, share: F64) -> Spot {
   Spot(mix(@x, other.x, share), mix(@y, other.y, share))
 }
 
+// A point on the quadratic curve that runs from here to `end`, and is pulled toward `bend`.
+pub fn Spot.along_curve(self, bend: Spot, end: Spot, share: F64) -> Spot {
+  @toward(bend, share).toward(bend.toward(end, share), share)
+}
+
 pub fn Spot.out(self, angle: F64, distance: F64) -> Spot {
   @plus(angle.cos() * distance, angle.sin() * distance)
 }

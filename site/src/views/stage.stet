@@ -7,6 +7,7 @@ import ../game
 import ../paint/brush { Spot }
 import ../paint/camera { Camera, max_zoom }
 import ../paint/floor { paint_floor }
+import ../paint/towns { paint_town }
 
 var frame = Spot(1280, 600)
 var framing = Zoom()
@@ -36,6 +37,15 @@ fn keep_floor_painted(canvas: HTMLCanvasElement) {
   }
 }
 
+fn animate(canvas: HTMLCanvasElement) {
+  pen = canvas.get_context("2d") else return
+  loop {
+    time = (await Window.next_frame()) / 1000.0
+    @lens.prepare(pen)
+    for town in 0..game.sea.towns.size { paint_town(pen, game.sea, town, time) }
+  }
+}
+
 fn measure(canvas: HTMLCanvasElement) {
   size = Spot(F64(max(canvas.client_width, 1)), F64(max(canvas.client_height, 1)))
   if size != @frame { @frame = size }
@@ -43,11 +53,12 @@ fn measure(canvas: HTMLCanvasElement) {
 
 pub view Stage() {
   <div class="stage">
+    <canvas id="floor" aria-hidden="true" on.mount={await keep_floor_painted(element)}></canvas>
     <canvas
-      id="floor"
+      id="sea"
       role="img"
       aria-label="The seafloor"
-      on.mount={await keep_floor_painted(element)}
+      on.mount={await animate(element)}
       on.pointerdown={if event.button == 0 { @pointers.press(event) }}
       on.pointermove={if @pointers.move(event) is some(motion) { follow(motion) }}
       on.pointerup={@pointers.lift(event)}
