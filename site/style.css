@@ -20,15 +20,17 @@ body { background: var(--abyss) }
   height: 100dvh;
 }
 
-.top-bar {
-  grid-area: top;
-  display: flex;
-  align-items: center;
-  gap: 0.4rem;
-  padding: 0.5rem 1rem;
+.dock {
+  grid-area: dock;
+  display: grid;
+  grid-template-columns: minmax(0, 28rem) minmax(0, 50rem);
+  justify-content: center;
+  gap: 0.5rem 1.5rem;
+  padding: 0.6rem 1rem;
   background: var(--panel);
-  border-bottom: 1px solid var(--edge);
+  border-top: 1px solid var(--edge);
 }
 
+.toasts { --toasts-inset: auto 1rem 11rem auto }
+
 h1, h2 { color: var(--ivory); font-weight: 500; letter-spacing: 0.01em }
-h1 { margin: 0; font-size: 1.4rem; white-space: nowrap }

@@ -1,8 +1,15 @@
+import widgets/toasts
+import widgets/tooltips
+import ./views/cargo { Cargo }
 import ./views/stage { Stage }
+import ./views/top_bar { TopBar }
 
 view Page() {
   <main class="game dark">
-    <header class="top-bar"><h1>"Stepping Stones of Bone"</h1></header>
+    <TopBar/>
     <Stage/>
+    <footer class="dock"><Cargo/></footer>
+    <toasts.ToastList/>
+    <tooltips.Tooltips/>
   </main>
 }

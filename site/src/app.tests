@@ -1,19 +1,53 @@
-import test_tabs { css, open_tab, wait }
+import test_tabs { css, wait }
+import ./helpers { aim, cargo, color, lay, open_game, sea_canvas }
 
 with test_tabs
 
-test "the canyon glows green in the east, and the mud is a dark blue" {
-  tab = open_tab("/")
-  wait(100ms)
-  (mud, canyon) = (tab.color_at(css("#floor"), 500, 300), tab.color_at(css("#floor"), 1200, 300))
+const full_cargo = "Rib ×4, Skull ×2, Log ×3, Rock ×2"
+
+test "the first screen has a whale in the west, dark blue mud, and a green canyon in the east" {
+  tab = open_game()
+  skull = color(tab, 238, 302)
+  mud = color(tab, 500, 300, layer: css("#floor"))
+  canyon = color(tab, 1130, 280, layer: css("#floor"))
+  expect skull.a == 255 and skull.r > skull.b > 150
   expect mud.r < mud.g < mud.b < 90
   expect canyon.g > canyon.b and canyon.g > 60
 }
 
-test "the whale's skull lies in the west, the color of bone" {
-  tab = open_tab("/")
-  wait(100ms)
-  middle = tab.bounding_box(css("#sea")).height / 2.0
-  skull = tab.color_at(css("#sea"), 262, middle + 30.0)
-  expect skull.a == 255 and skull.r > skull.b > 150
+test "a piece leaves the cargo and lands where it's dropped, and Undo takes it back" {
+  tab = open_game()
+  expect tab.is_disabled("Undo")
+  lay(tab, ["log"], 700, 150)
+  tab.hover("Undo")
+  wait(2s)
+  bark = color(tab, 711, 134)
+  expect bark.a == 255 and bark.r > bark.g > bark.b
+  expect cargo(tab) == "Rib ×4, Skull ×2, Log ×2, Rock ×2"
+  tab.click("Undo")
+  wait(500ms)
+  expect cargo(tab) == full_cargo and color(tab, 711, 134).a < 255
+}
+
+test "a piece that can't be dropped is kept, and the page says why" {
+  tab = open_game()
+  lay(tab, ["rib"], 1000, 280)
+  expect tab.has_text(css(".toast"), "The canyon needs no furnishing.")
+  lay(tab, ["skull", "skull", "skull"], 450, 300)
+  expect tab.has_text(css(".toast"), "You have no skulls left.")
+  expect cargo(tab) == "Rib ×4, Skull ×0, Log ×3, Rock ×2"
+}
+
+test "a drag, a right click and an interrupted touch drop nothing, but a tap does" {
+  tab = open_game()
+  aim(tab, 450, 300)
+  tab.pointer_down()
+  aim(tab, 550, 300)
+  tab.pointer_up()
+  tab.right_click(sea_canvas)
+  tab.finger_down(sea_canvas, 500, 300)
+  tab.cancel_touch()
+  expect cargo(tab) == full_cargo
+  tab.tap(sea_canvas)
+  expect cargo(tab) == "Rib ×4, Skull ×1, Log ×3, Rock ×2"
 }

@@ -18,8 +18,9 @@ const whale_plots = [
   Spot(0, 0), Spot(-66, 42), Spot(72, 46), Spot(-84, -38), Spot(84, -44), Spot(0, -58), Spot(6, 50),
 ]
 
-pub fn plot(town: Int, position: Int) -> Spot {
-  if town == whalefall { whale_plots[position] } else { plots[position] }
+pub fn plot(sea: Sea, town: Int, position: Int) -> Spot {
+  offset = if town == whalefall { whale_plots[position] } else { plots[position] }
+  Spot.of(sea.towns[town]).plus(offset.x, offset.y)
 }
 
 data Building { piece: Piece, at: Spot }
@@ -59,10 +60,8 @@ pub fn paint_town(pen: Pen, sea: Sea, town: Int, time: F64, lift: F64 = 0.0) {
   }
 
   pieces = sea.larder.pieces_in(town)
-  var buildings = List.filled_by(pieces.size, i => Building {
-    piece: pieces[i],
-    at: center.plus(plot(town, i).x, plot(town, i).y),
-  })
+  var buildings =
+    List.filled_by(pieces.size, i => Building { piece: pieces[i], at: plot(sea, town, i) })
 
   buildings[buildings.size - 1].at.y -= lift
   for building in buildings.sorted_by(it => it.at.y.to_int_clamped()) {

@@ -5,11 +5,14 @@ import ./point { Point }
 // Where there are several currents, each runs for this many months, and then the next takes over.
 pub const months_per_current = 12
 
+// The plain ends in a cliff this many meters west of the canyon's head.
+const cliff_margin = 50
+
 pub data Chart {
   width: Int,
   height: Int,
   whale: Point,
-  canyon: Point,  // The head of the canyon. The floor ends there, so nothing can lie further east.
+  canyon: Point,  // The head of the canyon.
   cargo: List<(Kind, Int)>,
   currents: List<Point> = [Point(0, 0)],
   shores: List<List<Point>> = [],  // The outlines of brine pools. One inside another is an island.
@@ -25,7 +28,7 @@ pub fn Chart.current_in(self, month: Size) -> Point {
 }
 
 pub fn Chart.has_floor(self, place: Point) -> Bool {
-  0 <= place.x <= @canyon.x and 0 <= place.y <= @height
+  0 <= place.x <= @canyon.x - cliff_margin and 0 <= place.y <= @height
 }
 
 pub fn Chart.is_brine(self, place: Point) -> Bool {

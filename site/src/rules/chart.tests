@@ -22,4 +22,4 @@ test "the currents take turns, a year at a time" {
   expect months.map(month => chart.current_in(month).x) == [1, 1, 2, 2, 1]
 }
 
-expect plain.has_floor(Point(900, 600)) and not plain.has_floor(Point(901, 300))
+expect plain.has_floor(Point(850, 600)) and not plain.has_floor(Point(851, 300))

@@ -7,19 +7,36 @@ import ../game
 import ../paint/brush { Spot }
 import ../paint/camera { Camera, max_zoom }
 import ../paint/floor { paint_floor }
-import ../paint/towns { paint_town }
+import ../paint/scene { Frame, paint_ghost, paint_scene }
 
 var frame = Spot(1280, 600)
 var framing = Zoom()
 var pointers = gestures.Pointers()
 
+// The pixel that the player is aiming at.
+var cursor: Spot? = none
+
 live floor_size = Spot(F64(game.sea.chart.width), F64(game.sea.chart.height))
 live lens = Camera { frame: @frame, floor: @floor_size, zoom: @framing }
+live aim = @cursor.map(pixel => @lens.place_under(pixel))
 
 fn follow(motion: Motion) { @framing = @lens.zoom_after(motion) }
 
 fn zoom_by(scale: F64) {
   follow(Motion { x: @frame.x / 2.0, y: @frame.y / 2.0, scale })
+}
+
+fn move_pointer(event: PointerEvent) {
+  if @pointers.move(event) is some(motion) { follow(motion) }
+  @cursor = if event.touch { none } else { Spot(event.x, event.y) }
+}
+
+fn lift_pointer(event: PointerEvent) {
+  is_tap = @pointers.lift(event)
+  if is_tap { game.drop_piece(@lens.place_under(Spot(event.x, event.y))) }
+
+  // The next piece's ghost would hide the one that's sinking, so it waits for the pointer to move.
+  @cursor = none
 }
 
 // The floor has thousands of strokes, so it's only painted when the chart or the view changes.
@@ -39,10 +56,17 @@ fn keep_floor_painted(canvas: HTMLCanvasElement) {
 
 fn animate(canvas: HTMLCanvasElement) {
   pen = canvas.get_context("2d") else return
+  var moves_seen = game.voyage.moves.size
+  var lands_at = 0.0
   loop {
     time = (await Window.next_frame()) / 1000.0
+    if game.voyage.moves.size > moves_seen { lands_at = time + 1.0 }
+    moves_seen = game.voyage.moves.size
+    lift = max(lands_at - time, 0.0).powi(3) * 90.0
+
     @lens.prepare(pen)
-    for town in 0..game.sea.towns.size { paint_town(pen, game.sea, town, time) }
+    paint_scene(pen, game.sea, Frame { time, lift, pixel: 1.0 / @lens.scale() })
+    if @aim is some(aim) { paint_ghost(pen, game.sea, game.held, aim) }
   }
 }
 
@@ -60,8 +84,9 @@ pub view Stage() {
       aria-label="The seafloor"
       on.mount={await animate(element)}
       on.pointerdown={if event.button == 0 { @pointers.press(event) }}
-      on.pointermove={if @pointers.move(event) is some(motion) { follow(motion) }}
-      on.pointerup={@pointers.lift(event)}
+      on.pointermove={move_pointer(event)}
+      on.pointerup={lift_pointer(event)}
+      on.pointerleave={@cursor = none}
       on.pointercancel={@pointers.cancel(event)}
       on.wheel.prevent={follow(gestures.wheel(event, always_zooms: true))}
     ></canvas>

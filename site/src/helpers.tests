@@ -1,0 +1,40 @@
+// Steps that the page's tests share. Places are in meters, on the first crossing.
+import test_tabs { BrowserTab, TestColor, css, open_tab, wait }
+
+pub const sea_canvas = css("#sea")
+
+// Few frames make a long game quick to play.
+pub fn open_game() -> BrowserTab {
+  tab = open_tab("/")
+  tab.set_frame_rate(4)
+  wait(500ms)
+  tab
+}
+
+// The first crossing is 1200 meters by 560, and is centered in the canvas.
+pub fn pixel(tab: BrowserTab, x: F64, y: F64) -> (F64, F64) {
+  box = tab.bounding_box(sea_canvas)
+  scale = min(box.width / 1200.0, box.height / 560.0)
+  (box.width / 2.0 + (x - 600.0) * scale, box.height / 2.0 + (y - 280.0) * scale)
+}
+
+pub fn aim(tab: BrowserTab, x: F64, y: F64) {
+  (across, down) = pixel(tab, x, y)
+  tab.point_at(sea_canvas, across, down)
+}
+
+pub fn lay(tab: BrowserTab, kinds: [Str], x: F64, y: F64) {
+  for kind in kinds {
+    tab.click(css("#hold-{kind}"))
+    aim(tab, x, y)
+    tab.pointer_down()
+    tab.pointer_up()
+  }
+}
+
+pub fn color(tab: BrowserTab, x: F64, y: F64, layer: Str = sea_canvas) -> TestColor {
+  (across, down) = pixel(tab, x, y)
+  tab.color_at(layer, across, down)
+}
+
+pub fn cargo(tab: BrowserTab) -> Text { tab.texts(css(".cargo strong")).join(", ") }

@@ -1,0 +1,69 @@
+// One frame of everything that moves.
+import browser
+import ../rules/larder { Kind }
+import ../rules/point { Point }
+import ../rules/sea { Sea, canyon, whalefall }
+import ../words
+import ./brush { Pen, Spot, black, line, placed, white }
+import ./pieces { material_tint, paint_piece }
+import ./towns { paint_town, plot }
+
+// `time` is in seconds, `lift` is how far the newest piece has still to sink, and `pixel` is the
+// size of one of the screen's pixels in meters.
+pub data Frame { time: F64, lift: F64, pixel: F64 }
+
+pub fn paint_scene(pen: Pen, sea: Sea, frame: Frame) {
+  newest = sea.larder.pieces.last()?.town
+  north_to_south = List.filled_by(sea.towns.size, town => town).sorted_by(town => sea.towns[town].y)
+  for town in north_to_south {
+    paint_town(pen, sea, town, frame.time, lift: if town == newest { frame.lift } else { 0 })
+  }
+
+  for town in north_to_south { paint_sign(pen, sea, town, frame.pixel) }
+}
+
+// A sign is the same size on the screen at any zoom.
+fn paint_sign(pen: Pen, sea: Sea, town: Size, pixel: F64) {
+  is_large = town == canyon or town == whalefall
+  clearance = if is_large {
+    72.0
+  } else if sea.larder.pieces_in(town).size > 1 {
+    54.0
+  } else {
+    20.0
+  }
+
+  placed(pen, Spot.of(sea.towns[town]).plus(0, clearance), pixel, () => {
+    pen.font = "italic 16px 'Iowan Old Style', Palatino, Georgia, serif"
+    write(pen, words.town_name(town), 12, material_tint(:bone).css())
+    pen.font = "12px system-ui, sans-serif"
+    write(pen, words.provisions(sea, town), 29, "#a5bed0")
+  })
+}
+
+fn write(pen: Pen, text: Str, y: F64, color: Str) {
+  pen.text_align = :center
+  pen.line_width = 3
+  pen.stroke_style = black.css(0.55)
+  pen.stroke_text(text, 0, y)
+  pen.fill_style = color
+  pen.fill_text(text, 0, y)
+}
+
+// The piece in the player's hand, shown where it would come to rest.
+pub fn paint_ghost(pen: Pen, sea: Sea, kind: Kind, aim: Point) {
+  at = match sea.landing(kind, aim) {
+    :founds => Spot.of(aim)
+    :joins(town) => plot(sea, town, sea.larder.pieces_in(town).size)
+    :refused(_) => {
+      line(pen, "M{aim.x - 8} {aim.y - 8}l16 16m0 -16l-16 16", 2.5, white.css(0.6))
+      return
+    }
+  }
+
+  line(pen, "M{aim.x - 6} {aim.y}h12m-6 -6v12", 1.2, white.css(0.8))
+  placed(pen, at, 1, () => {
+    pen.global_alpha = 0.5
+    paint_piece(pen, kind)
+  })
+}

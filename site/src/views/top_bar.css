@@ -1,0 +1,14 @@
+.top-bar {
+  grid-area: top;
+  display: flex;
+  flex-wrap: wrap;
+  align-items: center;
+  gap: 0.3rem 1rem;
+  padding: 0.5rem 1rem;
+  background: var(--panel);
+  border-bottom: 1px solid var(--edge);
+}
+
+h1 { margin: 0; font-size: 1.4rem; white-space: nowrap }
+
+.controls { display: flex; align-items: center; gap: 0.25rem; margin-inline-start: auto }
