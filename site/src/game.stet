@@ -1,12 +1,25 @@
 // The game that's being played, and everything that the player can do to it.
 import widgets/toasts
+import ./rules/forecast { Forecast }
 import ./rules/larder { Kind }
 import ./rules/point { Point }
 import ./rules/voyage { Voyage }
 import ./words
 
+const seconds_per_month = 0.75
+const fast_pace = 3.0
+pub const months_to_rewind = 6
+
 pub var voyage = Voyage(:first_fall)
 pub live sea = @voyage.sea
+pub live forecast = Forecast(@sea)
+pub live is_over = @sea.outcome() != :under_way
+
+pub var is_playing = false
+pub var is_fast = false
+
+// How much of this month has gone by, from 0 to 1. Only the picture uses it.
+pub var phase = 0.0
 
 // The kind of piece that the next click drops.
 pub var held = Kind.skull
@@ -20,4 +33,47 @@ pub fn drop_piece(place: Point) {
   }
 }
 
-pub fn undo() { @voyage = @voyage.undone() else return }
+// Any jump in time leaves the sea paused, so that the player can take stock.
+fn jump_to(take other: Voyage) {
+  @voyage = other
+  @phase = 0.0
+  @is_playing = false
+}
+
+pub fn undo() { jump_to(@voyage.undone() else return) }
+pub fn rewind() { jump_to(@voyage.rewound(months_to_rewind)) }
+
+pub fn toggle_play() { @is_playing = not @is_playing and not @is_over }
+pub fn toggle_pace() { @is_fast = not @is_fast }
+
+pub fn step() {
+  @is_playing = false
+  @phase = 0.0
+  pass_month()
+}
+
+fn pass_month() {
+  @voyage.advance_to(@sea.month() + 1)
+  if @is_over {
+    @is_playing = false
+    @phase = 0.0
+  }
+}
+
+task keep_time {
+  run while @is_playing
+
+  var last_frame = await Window.next_frame()
+  loop {
+    now = await Window.next_frame()
+
+    // A hidden tab gets no frames, and nobody should starve while the player is away.
+    seconds = min(now - last_frame, 250.0) / 1000.0
+    last_frame = now
+    @phase += seconds / seconds_per_month * (if @is_fast { fast_pace } else { 1.0 })
+    if @phase >= 1.0 {
+      @phase -= 1.0
+      pass_month()
+    }
+  }
+}

@@ -38,3 +38,9 @@ pub fn color(tab: BrowserTab, x: F64, y: F64, layer: Str = sea_canvas) -> TestCo
 }
 
 pub fn cargo(tab: BrowserTab) -> Text { tab.texts(css(".cargo strong")).join(", ") }
+
+pub fn month(tab: BrowserTab) -> Text { tab.texts(css(".month")).join("") }
+
+pub fn step(tab: BrowserTab, months: Int) {
+  for _ in 0..months { tab.click("Next month") }
+}

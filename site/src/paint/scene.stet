@@ -1,25 +1,45 @@
 // One frame of everything that moves.
 import browser
+import ../rules/forecast { Forecast }
 import ../rules/larder { Kind }
 import ../rules/point { Point }
 import ../rules/sea { Sea, canyon, whalefall }
 import ../words
 import ./brush { Pen, Spot, black, line, placed, white }
 import ./pieces { material_tint, paint_piece }
+import ./routes { paint_brood, paint_thread, paint_welcome }
 import ./towns { paint_town, plot }
+import ./water { paint_water }
 
-// `time` is in seconds, `lift` is how far the newest piece has still to sink, and `pixel` is the
-// size of one of the screen's pixels in meters.
-pub data Frame { time: F64, lift: F64, pixel: F64 }
+pub data Frame {
+  time: F64,   // In seconds. It goes on while the game is paused.
+  now: F64,    // The sea's month, with a fraction.
+  lift: F64,   // How far the newest piece has still to sink.
+  pixel: F64,  // The size of one of the screen's pixels, in meters.
+}
 
-pub fn paint_scene(pen: Pen, sea: Sea, frame: Frame) {
+pub fn paint_scene(pen: Pen, sea: Sea, forecast: Forecast, frame: Frame) {
+  for colony in sea.family.colonies {
+    paint_thread(pen, colony, 6, 0.07)
+    paint_thread(pen, colony, 1.6, 0.6)
+  }
+
+  paint_towns(pen, sea, frame)
+  for colony in sea.family.colonies { paint_welcome(pen, colony, frame.now) }
+  for brood in sea.family.adrift {
+    paint_brood(pen, brood, forecast.child_of(brood), frame.now, frame.time)
+  }
+
+  paint_water(pen, sea.chart, sea.month(), frame.time)
+  for town in 0..sea.towns.size { paint_sign(pen, sea, town, frame.pixel) }
+}
+
+fn paint_towns(pen: Pen, sea: Sea, frame: Frame) {
   newest = sea.larder.pieces.last()?.town
   north_to_south = List.filled_by(sea.towns.size, town => town).sorted_by(town => sea.towns[town].y)
   for town in north_to_south {
     paint_town(pen, sea, town, frame.time, lift: if town == newest { frame.lift } else { 0 })
   }
-
-  for town in north_to_south { paint_sign(pen, sea, town, frame.pixel) }
 }
 
 // A sign is the same size on the screen at any zoom.

@@ -29,10 +29,14 @@ pub fn Forecast.fate(self, species: Species) -> Fate {
   }
 
   starved = colonies.map(colony => colony.last_alive + 1)
-  lost =
-    @broods.filter(brood => brood.species == species and not colonies.any(it => it.origin == brood))
+  lost = @broods.filter(brood => brood.species == species and @child_of(brood) is none)
   months = starved + lost.map(brood => brood.set_out + brood.lifespan())
   :dies_out(months.max() else panic("every species has a founder"))
+}
+
+// The colony that a brood will become, unless it's going to be lost.
+pub fn Forecast.child_of(self, brood: Brood) -> Colony? {
+  @end.family.colonies.first_where(colony => colony.origin == brood)
 }
 
 fn Forecast.colonies(self, species: Species) -> List<Colony> {

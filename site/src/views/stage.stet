@@ -65,7 +65,8 @@ fn animate(canvas: HTMLCanvasElement) {
     lift = max(lands_at - time, 0.0).powi(3) * 90.0
 
     @lens.prepare(pen)
-    paint_scene(pen, game.sea, Frame { time, lift, pixel: 1.0 / @lens.scale() })
+    now = F64(game.sea.month()) + game.phase
+    paint_scene(pen, game.sea, game.forecast, Frame { time, now, lift, pixel: 1.0 / @lens.scale() })
     if @aim is some(aim) { paint_ghost(pen, game.sea, game.held, aim) }
   }
 }

@@ -12,3 +12,6 @@
 h1 { margin: 0; font-size: 1.4rem; white-space: nowrap }
 
 .controls { display: flex; align-items: center; gap: 0.25rem; margin-inline-start: auto }
+
+.month { min-width: 5.2rem; margin: 0; color: var(--ivory); font-variant-numeric: tabular-nums }
+.play { min-width: 5.8rem }

@@ -1,0 +1,55 @@
+import test_tabs { wait }
+import ../helpers { cargo, color, lay, month, open_game, step }
+
+with test_tabs
+
+test "time stands still until Play, and then four months pass in three seconds" {
+  tab = open_game()
+  wait(2s)
+  expect month(tab) == "Month 0"
+  tab.click("Play")
+  wait(3.5s)
+  expect month(tab) == "Month 4"
+  tab.click("Triple speed")
+  wait(1s)
+  tab.click("Pause")
+  wait(2s)
+  expect month(tab) == "Month 8"
+}
+
+test "nobody starves in a hidden tab" {
+  tab = open_game()
+  tab.click("Play")
+  wait(1s)
+  tab.hide()
+  wait(10m)
+  tab.show()
+  wait(500ms)
+
+  // That's a second and a half in view, and the ten minutes count as one frame.
+  expect month(tab) == "Month 2"
+}
+
+test "Rewind goes back six months, and returns the pieces that were dropped in them" {
+  tab = open_game()
+  expect tab.is_disabled("Rewind")
+  lay(tab, ["rib"], 450, 300)
+  step(tab, 8)
+  lay(tab, ["log"], 450, 300)
+  tab.click("Play")
+  tab.click("Rewind")
+  wait(2s)
+  expect month(tab) == "Month 2" and cargo(tab) == "Rib ×3, Skull ×2, Log ×3, Rock ×2"
+}
+
+// The towns are 300 meters apart, so the worms' thread peaks 63 meters north of them.
+test "a pink thread joins two towns once worms have gone from one to the other" {
+  tab = open_game()
+  lay(tab, ["rib"], 470, 320)
+  step(tab, 11)
+  wait(250ms)
+  for x in [314.0, 317.0, 320.0, 323.0] {
+    thread = color(tab, x, 257)
+    expect thread.a > 100 and thread.r > thread.b > thread.g
+  }
+}
