@@ -12,6 +12,11 @@
   --canyon: #5af5be;
 }
 
+/* paint/creatures.stet has the same colors, for the canvas. */
+.species-worms { --species: rgb(255 110 155) }
+.species-crabs { --species: rgb(100 210 255) }
+.species-clams { --species: rgb(255 200 90) }
+
 body { background: var(--abyss) }
 
 .game {

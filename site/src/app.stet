@@ -1,6 +1,7 @@
 import widgets/toasts
 import widgets/tooltips
 import ./views/cargo { Cargo }
+import ./views/outlook { Outlook }
 import ./views/stage { Stage }
 import ./views/top_bar { TopBar }
 
@@ -8,7 +9,7 @@ view Page() {
   <main class="game dark">
     <TopBar/>
     <Stage/>
-    <footer class="dock"><Cargo/></footer>
+    <footer class="dock"><Cargo/><Outlook/></footer>
     <toasts.ToastList/>
     <tooltips.Tooltips/>
   </main>

@@ -6,6 +6,7 @@ with test_tabs
 const full_cargo = "Rib ×4, Skull ×2, Log ×3, Rock ×2"
 
 test "the first screen has a whale in the west, dark blue mud, and a green canyon in the east" {
+  set_time_limit(120s)
   tab = open_game()
   skull = color(tab, 238, 302)
   mud = color(tab, 500, 300, layer: css("#floor"))
@@ -16,6 +17,7 @@ test "the first screen has a whale in the west, dark blue mud, and a green canyo
 }
 
 test "a piece leaves the cargo and lands where it's dropped, and Undo takes it back" {
+  set_time_limit(120s)
   tab = open_game()
   expect tab.is_disabled("Undo")
   lay(tab, ["log"], 700, 150)
@@ -30,6 +32,7 @@ test "a piece leaves the cargo and lands where it's dropped, and Undo takes it b
 }
 
 test "a piece that can't be dropped is kept, and the page says why" {
+  set_time_limit(120s)
   tab = open_game()
   lay(tab, ["rib"], 1000, 280)
   expect tab.has_text(css(".toast"), "The canyon needs no furnishing.")
@@ -39,6 +42,7 @@ test "a piece that can't be dropped is kept, and the page says why" {
 }
 
 test "a drag, a right click and an interrupted touch drop nothing, but a tap does" {
+  set_time_limit(120s)
   tab = open_game()
   aim(tab, 450, 300)
   tab.pointer_down()

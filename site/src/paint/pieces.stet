@@ -9,7 +9,7 @@ pub table material_tint(material: Material) -> Tint {
   :stone => Tint(92, 116, 140)
 }
 
-const ruin = Tint(42, 60, 76)
+const ruin = Tint(46, 72, 94)
 
 // The colors of one piece. `window` fills its hollows, which are lit while anyone lives there.
 data Coat { light: Text, body: Text, shade: Text, window: Text }
@@ -17,7 +17,7 @@ data Coat { light: Text, body: Text, shade: Text, window: Text }
 // `fullness` is the share of its food that's left. A piece darkens and slumps as it's eaten.
 pub fn paint_piece(pen: Pen, kind: Kind, fullness: F64 = 1.0, lamp: Tint? = none) {
   tint = if fullness > 0.0 {
-    ruin.toward(material_tint(kind.material), mix(0.3, 1, fullness))
+    ruin.toward(material_tint(kind.material), mix(0.4, 1, fullness))
   } else {
     ruin
   }
@@ -25,7 +25,7 @@ pub fn paint_piece(pen: Pen, kind: Kind, fullness: F64 = 1.0, lamp: Tint? = none
   coat = Coat {
     light: tint.toward(white, 0.06 + 0.25 * fullness).css(),
     body: tint.css(),
-    shade: tint.toward(Tint(14, 28, 48), 0.5).css(),
+    shade: tint.toward(Tint(4, 34, 66), 0.52).css(),
     window: (lamp else black).css(),
   }
 

@@ -7,6 +7,7 @@ import ../rules/sea { Sea, canyon, whalefall }
 import ../words
 import ./brush { Pen, Spot, black, line, placed, white }
 import ./pieces { material_tint, paint_piece }
+import ./plans { paint_rings }
 import ./routes { paint_brood, paint_thread, paint_welcome }
 import ./towns { paint_town, plot }
 import ./water { paint_water }
@@ -19,6 +20,7 @@ pub data Frame {
 }
 
 pub fn paint_scene(pen: Pen, sea: Sea, forecast: Forecast, frame: Frame) {
+  paint_rings(pen, forecast, frame.pixel)
   for colony in sea.family.colonies {
     paint_thread(pen, colony, 6, 0.07)
     paint_thread(pen, colony, 1.6, 0.6)
@@ -53,12 +55,17 @@ fn paint_sign(pen: Pen, sea: Sea, town: Size, pixel: F64) {
     20.0
   }
 
-  placed(pen, Spot.of(sea.towns[town]).plus(0, clearance), pixel, () => {
-    pen.font = "italic 16px 'Iowan Old Style', Palatino, Georgia, serif"
-    write(pen, words.town_name(town), 12, material_tint(:bone).css())
-    pen.font = "12px system-ui, sans-serif"
-    write(pen, words.provisions(sea, town), 29, "#a5bed0")
-  })
+  placed(
+    pen,
+    Spot.of(sea.towns[town]).plus(if town == canyon { 55 } else { 0 }, clearance),
+    pixel,
+    () => {
+      pen.font = "italic 16px 'Iowan Old Style', Palatino, Georgia, serif"
+      write(pen, words.town_name(town), 12, material_tint(:bone).css())
+      pen.font = "12px system-ui, sans-serif"
+      write(pen, words.provisions(sea, town), 29, "#a5bed0")
+    },
+  )
 }
 
 fn write(pen: Pen, text: Str, y: F64, color: Str) {

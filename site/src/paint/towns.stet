@@ -7,6 +7,7 @@ import ../rules/sea { Sea, canyon, whalefall }
 import ../rules/species { Species }
 import ./brush { Pen, Spot, disc, glow, line, mix, noise, placed, white }
 import ./creatures { paint_creature, species_tint }
+import ./floor { canyon_light }
 import ./pieces { paint_piece, perches, slump }
 
 // Where a town's pieces stand, in the order that they come. The whale needs more room.
@@ -55,6 +56,7 @@ pub fn paint_town(pen: Pen, sea: Sea, town: Int, time: F64, lift: F64 = 0.0) {
   }
 
   if town == canyon {
+    paint_beacon(pen, center, time)
     for colony in colonies { paint_arrivals(pen, colony, time) }
     return
   }
@@ -95,9 +97,20 @@ fn paint_building(pen: Pen, building: Building, tenant: Colony?, month: Int, tim
 
 fn crab_walk(den: Spot, time: F64) -> List<Spot> {
   List.filled_by(4, i => {
-    stroll = (time * mix(0.25, 0.5, noise(i, 5)) + F64(i) * 2.0 + den.x).sin() * 11.0
+    stroll = (time * mix(0.25, 0.5, noise(i, 5)) + F64(i) * 2.0 + den.x).sin() * 7.0
     den.plus(24.0 - F64(i) * 23.0 + stroll, 11.0 + F64(i % 2) * 9.0)
   })
+}
+
+// This marks the very point that larvae have to reach.
+fn paint_beacon(pen: Pen, at: Spot, time: F64) {
+  glow(pen, at, 46.0 + time.sin() * 6.0, canyon_light, 0.7)
+  disc(pen, at, 3, white.css())
+  for mote in 0..14 {
+    rise = (time * 0.12 + noise(mote, 1)).floor_mod(1.0)
+    sway = (time * 0.6 + F64(mote)).sin() * rise * 24.0
+    disc(pen, at.plus(sway, -rise * 95.0), 1.4, canyon_light.css(1.0 - rise))
+  }
 }
 
 fn paint_arrivals(pen: Pen, colony: Colony, time: F64) {

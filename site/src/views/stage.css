@@ -1,3 +1,38 @@
 .stage { grid-area: stage; position: relative; overflow: hidden; background: var(--abyss) }
 
 canvas { position: absolute; inset: 0; width: 100%; height: 100%; touch-action: none }
+#sea { cursor: crosshair; outline-offset: -2px }
+
+.guidance {
+  position: absolute;
+  inset: 0.8rem 1rem auto;
+  display: grid;
+  justify-items: center;
+  gap: 0.5rem;
+  text-align: center;
+  pointer-events: none;
+}
+
+p { margin: 0 }
+
+.story { font: italic 1.2rem var(--font-heading); color: var(--ivory); text-shadow: 0 0 8px #000, 0 0 3px #000 }
+
+.next-step, .caption {
+  padding: 0.3rem 0.9rem;
+  font-size: 0.875rem;
+  background: #06111cd9;
+  border: 1px solid var(--edge);
+  border-radius: 1rem;
+}
+
+.caption {
+  position: absolute;
+  display: grid;
+  line-height: 1.3;
+  text-align: center;
+  white-space: nowrap;
+  translate: -50%;
+  pointer-events: none;
+}
+
+.caption strong { font-weight: 500; color: var(--ivory) }

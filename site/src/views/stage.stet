@@ -3,10 +3,13 @@ import browser
 import extra/gestures { Motion }
 import extra/zoomable/buttons
 import extra/zoomable/zoom { Zoom }
+import ../advice
 import ../game
 import ../paint/brush { Spot }
 import ../paint/camera { Camera, max_zoom }
 import ../paint/floor { paint_floor }
+import ../paint/plans { paint_coming_journeys }
+import ../rules/chapters { story }
 import ../paint/scene { Frame, paint_ghost, paint_scene }
 
 var frame = Spot(1280, 600)
@@ -19,6 +22,7 @@ var cursor: Spot? = none
 live floor_size = Spot(F64(game.sea.chart.width), F64(game.sea.chart.height))
 live lens = Camera { frame: @frame, floor: @floor_size, zoom: @framing }
 live aim = @cursor.map(pixel => @lens.place_under(pixel))
+live preview = @aim.map(place => advice.preview(game.sea, game.held, place))
 
 fn follow(motion: Motion) { @framing = @lens.zoom_after(motion) }
 
@@ -65,6 +69,7 @@ fn animate(canvas: HTMLCanvasElement) {
     lift = max(lands_at - time, 0.0).powi(3) * 90.0
 
     @lens.prepare(pen)
+    paint_coming_journeys(pen, @preview?.forecast else game.forecast, game.sea.month(), time)
     now = F64(game.sea.month()) + game.phase
     paint_scene(pen, game.sea, game.forecast, Frame { time, now, lift, pixel: 1.0 / @lens.scale() })
     if @aim is some(aim) { paint_ghost(pen, game.sea, game.held, aim) }
@@ -91,10 +96,29 @@ pub view Stage() {
       on.pointercancel={@pointers.cancel(event)}
       on.wheel.prevent={follow(gestures.wheel(event, always_zooms: true))}
     ></canvas>
+    <div class="guidance">
+      if game.voyage.moves.is_empty() { <p class="story">{story(game.voyage.chapter)}</p> }
+      if not game.is_over {
+        <p class="next-step" role="status">{advice.next_step(game.forecast)}</p>
+      }
+    </div>
+    <Caption/>
     <buttons.Buttons
       can_zoom_in={@framing.scale < max_zoom}
       can_zoom_out={@framing.scale > 1.0}
       on.zoom={zoom_by(value)}
     />
   </div>
+}
+
+// The caption follows the pointer, but stays inside the frame.
+view Caption() {
+  (some(pixel), some(shown)) = (@cursor, @preview) else return
+  left = max(min(pixel.x, @frame.x - 150.0), 150.0)
+  top = if pixel.y > 190.0 { pixel.y - 125.0 } else { pixel.y + 40.0 }
+
+  <p class="caption" style.left="{left}px" style.top="{top}px">
+    <strong>{shown.heading}</strong>
+    <small>{shown.detail}</small>
+  </p>
 }

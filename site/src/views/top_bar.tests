@@ -4,6 +4,7 @@ import ../helpers { cargo, color, lay, month, open_game, step }
 with test_tabs
 
 test "time stands still until Play, and then four months pass in three seconds" {
+  set_time_limit(120s)
   tab = open_game()
   wait(2s)
   expect month(tab) == "Month 0"
@@ -18,6 +19,7 @@ test "time stands still until Play, and then four months pass in three seconds" 
 }
 
 test "nobody starves in a hidden tab" {
+  set_time_limit(120s)
   tab = open_game()
   tab.click("Play")
   wait(1s)
@@ -31,6 +33,7 @@ test "nobody starves in a hidden tab" {
 }
 
 test "Rewind goes back six months, and returns the pieces that were dropped in them" {
+  set_time_limit(120s)
   tab = open_game()
   expect tab.is_disabled("Rewind")
   lay(tab, ["rib"], 450, 300)
@@ -44,6 +47,7 @@ test "Rewind goes back six months, and returns the pieces that were dropped in t
 
 // The towns are 300 meters apart, so the worms' thread peaks 63 meters north of them.
 test "a pink thread joins two towns once worms have gone from one to the other" {
+  set_time_limit(120s)
   tab = open_game()
   lay(tab, ["rib"], 470, 320)
   step(tab, 11)

@@ -1,0 +1,63 @@
+import test_tabs { BrowserTab, css }
+import ../helpers { aim, lay, open_game, step }
+
+with test_tabs
+
+fn fates(tab: BrowserTab) -> List<Text> { tab.texts(css(".outlook p")) }
+fn next_step(tab: BrowserTab) -> Text { tab.texts(css(".next-step")).join("") }
+
+test "the outlook counts down, and turns urgent with eight months left" {
+  set_time_limit(120s)
+  tab = open_game()
+  expect fates(tab) == List.filled(3, "Will die out in 28 months")
+  step(tab, 19)
+  expect tab.count(css(".urgent")) == 0
+  step(tab, 1)
+  expect fates(tab) == List.filled(3, "Will die out in 8 months") and tab.count(css(".urgent")) == 3
+}
+
+// Each species grows up and drifts three times, over 275, 275 and about 280 meters. For worms
+// that's 5 + 5, 5 + 5 and 5 + 6 months, for crabs 6 + 7 each time, and for clams 7 + 7, 7 + 7 and
+// 7 + 8.
+test "following the advice completes the chain" {
+  set_time_limit(120s)
+  tab = open_game()
+  for (x, opening) in [
+    (445.0, "The rings show how far larvae can drift. Click inside all three to start a town."),
+    (720.0, "Worms need bone inside the pink ring, toward the canyon."),
+  ] {
+    expect next_step(tab) == opening
+    lay(tab, ["skull"], x, 320)
+    expect next_step(tab)
+      == "Crabs need a rock and any food inside the blue ring, toward the canyon."
+    lay(tab, ["rock"], x, 320)
+    expect next_step(tab) == "Clams need wood inside the gold ring, toward the canyon."
+    lay(tab, ["log"], x, 320)
+  }
+
+  expect next_step(tab) == "The chain is complete. Let time run, and watch them cross."
+  expect fates(tab) == [31, 39, 43].map(months => "Will arrive in {months} months")
+}
+
+test "the advice names a town that has too little food" {
+  set_time_limit(120s)
+  tab = open_game()
+  lay(tab, ["rib", "rock"], 470, 320)
+  expect next_step(tab) == "Crabs will starve at Marrowgate before they spawn. Add food there."
+}
+
+test "the caption says what a piece would do before it's dropped" {
+  set_time_limit(120s)
+  tab = open_game()
+  caption = css(".caption > *")
+  aim(tab, 555, 320)
+  expect tab.texts(caption) == ["Start a town", "Will be settled by worms"]
+  aim(tab, 565, 320)
+  expect tab.texts(caption) == ["Start a town", "No larvae will settle here yet"]
+  lay(tab, ["skull", "log"], 450, 320)
+  tab.click(css("#hold-rock"))
+  aim(tab, 500, 320)
+  expect tab.texts(caption) == ["Add to Marrowgate", "Will be settled by worms, crabs and clams"]
+  tab.hover("Undo")
+  expect tab.count(caption) == 0
+}
