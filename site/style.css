@@ -39,3 +39,8 @@ body { background: var(--abyss) }
 .toasts { --toasts-inset: auto 1rem 11rem auto }
 
 h1, h2 { color: var(--ivory); font-weight: 500; letter-spacing: 0.01em }
+
+dialog { background: var(--panel); border: 1px solid var(--edge) }
+dialog.roomy { width: min(56rem, 100vw - 1.5rem); max-width: none }
+dialog.roomy > header { display: flex; align-items: center; justify-content: space-between }
+dialog.roomy h2 { font-size: 1.5rem }

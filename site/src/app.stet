@@ -1,3 +1,4 @@
+import widgets/dialog
 import widgets/toasts
 import widgets/tooltips
 import ./views/cargo { Cargo }
@@ -10,6 +11,7 @@ view Page() {
     <TopBar/>
     <Stage/>
     <footer class="dock"><Cargo/><Outlook/></footer>
+    <dialog.ConfirmDialog/>
     <toasts.ToastList/>
     <tooltips.Tooltips/>
   </main>

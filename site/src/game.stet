@@ -1,8 +1,11 @@
 // The game that's being played, and everything that the player can do to it.
+import storage
 import widgets/toasts
+import ./rules/chapters { Chapter }
 import ./rules/forecast { Forecast }
 import ./rules/larder { Kind }
 import ./rules/point { Point }
+import ./rules/progress { Progress }
 import ./rules/voyage { Voyage }
 import ./words
 
@@ -10,7 +13,10 @@ const seconds_per_month = 0.75
 const fast_pace = 3.0
 pub const months_to_rewind = 6
 
-pub var voyage = Voyage(:first_fall)
+live saved = storage.slot("progress", Progress {})
+pub live progress = @saved.value
+
+pub var voyage = @progress.record(@progress.current).logbook.replay()
 pub live sea = @voyage.sea
 pub live forecast = Forecast(@sea)
 pub live is_over = @sea.outcome() != :under_way
@@ -27,10 +33,18 @@ pub var held = Kind.skull
 pub fn hold(kind: Kind) { @held = kind }
 
 pub fn drop_piece(place: Point) {
+  if @is_over { return }
   _ = @voyage.lay(@held, place) catch refusal {
     toasts.show(words.explain(refusal, @held), kind: :warning, duration: 3s)
     return
   }
+
+  save()
+}
+
+fn save() {
+  (logbook, is_won) = (@voyage.logbook(), @sea.outcome() == :won)
+  @saved.change(it => it.keep(logbook, is_won))
 }
 
 // Any jump in time leaves the sea paused, so that the player can take stock.
@@ -38,11 +52,16 @@ fn jump_to(take other: Voyage) {
   @voyage = other
   @phase = 0.0
   @is_playing = false
+  save()
 }
 
+// Each crossing is taken up where it was left.
+pub fn open(chapter: Chapter) { jump_to(@progress.record(chapter).logbook.replay()) }
+pub fn start_over() { jump_to(Voyage(@voyage.chapter)) }
 pub fn undo() { jump_to(@voyage.undone() else return) }
 pub fn rewind() { jump_to(@voyage.rewound(months_to_rewind)) }
 
+pub fn pause() { @is_playing = false }
 pub fn toggle_play() { @is_playing = not @is_playing and not @is_over }
 pub fn toggle_pace() { @is_fast = not @is_fast }
 
@@ -54,6 +73,7 @@ pub fn step() {
 
 fn pass_month() {
   @voyage.advance_to(@sea.month() + 1)
+  save()
   if @is_over {
     @is_playing = false
     @phase = 0.0

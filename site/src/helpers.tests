@@ -44,3 +44,14 @@ pub fn month(tab: BrowserTab) -> Text { tab.texts(css(".month")).join("") }
 pub fn step(tab: BrowserTab, months: Int) {
   for _ in 0..months { tab.click("Next month") }
 }
+
+// The worms then arrive in month 31, the crabs in 39 and the clams in 43.
+pub fn build_chain(tab: BrowserTab) {
+  for x in [445.0, 720.0] { lay(tab, ["skull", "rock", "log"], x, 320) }
+}
+
+pub fn play_to_the_end(tab: BrowserTab) {
+  tab.click("Triple speed")
+  tab.click("Play")
+  wait(12s)
+}

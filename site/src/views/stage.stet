@@ -11,6 +11,7 @@ import ../paint/floor { paint_floor }
 import ../paint/plans { paint_coming_journeys }
 import ../rules/chapters { story }
 import ../paint/scene { Frame, paint_ghost, paint_scene }
+import ./ending { Ending }
 
 var frame = Spot(1280, 600)
 var framing = Zoom()
@@ -21,8 +22,14 @@ var cursor: Spot? = none
 
 live floor_size = Spot(F64(game.sea.chart.width), F64(game.sea.chart.height))
 live lens = Camera { frame: @frame, floor: @floor_size, zoom: @framing }
-live aim = @cursor.map(pixel => @lens.place_under(pixel))
+live aim = if game.is_over { none } else { @cursor.map(pixel => @lens.place_under(pixel)) }
 live preview = @aim.map(place => advice.preview(game.sea, game.held, place))
+
+task frame_each_chart {
+  restart on game.voyage.chapter
+
+  @framing = Zoom()
+}
 
 fn follow(motion: Motion) { @framing = @lens.zoom_after(motion) }
 
@@ -97,7 +104,10 @@ pub view Stage() {
       on.wheel.prevent={follow(gestures.wheel(event, always_zooms: true))}
     ></canvas>
     <div class="guidance">
-      if game.voyage.moves.is_empty() { <p class="story">{story(game.voyage.chapter)}</p> }
+      <Ending/>
+      if game.voyage.moves.is_empty() and not game.is_over {
+        <p class="story">{story(game.voyage.chapter)}</p>
+      }
       if not game.is_over {
         <p class="next-step" role="status">{advice.next_step(game.forecast)}</p>
       }

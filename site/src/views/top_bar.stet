@@ -1,17 +1,52 @@
 // The title, and the controls for time.
 import icons { Icon }
+import widgets/dialog
 import ../game
+import ./crossings { Crossings }
+
+action ask_to_start_over() {
+  skip if running
+
+  game.pause()
+  detail = "Every piece goes back in the cargo. You keep your stars."
+  if await dialog.confirm(
+    "Start this crossing over?",
+    detail: detail,
+    accept: "Clear the floor",
+    is_destructive: true,
+  ) {
+    game.start_over()
+  }
+}
 
 pub view TopBar() {
+  var is_choosing = false
+
   <header class="top-bar">
     <h1>"Stepping Stones of Bone"</h1>
+    <button
+      class="ghost"
+      id="crossing"
+      data-tip="Choose a crossing"
+      on.click={
+        game.pause()
+        @is_choosing = true
+      }
+    >
+      {game.voyage.chapter.title}<Icon name={icons.chevron_down}/>
+    </button>
+    <p class="tally">
+      "{game.sea.laid.size.with_noun("piece", "pieces")} · par {game.voyage.chapter.par}"
+    </p>
     <TimeControls/>
   </header>
+  if @is_choosing { <Crossings on.close={@is_choosing = false}/> }
 }
 
 view TimeControls() {
   <div class="controls" role="group" aria-label="Time">
     <p class="month">"Month {game.sea.month()}"</p>
+    <Tool label="Start over" on.click={ask_to_start_over()}><Icon name={icons.rotate_ccw}/></Tool>
     <Tool
       label="Undo"
       tip="Go back to just before your last piece"

@@ -1,0 +1,38 @@
+import test_tabs { css }
+import ./helpers
+
+with test_tabs
+
+test "each crossing is taken up where it was left, even after a reload" {
+  set_time_limit(120s)
+  tab = helpers.open_game()
+  helpers.lay(tab, ["rib"], 450, 300)
+  helpers.step(tab, 2)
+  tab.click(css("#crossing"))
+  tab.click(css("#cross-abyss"))
+  tab.reload()
+  expect tab.texts(css("#crossing")) == ["The Abyss"]
+  tab.click(css("#crossing"))
+  tab.click(css("#cross-first_fall"))
+  expect helpers.month(tab) == "Month 2" and tab.texts(css(".tally")) == ["1 piece · par 6"]
+}
+
+test "starting over asks first" {
+  set_time_limit(120s)
+  tab = helpers.open_game()
+  helpers.lay(tab, ["rib"], 450, 300)
+  tab.click("Start over")
+  tab.press("escape")
+  expect tab.texts(css(".tally")) == ["1 piece · par 6"]
+  tab.click("Start over")
+  tab.click("Clear the floor")
+  expect tab.texts(css(".tally")) == ["0 pieces · par 6"]
+}
+
+test "a damaged save gives a fresh game" {
+  set_time_limit(120s)
+  tab = helpers.open_game()
+  tab.store(:local, "progress", `{"current": "atlantis", "records": 7}`)
+  tab.reload()
+  expect tab.texts(css("#crossing")) == ["First Fall"] and helpers.month(tab) == "Month 0"
+}

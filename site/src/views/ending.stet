@@ -1,0 +1,38 @@
+// The card that ends a crossing. It isn't modal, so the player can still look over what they built.
+import ../game
+import ./crossings { Stars }
+
+pub view Ending() {
+  match game.sea.outcome() {
+    :under_way => return
+    :won => <Victory/>
+    :lost(species) => <section class="ending" role="alert">
+      <h2>"The {species.name} have died out"</h2>
+      <p>"Their larvae found no new home in time."</p>
+      <div class="row">
+        <button class="primary" on.click={game.rewind()}>
+          "Go back {game.months_to_rewind} months"
+        </button>
+        <button on.click={game.start_over()}>"Try again"</button>
+      </div>
+    </section>
+  }
+}
+
+view Victory() {
+  (sea, chapter) = (game.sea, game.voyage.chapter)
+
+  <section class="ending" role="alert">
+    <h2>"Everyone is across" <Stars count={chapter.stars(sea.laid.size)}/></h2>
+    <p>
+      "{sea.family.colonies.size} colonies ate {sea.larder.eaten} portions in {sea.month()} months. "
+      "You used {sea.laid.size} pieces, and par is {chapter.par}."
+    </p>
+    <div class="row">
+      if chapter.next() is some(next) {
+        <button class="primary" on.click={game.open(next)}>"On to {next.title}"</button>
+      }
+      <button on.click={game.start_over()}>"Play again"</button>
+    </div>
+  </section>
+}

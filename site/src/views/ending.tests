@@ -1,0 +1,42 @@
+import test_tabs { css, wait }
+import ../helpers { build_chain, cargo, lay, month, open_game, play_to_the_end }
+
+with test_tabs
+
+// Each species lives in four places. The whale's 100 portions and the first town's 64 are all
+// eaten. In the second, the bone lasts to month 34, and crabs and clams finish the wood by 39.
+test "a win is scored, and its stars are kept after the crossing is started again" {
+  set_time_limit(120s)
+  tab = open_game()
+  build_chain(tab)
+  play_to_the_end(tab)
+  expect tab.texts(css(".ending p"))
+    == ["12 colonies ate 228 portions in 43 months. You used 6 pieces, and par is 6."]
+  expect tab.name_of(css(".ending .stars")) == "3 of 3 stars"
+  expect tab.texts(css(".outlook p")) == List.filled(3, "Safe in the canyon")
+
+  tab.click("On to The Brine Lake")
+  expect month(tab) == "Month 0" and tab.texts(css(".tally")) == ["0 pieces · par 10"]
+  tab.click(css("#crossing"))
+  tab.click(css("#cross-first_fall"))
+  tab.click("Play again")
+  tab.reload()
+  tab.click(css("#crossing"))
+  expect tab.count(css("#cross-first_fall .earned")) == 3 and tab.count(css(".earned")) == 3
+}
+
+test "a loss stops time and takes no more pieces, and going back lets the player mend it" {
+  set_time_limit(120s)
+  tab = open_game()
+  play_to_the_end(tab)
+  expect tab.is_visible("The worms have died out") and month(tab) == "Month 28"
+  expect tab.is_disabled("Play") and tab.is_disabled("Next month")
+  lay(tab, ["rib"], 450, 400)
+  expect cargo(tab) == "Rib ×4, Skull ×2, Log ×3, Rock ×2"
+
+  tab.click("Go back 6 months")
+  build_chain(tab)
+  tab.click("Play")
+  wait(12s)
+  expect tab.has_text(css(".ending"), "Everyone is across")
+}
