@@ -12,6 +12,16 @@
   --canyon: #5af5be;
 }
 
+/* The look's grays become the blues of deep water. */
+:root, .dark {
+  --background: var(--panel);
+  --popover: var(--raised);
+  --muted: var(--raised);
+  --secondary: var(--edge);
+  --accent: var(--edge);
+  --border: var(--edge);
+}
+
 /* paint/creatures.stet has the same colors, for the canvas. */
 .species-worms { --species: rgb(255 110 155) }
 .species-crabs { --species: rgb(100 210 255) }
@@ -38,7 +48,7 @@ body { background: var(--abyss) }
 
 .toasts { --toasts-inset: auto 1rem 11rem auto }
 
-h1, h2 { color: var(--ivory); font-weight: 500; letter-spacing: 0.01em }
+h1, h2 { font-family: var(--font-heading); color: var(--ivory); font-weight: 500; letter-spacing: 0.01em }
 
 dialog { background: var(--panel); border: 1px solid var(--edge) }
 dialog.roomy { width: min(56rem, 100vw - 1.5rem); max-width: none }

@@ -30,6 +30,11 @@ pub var phase = 0.0
 // The kind of piece that the next click drops.
 pub var held = Kind.skull
 
+// The number of the colony whose ancestry is lit up.
+pub var traced: Size? = none
+
+pub fn trace_ancestry(colony: Size?) { @traced = colony }
+
 pub fn hold(kind: Kind) { @held = kind }
 
 pub fn drop_piece(place: Point) {
@@ -50,6 +55,7 @@ fn save() {
 // Any jump in time leaves the sea paused, so that the player can take stock.
 fn jump_to(take other: Voyage) {
   @voyage = other
+  @traced = none
   @phase = 0.0
   @is_playing = false
   save()

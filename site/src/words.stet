@@ -1,4 +1,5 @@
 // What the page says about the sea.
+import ./rules/family { Colony, Family }
 import ./rules/larder { Kind, Material }
 import ./rules/sea { Refusal, Sea, canyon, whalefall }
 
@@ -40,4 +41,26 @@ pub fn explain(refusal: Refusal, kind: Kind) -> Text {
     :at_canyon => "The canyon needs no furnishing."
     :town_full => "That town has no room for more."
   }
+}
+
+pub fn colony_name(colony: Colony) -> Text {
+  home = if colony.town == canyon { "Canyon" } else { town_name(colony.town) }
+  "{home} {colony.species.name}"
+}
+
+pub fn lifetime(colony: Colony, now: Int) -> Text {
+  if colony.is_alive_in(now) { "{colony.born}–now" } else { "{colony.born}–{colony.last_alive}" }
+}
+
+pub fn biography(family: Family, number: Size) -> Text {
+  colony = family.colonies[number]
+  start = if colony.origin is some(brood) {
+    birthplace = town_name(family.colonies[brood.parent].town)
+    "Its larvae left {birthplace} in month {brood.set_out}, and settled in month {colony.born}."
+  } else {
+    "This founder was already on the whale when the story began."
+  }
+
+  if colony.is_alive_in(family.month) { return start }
+  "{start} It had its last meal in month {colony.last_alive}."
 }

@@ -2,7 +2,7 @@
 import browser
 import math { pi, tau }
 import ../rules/brood { Brood }
-import ../rules/family { Colony }
+import ../rules/family { Colony, Family }
 import ./brush { Pen, Spot, disc, glow, line, mix, noise, white }
 import ./creatures { species_tint }
 
@@ -20,6 +20,16 @@ pub fn paint_thread(pen: Pen, child: Colony, width: F64, opacity: F64) {
   Route { from, bend, to } = route(child.origin else return, child)
   path = "M{from.x} {from.y}Q{bend.x} {bend.y} {to.x} {to.y}"
   line(pen, path, width, species_tint(child.species).css(opacity))
+}
+
+pub fn paint_ancestry(pen: Pen, family: Family, number: Size) {
+  for ancestor in family.ancestry(number) {
+    colony = family.colonies[ancestor]
+    paint_thread(pen, colony, 16, 0.18)
+    paint_thread(pen, colony, 4.5, 1)
+    glow(pen, Spot.of(colony.at), 34, species_tint(colony.species), 0.9)
+    disc(pen, Spot.of(colony.at), 5, white.css())
+  }
 }
 
 const larvae_in_brood = 22

@@ -104,7 +104,7 @@ fn crab_walk(den: Spot, time: F64) -> List<Spot> {
 
 // This marks the very point that larvae have to reach.
 fn paint_beacon(pen: Pen, at: Spot, time: F64) {
-  glow(pen, at, 46.0 + time.sin() * 6.0, canyon_light, 0.7)
+  glow(pen, at, 46.0 + time.sin() * 6.0, canyon_light, 0.5)
   disc(pen, at, 3, white.css())
   for mote in 0..14 {
     rise = (time * 0.12 + noise(mote, 1)).floor_mod(1.0)

@@ -1,5 +1,6 @@
 // The card that ends a crossing. It isn't modal, so the player can still look over what they built.
 import ../game
+import ./almanac
 import ./crossings { Stars }
 
 pub view Ending() {
@@ -32,6 +33,7 @@ view Victory() {
       if chapter.next() is some(next) {
         <button class="primary" on.click={game.open(next)}>"On to {next.title}"</button>
       }
+      if not almanac.is_open { <button on.click={almanac.toggle()}>"See the family tree"</button> }
       <button on.click={game.start_over()}>"Play again"</button>
     </div>
   </section>

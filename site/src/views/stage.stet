@@ -10,6 +10,7 @@ import ../paint/camera { Camera, max_zoom }
 import ../paint/floor { paint_floor }
 import ../paint/plans { paint_coming_journeys }
 import ../rules/chapters { story }
+import ../paint/routes { paint_ancestry }
 import ../paint/scene { Frame, paint_ghost, paint_scene }
 import ./ending { Ending }
 
@@ -79,6 +80,7 @@ fn animate(canvas: HTMLCanvasElement) {
     paint_coming_journeys(pen, @preview?.forecast else game.forecast, game.sea.month(), time)
     now = F64(game.sea.month()) + game.phase
     paint_scene(pen, game.sea, game.forecast, Frame { time, now, lift, pixel: 1.0 / @lens.scale() })
+    if game.traced is some(colony) { paint_ancestry(pen, game.sea.family, colony) }
     if @aim is some(aim) { paint_ghost(pen, game.sea, game.held, aim) }
   }
 }

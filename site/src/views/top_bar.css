@@ -16,3 +16,4 @@ h1 { margin: 0; font-size: 1.4rem; white-space: nowrap }
 .month { min-width: 5.2rem; margin: 0; color: var(--ivory); font-variant-numeric: tabular-nums }
 .play { min-width: 5.8rem }
 .tally { margin: 0; font-size: 0.85rem; color: var(--muted-foreground) }
+.extras { display: flex; gap: 0.25rem }

@@ -2,6 +2,7 @@
 import icons { Icon }
 import widgets/dialog
 import ../game
+import ./almanac
 import ./crossings { Crossings }
 
 action ask_to_start_over() {
@@ -39,6 +40,9 @@ pub view TopBar() {
       "{game.sea.laid.size.with_noun("piece", "pieces")} · par {game.voyage.chapter.par}"
     </p>
     <TimeControls/>
+    <div class="extras">
+      <Tool label="Family tree" aria-pressed={almanac.is_open} on.click={almanac.toggle()}><Icon name={icons.network}/></Tool>
+    </div>
   </header>
   if @is_choosing { <Crossings on.close={@is_choosing = false}/> }
 }
