@@ -12,6 +12,7 @@ test "each crossing is taken up where it was left, even after a reload" {
   tab.click(css("#cross-abyss"))
   tab.reload()
   expect tab.texts(css("#crossing")) == ["The Abyss"]
+  expect tab.is_visible("Current runs southeast, and turns in 12 months")
   tab.click(css("#crossing"))
   tab.click(css("#cross-first_fall"))
   expect helpers.month(tab) == "Month 2" and tab.texts(css(".tally")) == ["1 piece · par 6"]

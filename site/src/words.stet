@@ -1,4 +1,6 @@
 // What the page says about the sea.
+import math { tau }
+import ./rules/chart { Chart, months_per_current }
 import ./rules/family { Colony, Family }
 import ./rules/larder { Kind, Material }
 import ./rules/sea { Refusal, Sea, canyon, whalefall }
@@ -63,4 +65,18 @@ pub fn biography(family: Family, number: Size) -> Text {
 
   if colony.is_alive_in(family.month) { return start }
   "{start} It had its last meal in month {colony.last_alive}."
+}
+
+const compass = [
+  "east", "southeast", "south", "southwest", "west", "northwest", "north", "northeast",
+]
+
+pub fn current(chart: Chart, month: Size) -> Text {
+  flow = chart.current_in(month)
+  if flow.x == 0 and flow.y == 0 { return "Still water" }
+  eighths = (F64(flow.y).atan2(F64(flow.x)) / tau * 8.0).round().to_int_clamped()
+  heading = "Current runs {compass[eighths.floor_mod(8)]}"
+  if chart.currents.size == 1 { return heading }
+  wait = months_per_current - month % months_per_current
+  "{heading}, and turns in {wait.with_noun("month", "months")}"
 }

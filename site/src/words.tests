@@ -10,3 +10,8 @@ test "a town's sign counts its bone and its wood apart" {
   sea.advance()
   expect provisions(sea, whalefall) == "76 bone · 19 wood"
 }
+
+expect current(Chapter.first_fall.chart(), 3) == "Still water"
+expect current(Chapter.timber_ship.chart(), 3) == "Current runs northwest"
+expect current(Chapter.turning_tide.chart(), 11) == "Current runs north, and turns in 1 month"
+expect current(Chapter.turning_tide.chart(), 12) == "Current runs south, and turns in 12 months"

@@ -30,7 +30,7 @@ pub table story(chapter: Chapter) -> Str {
   :first_fall   => "A whale has come to rest, and it won't last. Build towns between it and the canyon."
   :brine_lake   => "Nothing can lie in the brine, and it's too wide to drift across. Follow the shore."
   :timber_ship  => "The current is against you, but an old wreck has wood to spare."
-  :turning_tide => "The current turns every year. Keep the islands fed until it runs your way."
+  :turning_tide => "Only the islands are firm ground, and the current between them turns every year."
   :abyss        => "The longest crossing, with few skulls. Hold back the quick, so that all travel together."
   :open_water   => "A wide plain and a full hold. Build whatever you like."
 }

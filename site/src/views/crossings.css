@@ -13,7 +13,7 @@
 
 .crossings button:hover, .crossings button[aria-current="true"] { border-color: var(--ivory) }
 
-.thumbnail { width: 100%; height: auto; aspect-ratio: 2.1; background: var(--abyss); border-radius: 0.35rem }
+canvas { width: 100%; height: auto; border-radius: 0.35rem }
 .title { display: flex; align-items: center; justify-content: space-between }
 strong { font: 500 1.1rem var(--font-heading); color: var(--ivory) }
 small { color: var(--muted-foreground) }

@@ -1,9 +1,12 @@
 // The dialog in which to choose a crossing.
+import browser
 import icons { Icon }
 import widgets/dialog
 import ../game
-import ../paint/brush { Spot, outline }
+import ../paint/floor { paint_floor }
+import ../paint/towns { paint_town }
 import ../rules/chapters { Chapter, max_stars, story }
+import ../rules/sea { Sea }
 
 pub view Crossings(on.close) {
   <dialog.Dialog class="roomy" aria-label="Crossings" on.close={on.close()}>
@@ -24,7 +27,12 @@ pub view Crossings(on.close) {
             on.close()
           }
         >
-          <Thumbnail chapter={chapter}/>
+          <canvas
+            width="500"
+            height="235"
+            aria-hidden="true"
+            on.mount={paint_thumbnail(element, chapter)}
+          ></canvas>
           <span class="title">
             <strong>{chapter.title}</strong><Stars count={game.progress.stars(chapter)}/>
           </span>
@@ -35,19 +43,13 @@ pub view Crossings(on.close) {
   </dialog.Dialog>
 }
 
-view Thumbnail(chapter: Chapter) {
-  chart = chapter.chart()
-  shores = chart.shores.map(shore => outline(shore.map(Spot.of))).join("")
-
-  <svg class="thumbnail" viewBox="0 0 {chart.width} {chart.height}" aria-hidden="true">
-    <path d={shores} fill="#1c1544" fill-rule="evenodd" stroke="#7d6ac0" stroke-width="6"/>
-    <path
-      d="M{chart.canyon.x - 50} {chart.canyon.y}l110 -190v-900h300v2180h-300v-900Z"
-      fill="#14584e"
-    />
-    for i, (_, at) in chart.wreckage key i { <circle cx={at.x} cy={at.y} r="16" fill="#6f8aa3"/> }
-    <ellipse cx={chart.whale.x} cy={chart.whale.y} rx="70" ry="26" fill="#efe6cf"/>
-  </svg>
+fn paint_thumbnail(canvas: HTMLCanvasElement, chapter: Chapter) {
+  pen = canvas.get_context("2d") else return
+  sea = Sea(chapter.chart())
+  scale = F64(canvas.width) / F64(sea.chart.width)
+  pen.scale(scale, scale)
+  paint_floor(pen, sea.chart)
+  for town in 0..sea.towns.size { paint_town(pen, sea, town, 0) }
 }
 
 pub view Stars(count: Int) {

@@ -33,7 +33,9 @@ view Victory() {
       if chapter.next() is some(next) {
         <button class="primary" on.click={game.open(next)}>"On to {next.title}"</button>
       }
-      if not almanac.is_open { <button on.click={almanac.toggle()}>"See the family tree"</button> }
+      if not almanac.is_open {
+        <button on.click={almanac.toggle()}>"See the family tree"</button>
+      }
       <button on.click={game.start_over()}>"Play again"</button>
     </div>
   </section>

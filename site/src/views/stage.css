@@ -36,3 +36,11 @@ p { margin: 0 }
 }
 
 .caption strong { font-weight: 500; color: var(--ivory) }
+
+.current {
+  position: absolute;
+  inset: auto 8rem 0.6rem 1rem;
+  font-size: 0.8rem;
+  color: #a5bed0;
+  pointer-events: none;
+}

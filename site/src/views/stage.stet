@@ -12,6 +12,7 @@ import ../paint/plans { paint_coming_journeys }
 import ../rules/chapters { story }
 import ../paint/routes { paint_ancestry }
 import ../paint/scene { Frame, paint_ghost, paint_scene }
+import ../words
 import ./ending { Ending }
 
 var frame = Spot(1280, 600)
@@ -114,6 +115,7 @@ pub view Stage() {
         <p class="next-step" role="status">{advice.next_step(game.forecast)}</p>
       }
     </div>
+    <p class="current">{words.current(game.sea.chart, game.sea.month())}</p>
     <Caption/>
     <buttons.Buttons
       can_zoom_in={@framing.scale < max_zoom}

@@ -41,7 +41,9 @@ pub view TopBar() {
     </p>
     <TimeControls/>
     <div class="extras">
-      <Tool label="Family tree" aria-pressed={almanac.is_open} on.click={almanac.toggle()}><Icon name={icons.network}/></Tool>
+      <Tool label="Family tree" aria-pressed={almanac.is_open} on.click={almanac.toggle()}>
+        <Icon name={icons.network}/>
+      </Tool>
     </div>
   </header>
   if @is_choosing { <Crossings on.close={@is_choosing = false}/> }

@@ -1,6 +1,6 @@
 // Who lives in each town, and what's left to eat. It says in words what the canvas shows.
-import extra/data_table { column }
 import fields
+import extra/data_table { column }
 import ../game
 import ../rules/sea { Sea }
 import ../words
@@ -19,7 +19,8 @@ fn describe(sea: Sea, town: Size) -> TownRow {
 }
 
 pub view TownTable() {
-  live rows = List.filled_by(game.sea.towns.size, town => town)
+  live rows = List
+    .filled_by(game.sea.towns.size, town => town)
     .sorted_by(town => game.sea.towns[town].x)
     .map(town => describe(game.sea, town))
   live columns = [
