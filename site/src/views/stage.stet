@@ -52,6 +52,29 @@ fn lift_pointer(event: PointerEvent) {
   @cursor = none
 }
 
+fn press_key(event: KeyEvent) {
+  if event.ctrl or event.alt or event.meta { return }
+  stride = if event.shift { 4.0 } else { 30.0 }
+  match event.key {
+    "ArrowLeft" => nudge_cursor(-stride, 0)
+    "ArrowRight" => nudge_cursor(stride, 0)
+    "ArrowUp" => nudge_cursor(0, -stride)
+    "ArrowDown" => nudge_cursor(0, stride)
+    "Enter" if not event.repeat => game.drop_piece(@aim else return)
+    else => return
+  }
+
+  event.prevent_default()
+}
+
+// At the edge of the frame, the seafloor moves instead.
+fn nudge_cursor(x: F64, y: F64) {
+  wanted = (@cursor else Spot(@frame.x / 2.0, @frame.y / 2.0)).plus(x, y)
+  kept = Spot(wanted.x.clamp(0, @frame.x), wanted.y.clamp(0, @frame.y))
+  follow(Motion { x: kept.x, y: kept.y, dx: kept.x - wanted.x, dy: kept.y - wanted.y })
+  @cursor = kept
+}
+
 // The floor has thousands of strokes, so it's only painted when the chart or the view changes.
 fn keep_floor_painted(canvas: HTMLCanvasElement) {
   pen = canvas.get_context("2d") else return
@@ -96,8 +119,11 @@ pub view Stage() {
     <canvas id="floor" aria-hidden="true" on.mount={await keep_floor_painted(element)}></canvas>
     <canvas
       id="sea"
-      role="img"
-      aria-label="The seafloor"
+      role="application"
+      tabindex="0"
+      aria-label="The seafloor. The arrow keys aim, and Enter drops a piece."
+      on.keydown={press_key(event)}
+      on.blur={@cursor = none}
       on.mount={await animate(element)}
       on.pointerdown={if event.button == 0 { @pointers.press(event) }}
       on.pointermove={move_pointer(event)}

@@ -4,6 +4,17 @@ import widgets/dialog
 import ../game
 import ./almanac
 import ./crossings { Crossings }
+import ./field_guide { FieldGuide }
+
+type Sheet = crossings | field_guide
+
+var sheet: Sheet? = none
+
+// Nobody should starve behind a dialog.
+fn show(chosen: Sheet) {
+  game.pause()
+  @sheet = chosen
+}
 
 action ask_to_start_over() {
   skip if running
@@ -21,19 +32,9 @@ action ask_to_start_over() {
 }
 
 pub view TopBar() {
-  var is_choosing = false
-
   <header class="top-bar">
     <h1>"Stepping Stones of Bone"</h1>
-    <button
-      class="ghost"
-      id="crossing"
-      data-tip="Choose a crossing"
-      on.click={
-        game.pause()
-        @is_choosing = true
-      }
-    >
+    <button class="ghost" id="crossing" data-tip="Choose a crossing" on.click={show(:crossings)}>
       {game.voyage.chapter.title}<Icon name={icons.chevron_down}/>
     </button>
     <p class="tally">
@@ -44,9 +45,13 @@ pub view TopBar() {
       <Tool label="Family tree" aria-pressed={almanac.is_open} on.click={almanac.toggle()}>
         <Icon name={icons.network}/>
       </Tool>
+      <Tool label="How to play" on.click={show(:field_guide)}>
+        <Icon name={icons.circle_question_mark}/>
+      </Tool>
     </div>
   </header>
-  if @is_choosing { <Crossings on.close={@is_choosing = false}/> }
+  if @sheet is some(:crossings) { <Crossings on.close={@sheet = none}/> }
+  if @sheet is some(:field_guide) { <FieldGuide on.close={@sheet = none}/> }
 }
 
 view TimeControls() {

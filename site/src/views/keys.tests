@@ -1,0 +1,38 @@
+import test_tabs { css, wait }
+import ../helpers { cargo, month, open_game }
+
+with test_tabs
+
+test "a piece can be chosen, aimed, dropped and undone without a pointer" {
+  set_time_limit(120s)
+  tab = open_game()
+  tab.press("3")
+  tab.press("left")
+  expect tab.is_visible("No larvae will settle here yet")
+  for _ in 0..3 { tab.press("left") }
+  expect tab.is_visible("Will be settled by clams")
+  tab.key_down("enter")
+  tab.key_repeat("enter")
+  tab.key_up("enter")
+  tab.press("n")
+  expect cargo(tab) == "Rib ×4, Skull ×2, Log ×2, Rock ×2" and month(tab) == "Month 1"
+  tab.press("ctrl+z")
+  expect cargo(tab) == "Rib ×4, Skull ×2, Log ×3, Rock ×2" and month(tab) == "Month 0"
+}
+
+test "the field guide stops time, and gives each species' figures" {
+  set_time_limit(120s)
+  tab = open_game()
+  tab.press("p")
+  wait(1s)
+  tab.click("How to play")
+  tab.press("n")
+  wait(3s)
+  expect tab.texts(css("tbody tr")) == [
+    "Worms 2 a month 5 months 55 m a month 320 m 6 months",
+    "Crabs 2 a month 6 months 45 m a month 350 m 8 months",
+    "Clams 1 a month 7 months 40 m a month 270 m 7 months",
+  ]
+  tab.press("escape")
+  expect month(tab) == "Month 1"
+}
