@@ -38,7 +38,7 @@ body { background: var(--abyss) }
 .dock {
   grid-area: dock;
   display: grid;
-  grid-template-columns: minmax(0, 28rem) minmax(0, 50rem);
+  grid-template-columns: minmax(0, min(28rem, 42%)) minmax(0, 50rem);
   justify-content: center;
   gap: 0.5rem 1.5rem;
   padding: 0.6rem 1rem;
@@ -54,3 +54,8 @@ dialog { background: var(--panel); border: 1px solid var(--edge) }
 dialog.roomy { width: min(56rem, 100vw - 1.5rem); max-width: none }
 dialog.roomy > header { display: flex; align-items: center; justify-content: space-between }
 dialog.roomy h2 { font-size: 1.5rem }
+
+@media (max-width: 44rem) {
+  .dock { grid-template-columns: minmax(0, 1fr); gap: 0.2rem; padding: 0.5rem }
+  .toasts { --toasts-inset: auto 1rem 15rem auto }
+}

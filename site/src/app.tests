@@ -55,3 +55,31 @@ test "a drag, a right click and an interrupted touch drop nothing, but a tap doe
   tab.tap(sea_canvas)
   expect cargo(tab) == "Rib ×4, Skull ×1, Log ×3, Rock ×2"
 }
+
+// A phone shows 640 meters, from the western edge, so the tap is 100 meters east of the whale.
+test "on a phone everything fits, and the view starts at the whale" {
+  set_time_limit(120s)
+  tab = open_game()
+  tab.resize(360, 720)
+  wait(500ms)
+  expect not tab.overflows_horizontally(css("html"))
+  tab.finger_down(sea_canvas, 152, tab.bounding_box(sea_canvas).height / 2.0 + 22.0)
+  tab.finger_up()
+  tab.click("Family tree")
+  tab.click("Towns")
+  expect tab.texts(css("tbody tr"))[0] == "Whalefall worms, crabs, clams 124 20"
+}
+
+test "with reduced motion, a piece is at rest at once" {
+  set_time_limit(120s)
+  tab = open_game()
+  tab.set_reduced_motion(true)
+  lay(tab, ["log"], 700, 150)
+  wait(250ms)
+  expect color(tab, 711, 134).a == 255
+}
+
+test "clicking about at random breaks nothing" {
+  set_time_limit(120s)
+  open_game().run_random_steps(40)
+}

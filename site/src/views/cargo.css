@@ -23,3 +23,8 @@ small { font-size: 0.75rem; color: var(--muted-foreground) }
 
 .spent canvas { opacity: 0.25 }
 .spent span { color: var(--muted-foreground) }
+
+@media (max-width: 44rem), (max-height: 32rem) {
+  canvas { width: 2.8rem }
+  strong { font-size: 0.85rem }
+}

@@ -32,3 +32,10 @@ p { margin: 0; font-size: 0.85rem; font-variant-numeric: tabular-nums }
 @media (max-width: 68rem) {
   canvas { display: none }
 }
+
+@media (max-width: 44rem), (max-height: 32rem) {
+  li { align-content: start; padding: 0.2rem }
+  strong { font-size: 1rem }
+  small { display: none }
+  p { font-size: 0.75rem }
+}

@@ -44,3 +44,8 @@ p { margin: 0 }
   color: #a5bed0;
   pointer-events: none;
 }
+
+@media (max-width: 44rem), (max-height: 32rem) {
+  .story { font-size: 1rem }
+  .next-step { font-size: 0.8rem }
+}

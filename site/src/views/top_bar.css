@@ -17,3 +17,25 @@ h1 { margin: 0; font-size: 1.4rem; white-space: nowrap }
 .play { min-width: 5.8rem }
 .tally { margin: 0; font-size: 0.85rem; color: var(--muted-foreground) }
 .extras { display: flex; gap: 0.25rem }
+
+@media (max-width: 64rem) {
+  .top-bar { gap: 0.2rem 0.3rem; padding: 0.3rem 0.6rem }
+  h1 { font-size: 1.05rem }
+  .controls, .extras { gap: 0 }
+}
+
+/* Without the title, a phone on its side needs only one row. */
+@media (44rem < width <= 64rem) and (max-height: 32rem) {
+  h1 { display: none }
+}
+
+/* A phone has the title and the extras, then the crossing, and then the clock. */
+@media (max-width: 44rem) {
+  .top-bar { display: grid; grid-template-columns: 1fr auto; gap: 0 }
+  .extras { grid-area: 1 / 2; justify-self: end }
+  #crossing { justify-self: start; min-height: 1.8rem; height: auto; padding: 0 }
+  .tally { text-align: end }
+  .controls { grid-column: span 2; margin: 0 }
+  .month { flex: 1; min-width: 0; font-size: 0.8rem; line-height: 1.1 }
+  .play { min-width: 5rem; padding-inline: 0.4rem }
+}

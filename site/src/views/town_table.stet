@@ -24,10 +24,10 @@ pub view TownTable() {
     .sorted_by(town => game.sea.towns[town].x)
     .map(town => describe(game.sea, town))
   live columns = [
-    column("name", "Town", width: 112),
-    column("residents", "Residents", width: 124),
-    column("bone", "Bone", width: 64, numeric: true),
-    column("wood", "Wood", width: 64, numeric: true),
+    column("name", "Town", sortable: false, width: 112),
+    column("residents", "Residents", sortable: false, width: 124),
+    column("bone", "Bone", sortable: false, width: 64, numeric: true),
+    column("wood", "Wood", sortable: false, width: 64, numeric: true),
   ]
   live table = data_table.table(@rows, row => row.name, @columns, is_paged: false)
 
