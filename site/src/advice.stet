@@ -59,7 +59,7 @@ pub fn preview(sea: Sea, kind: Kind, place: Point) -> Preview {
   }
 
   forecast = Forecast(trial)
-  settlers = forecast.settlers(town, sea.month())
+  settlers = forecast.settlers(town)
   residents = sea.family.residents(town)
   detail = if not settlers.is_empty() {
     "Will be settled by {listed(settlers)}"

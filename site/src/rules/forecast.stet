@@ -6,7 +6,7 @@ import ./point { Point }
 import ./sea { Sea, canyon }
 import ./species { Species }
 
-pub data Forecast { end: Sea, broods: List<Brood> }
+pub data Forecast { made_in: Size, end: Sea, broods: List<Brood> }
 
 // The food is finite, so sooner or later each species has either arrived or died out.
 pub fn Forecast.new(now: Sea) -> Forecast {
@@ -17,7 +17,7 @@ pub fn Forecast.new(now: Sea) -> Forecast {
     broods.append(end.family.adrift.filter(brood => brood.set_out == end.month()))
   }
 
-  Forecast { end, broods }
+  Forecast { made_in: now.month(), end, broods }
 }
 
 pub type Fate = arrives(month: Int) | dies_out(month: Int)
@@ -56,15 +56,18 @@ pub fn Forecast.reaches(self, species: Species, from: Point) -> List<Brood> {
   Map.of(own, brood => ((brood.current, brood.neighbors), brood)).values()
 }
 
-// The species that will start a colony in this town after the given month.
-pub fn Forecast.settlers(self, town: Int, after: Int) -> List<Species> {
-  Species.all.filter(species => @colonies(species).any(it => it.town == town and it.born > after))
+// The species that are going to start a colony in this town.
+pub fn Forecast.settlers(self, town: Int) -> List<Species> {
+  Species.all.filter(
+    species => @colonies(species).any(it => it.town == town and it.born > @made_in)
+  )
 }
 
 // The town where the species' chain breaks because its last colony starves before it can spawn.
 pub fn Forecast.hungry_town(self, species: Species) -> Size? {
-  foremost = try @colonies(species)
-    .min_by(it => (it.at.squared_distance(@end.chart.canyon), it.born - it.last_alive))
+  remaining = @colonies(species).filter(colony => colony.last_alive >= @made_in)
+  foremost =
+    try remaining.min_by(it => (it.at.squared_distance(@end.chart.canyon), it.born - it.last_alive))
   is_too_brief = foremost.last_alive - foremost.born < species.maturity
   if foremost.town != canyon and is_too_brief { foremost.town } else { none }
 }

@@ -27,7 +27,7 @@ test "a log halfway moves only the clams on, and not far enough" {
   forecast = Forecast(sea)
   expect forecast.fate(:clams) == :dies_out(41)
   expect forecast.frontier(:clams) == halfway and forecast.frontier(:worms) == plain.whale
-  expect forecast.settlers(town, 0) == [:clams]
+  expect forecast.settlers(town) == [:clams]
 }
 
 // The worms land in month 11 and the crabs in 13, and the rib is gone by 16. Crabs need until 19.
@@ -38,6 +38,10 @@ test "crabs that share one rib with worms starve before they spawn" {
   forecast = Forecast(sea)
   expect forecast.hungry_town(:crabs) == town
   expect forecast.hungry_town(:worms) is none and forecast.fate(:worms) == :arrives(22)
+
+  // Once the last crabs there have starved, it's too late for more food to help.
+  for _ in 0..18 { sea.advance() }
+  expect Forecast(sea).hungry_town(:crabs) is none
 }
 
 test "what's forecast comes true, in the very month" (

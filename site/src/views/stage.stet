@@ -54,7 +54,7 @@ fn paint_frame(pen: Pen, time: F64, lift: F64) {
   now = F64(game.sea.month()) + game.phase
   frame = Frame { time, now, lift, pixel: 1.0 / viewport.lens.scale() }
   viewport.lens.prepare(pen)
-  paint_coming_journeys(pen, @preview?.forecast else game.forecast, game.sea.month(), time)
+  paint_coming_journeys(pen, @preview?.forecast else game.forecast, time)
   paint_scene(pen, game.sea, game.forecast, frame)
   if game.traced is some(colony) { paint_ancestry(pen, game.sea.family, colony) }
   if viewport.aim is some(aim) { paint_ghost(pen, game.sea, game.held, aim) }
