@@ -7,6 +7,7 @@ import ./rules/larder { Kind }
 import ./rules/point { Point }
 import ./rules/progress { Progress }
 import ./rules/voyage { Voyage }
+import ./sound
 import ./words
 
 const seconds_per_month = 0.75
@@ -44,6 +45,7 @@ pub fn drop_piece(place: Point) {
     return
   }
 
+  sound.thud()
   save()
 }
 
@@ -78,7 +80,12 @@ pub fn step() {
 }
 
 fn pass_month() {
+  first_newcomer = @sea.family.colonies.size
   @voyage.advance_to(@sea.month() + 1)
+  for number in first_newcomer..@sea.family.colonies.size {
+    sound.chime(@sea.family.colonies[number].species, @sea.family.ancestry(number).size)
+  }
+
   save()
   if @is_over {
     @is_playing = false

@@ -2,6 +2,7 @@
 import icons { Icon }
 import widgets/dialog
 import ../game
+import ../sound
 import ./almanac
 import ./crossings { Crossings }
 import ./field_guide { FieldGuide }
@@ -44,6 +45,9 @@ pub view TopBar() {
     <div class="extras">
       <Tool label="Family tree" aria-pressed={almanac.is_open} on.click={almanac.toggle()}>
         <Icon name={icons.network}/>
+      </Tool>
+      <Tool label="Sound" aria-pressed={sound.is_on} on.click={sound.toggle()}>
+        <Icon name={if sound.is_on { icons.volume_2 } else { icons.volume_x }}/>
       </Tool>
       <Tool label="How to play" on.click={show(:field_guide)}>
         <Icon name={icons.circle_question_mark}/>

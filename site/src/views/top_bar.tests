@@ -57,3 +57,14 @@ test "a pink thread joins two towns once worms have gone from one to the other" 
     expect thread.a > 100 and thread.r > thread.b > thread.g
   }
 }
+
+test "sound starts off, and the game runs on with it" {
+  set_time_limit(120s)
+  tab = open_game()
+  expect tab.attribute("Sound", "aria-pressed") == "false"
+  tab.click("Sound")
+  lay(tab, ["rib"], 445, 320)
+  tab.click("Play")
+  wait(9.5s)
+  expect tab.attribute("Sound", "aria-pressed") == "true" and month(tab) == "Month 12"
+}
