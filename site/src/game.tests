@@ -1,4 +1,4 @@
-import test_tabs { css }
+import test_tabs { css, wait }
 import ./helpers
 
 with test_tabs
@@ -36,4 +36,15 @@ test "a damaged save gives a fresh game" {
   tab.store(:local, "progress", `{"current": "atlantis", "records": 7}`)
   tab.reload()
   expect tab.texts(css("#crossing")) == ["First Fall"] and helpers.month(tab) == "Month 0"
+}
+
+test "another crossing brings its own floor" {
+  set_time_limit(120s)
+  tab = helpers.open_game()
+  mud = helpers.color(tab, 600, 200, layer: css("#floor"))
+  tab.click(css("#crossing"))
+  tab.click(css("#cross-brine_lake"))
+  wait(500ms)
+  brine = helpers.color(tab, 600, 200, layer: css("#floor"))
+  expect mud.r < mud.g and brine.r > brine.g
 }

@@ -27,6 +27,23 @@ pub fn paint_floor(pen: Pen, chart: Chart) {
   fade_edges(pen, size)
 }
 
+// The whole floor, at a pixel to the meter.
+pub fn take_snapshot(chart: Chart) -> HTMLCanvasElement {
+  snapshot = document.create_element("canvas")
+  snapshot.width = F64(chart.width) + 2.0 * margin
+  snapshot.height = F64(chart.height) + 2.0 * margin
+  if snapshot.get_context("2d") is some(pen) {
+    pen.translate(margin, margin)
+    paint_floor(pen, chart)
+  }
+
+  snapshot
+}
+
+pub fn paint_snapshot(pen: Pen, snapshot: HTMLCanvasElement) {
+  pen.draw_image(snapshot, -margin, -margin)
+}
+
 fn scattered(size: Spot, seed: Int, layer: Int) -> Spot {
   Spot(
     mix(-margin, size.x + margin, noise(seed, layer)),

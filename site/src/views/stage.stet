@@ -4,8 +4,8 @@ import extra/zoomable/buttons
 import ../advice
 import ../game
 import ../paint/brush { Pen, Spot }
-import ../paint/camera { max_zoom }
-import ../paint/floor { paint_floor }
+import ../paint/camera { Camera, max_zoom }
+import ../paint/floor
 import ../paint/plans { paint_coming_journeys }
 import ../paint/routes { paint_ancestry }
 import ../paint/scene { Frame, paint_ghost, paint_scene }
@@ -16,17 +16,27 @@ import ./ending { Ending }
 
 live preview = viewport.aim.map(place => advice.preview(game.sea, game.held, place))
 
-// The floor has thousands of strokes, so it's only painted when the chart or the view changes.
+// The floor has thousands of strokes, which is too many to paint in each frame of a drag. So a
+// snapshot of it follows the view, and it's painted sharply once that has been still for this long.
+const settling_ms = 150.0
+
 fn keep_floor_painted(canvas: HTMLCanvasElement) {
   pen = canvas.get_context("2d") else return
+  snapshot = floor.take_snapshot(game.sea.chart)
+  var shown: Camera? = none
+  var sharpen_at: F64? = none
   loop {
+    now = await Window.next_frame()
     measure(canvas)
-    painted = (viewport.lens, game.voyage.chapter)
-    viewport.lens.prepare(pen)
-    paint_floor(pen, game.sea.chart)
-    while painted == (viewport.lens, game.voyage.chapter) {
-      _ = await Window.next_frame()
-      measure(canvas)
+    if shown != viewport.lens {
+      shown = viewport.lens
+      sharpen_at = now + settling_ms
+      viewport.lens.prepare(pen)
+      floor.paint_snapshot(pen, snapshot)
+    } else if sharpen_at is some(due) and now >= due {
+      sharpen_at = none
+      viewport.lens.prepare(pen)
+      floor.paint_floor(pen, game.sea.chart)
     }
   }
 }
@@ -40,7 +50,10 @@ fn animate(canvas: HTMLCanvasElement) {
 
     // A new piece takes a second to sink.
     moves = game.voyage.moves.size
-    if moves != moves_seen { lands_at = if moves == moves_seen + 1 { time + 1.0 } else { time } }
+    if moves != moves_seen {
+      lands_at = if moves == moves_seen + 1 { time + 1.0 } else { time }
+    }
+
     moves_seen = moves
     if Window.matches_media("(prefers-reduced-motion: reduce)") {
       paint_frame(pen, 0, 0)
@@ -66,7 +79,12 @@ fn measure(canvas: HTMLCanvasElement) {
 
 pub view Stage() {
   <div class="stage">
-    <canvas id="floor" aria-hidden="true" on.mount={await keep_floor_painted(element)}></canvas>
+    <canvas
+      id="floor"
+      key={game.voyage.chapter}
+      aria-hidden="true"
+      on.mount={await keep_floor_painted(element)}
+    ></canvas>
     <canvas
       id="sea"
       role="application"
