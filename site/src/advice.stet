@@ -3,7 +3,7 @@ import ./rules/forecast { Fate, Forecast }
 import ./rules/larder { Kind }
 import ./rules/point { Point }
 import ./rules/sea { Sea }
-import ./rules/species { Species }
+import ./rules/species { Species, eats }
 import ./words { explain, town_name }
 
 pub table needs(species: Species) -> Str {
@@ -32,7 +32,7 @@ pub fn next_step(forecast: Forecast) -> Text {
   goal = forecast.end.chart.canyon
   stranded = Species.all.filter(species => not forecast.end.has_arrived(species))
   if stranded.first_where(species => forecast.frontier(species) is none) is some(doomed) {
-    return "The {doomed.name} will have no more larvae. Feed them if they're alive, or rewind."
+    return "The {doomed.name} will starve before they can spawn. Give their town more food."
   }
 
   if forecast.end.laid.is_empty() {
@@ -42,11 +42,22 @@ pub fn next_step(forecast: Forecast) -> Text {
   hindmost =
     stranded.min_by(species => -(forecast.frontier(species) else goal).squared_distance(goal))
   species = hindmost else return "The chain is complete. Let time run, and watch them cross."
+  if not has_cargo_for(forecast.end, species) {
+    return "Nothing is left for the {species.name}. Undo some pieces, and try another way."
+  }
+
   if forecast.hungry_town(species) is some(town) {
     return "{species.label} will starve at {town_name(town)} before they spawn. Add food there."
   }
 
   "{species.label} need {needs(species)} inside the {ring_color(species)} ring, toward the canyon."
+}
+
+fn has_cargo_for(sea: Sea, species: Species) -> Bool {
+  useful = Kind.all.filter(
+    kind => eats(species, kind.material) or (kind == :rock and species.needs_rock())
+  )
+  useful.any(kind => sea.cargo_left(kind) > 0)
 }
 
 // What would come of dropping a piece, which the player sees before they do.
