@@ -46,8 +46,8 @@ returns.
 **Larvae settle on the nearest suitable site within their range and lifespan.**
 - Proved: every colony but a founder lies within its larvae's range of its parent, and began within
   their lifespan. When larvae settle, the town suits them, and no suitable town in reach is nearer.
-- Only tested: how a current changes what's in reach, that a town never has two living colonies of
-  one species, and that larvae aren't lost while they have somewhere to settle.
+- Only tested: exactly which places are in reach, that a town never has two living colonies of one
+  species, and that larvae aren't lost while they have somewhere to settle.
 
 **Every colony has one recorded parent that was alive when its larvae set out.**
 - Proved, for all but the three founders. The parent is of the same species and comes earlier in

@@ -1,5 +1,5 @@
 import test_tabs { css, wait }
-import ./helpers { aim, cargo, color, lay, open_game, sea_canvas }
+import ./helpers { aim, cargo, color, lay, open_game, play_to_the_end, sea_canvas }
 
 with test_tabs
 
@@ -29,6 +29,15 @@ test "a piece leaves the cargo and lands where it's dropped, and Undo takes it b
   tab.click("Undo")
   wait(500ms)
   expect cargo(tab) == full_cargo and color(tab, 711, 134).a < 255
+}
+
+test "a log that's been eaten bare turns the blue of a ruin" {
+  set_time_limit(120s)
+  tab = open_game()
+  fresh = color(tab, 115, 357)
+  play_to_the_end(tab)
+  bare = color(tab, 115, 357)
+  expect fresh.r > fresh.b and bare.b > bare.r and bare.a == 255
 }
 
 test "a piece that can't be dropped is kept, and the page says why" {

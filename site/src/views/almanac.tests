@@ -64,3 +64,17 @@ test "the table of towns has each one's residents and food" {
   expect tab.texts(css("tbody tr"))
     == ["Whalefall worms, crabs, clams 32 8", "Marrowgate worms 40 20", "The Canyon nobody 0 0"]
 }
+
+test "a branch that's been closed stays closed as the tree grows" {
+  set_time_limit(120s)
+  tab = open_game()
+  lay(tab, ["rib", "log"], 445, 320)
+  tab.click("Family tree")
+  tab.click("Play")
+  wait(8s)
+  tab.click(css(".name", text: "Whalefall worms"))
+  tab.press("left")
+  wait(4s)
+  expect tab.texts(css(".name"))
+    == ["Whalefall worms", "Whalefall crabs", "Whalefall clams", "Marrowgate clams"]
+}
