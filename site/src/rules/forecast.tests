@@ -1,4 +1,6 @@
+import ./chapters { Chapter }
 import ./chart { Chart }
+import ./games
 import ./larder { Kind }
 
 const plain = Chart {
@@ -58,4 +60,51 @@ test "what's forecast comes true, in the very month" (
   while sea.family.survives(species) and not sea.has_arrived(species) { sea.advance() }
   expect fate
     == if sea.has_arrived(species) { :arrives(sea.month()) } else { :dies_out(sea.month()) }
+}
+
+test "a forecast comes true from any moment of a game, on every crossing" (
+  chapter: Chapter,
+  seed: u32,
+) {
+  set_time_limit(120s)
+  history = games.play(chapter, seed)
+  for moment in Int(seed % 8)..history.size by 8 { check_forecast(history[moment]) }
+}
+
+// Lets time run with nothing more laid, and compares the fates and the colonies to come.
+fn check_forecast(now: Sea) {
+  forecast = Forecast(now)
+  for species in Species.all.filter(it => not is_on_its_way(now, it)) {
+    expect match forecast.fate(species) {
+      :arrives(month) => now.has_arrived(species) and month <= now.month()
+      :dies_out(month) => not now.has_arrived(species) and month <= now.month()
+    }
+  }
+
+  var sea = copy now
+  var awaited = Species.all.filter(species => is_on_its_way(now, species))
+  while not awaited.is_empty() {
+    sea.advance()
+    for species in awaited {
+      expect sea.has_arrived(species) == (forecast.fate(species) == :arrives(sea.month()))
+      expect sea.family.survives(species) == (forecast.fate(species) != :dies_out(sea.month()))
+    }
+
+    awaited.retain(species => is_on_its_way(sea, species))
+  }
+
+  newcomers = sea.family.colonies[now.family.colonies.size..]
+  for town in 0..now.towns.size {
+    settlers = newcomers.filter(colony => colony.town == town).map(colony => colony.species)
+    expect forecast.settlers(town) == Species.all.filter(species => settlers.has(species))
+  }
+
+  for brood in now.family.adrift {
+    children = newcomers.filter(colony => colony.origin == brood)
+    expect children.size <= 1 and forecast.child_of(brood) == children.first()
+  }
+}
+
+fn is_on_its_way(sea: Sea, species: Species) -> Bool {
+  sea.family.survives(species) and not sea.has_arrived(species)
 }

@@ -1,3 +1,6 @@
+import ./chapters { Chapter }
+import ./games
+
 const plain = Chart {
   width: 1000,
   height: 600,
@@ -78,6 +81,13 @@ test "in any game, all who live have eaten, and larvae that can settle do" (step
       sea.advance()
       check_month(before, sea)
     }
+  }
+}
+
+test "the same goes for whole games on every crossing" (chapter: Chapter, seed: u32) {
+  history = games.play(chapter, seed)
+  for i in 1..history.size {
+    if history[i].month() > history[i - 1].month() { check_month(history[i - 1], history[i]) }
   }
 }
 
