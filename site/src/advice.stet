@@ -1,9 +1,10 @@
 // What the page tells the player about what's going to happen, and what to do about it.
 import ./rules/forecast { Fate, Forecast }
+import ./rules/hint { Shortage, hint }
 import ./rules/larder { Kind }
 import ./rules/point { Point }
 import ./rules/sea { Sea }
-import ./rules/species { Species, eats }
+import ./rules/species { Species }
 import ./words { explain, town_name }
 
 pub table needs(species: Species) -> Str {
@@ -27,37 +28,32 @@ pub fn outlook(fate: Fate, now: Int) -> Text {
   }
 }
 
-// The next thing to do, for whichever species' chain ends farthest from the canyon.
 pub fn next_step(forecast: Forecast) -> Text {
-  goal = forecast.end.chart.canyon
-  stranded = Species.all.filter(species => not forecast.end.has_arrived(species))
-  if stranded.first_where(species => forecast.frontier(species) is none) is some(doomed) {
-    return "The {doomed.name} will starve before they can spawn. Give their town more food."
+  match hint(forecast) {
+    :start_a_town =>
+      "The rings show how far larvae can drift. Click inside all three to start a town."
+    :let_time_run => "The chain is complete. Let time run, and watch them cross."
+    :feed_survivors(species) =>
+      "The {species.name} will starve before they can spawn. Give their town more food."
+    :feed_hungry(species, town) =>
+      "{species.label} will starve at {town_name(town)} before they spawn. Add food there."
+    :extend_chain(species) => "{species.label} need {needs(species)} inside the {ring_color(species)} ring, toward the canyon."
+    :bring_food(species, town) =>
+      "{species.label} need food at {town_name(town)}, which has a rock."
+    :bring_rock(species, town) =>
+      "{species.label} need a rock at {town_name(town)}, which has food."
+    :undo(species, shortage) =>
+      "{dead_end(species, shortage)} Undo some pieces, and try another way."
   }
-
-  if forecast.end.laid.is_empty() {
-    return "The rings show how far larvae can drift. Click inside all three to start a town."
-  }
-
-  hindmost =
-    stranded.min_by(species => -(forecast.frontier(species) else goal).squared_distance(goal))
-  species = hindmost else return "The chain is complete. Let time run, and watch them cross."
-  if not has_cargo_for(forecast.end, species) {
-    return "Nothing is left for the {species.name}. Undo some pieces, and try another way."
-  }
-
-  if forecast.hungry_town(species) is some(town) {
-    return "{species.label} will starve at {town_name(town)} before they spawn. Add food there."
-  }
-
-  "{species.label} need {needs(species)} inside the {ring_color(species)} ring, toward the canyon."
 }
 
-fn has_cargo_for(sea: Sea, species: Species) -> Bool {
-  useful = Kind.all.filter(
-    kind => eats(species, kind.material) or (kind == :rock and species.needs_rock())
-  )
-  useful.any(kind => sea.cargo_left(kind) > 0)
+fn dead_end(species: Species, shortage: Shortage) -> Text {
+  match shortage {
+    :everything => "Nothing is left for the {species.name}."
+    :food => "No food is left for the {species.name}."
+    :rock => "No rock is left for the {species.name}."
+    :room => "The {species.name} have no town with room for more food."
+  }
 }
 
 // What would come of dropping a piece, which the player sees before they do.

@@ -1,5 +1,6 @@
 import ./rules/chapters { Chapter }
 import ./rules/chart { Chart }
+import ./rules/games
 
 test "the advice never asks for a piece when nothing of use is left" {
   var sea = Sea(Chart { ..Chapter.first_fall.chart(), cargo: [(:log, 2)] })
@@ -15,6 +16,134 @@ test "a colony that lands on a crumb, with nobody behind it, is its species' las
   sea.advance()
   expect next_step(Forecast(sea))
     == "The worms will starve before they can spawn. Give their town more food."
+}
+
+fn lay(edit sea: Sea, kinds: [Kind], x: Int) {
+  for kind in kinds { _ = sea.lay(kind, Point(x, 300)) }
+}
+
+fn first_fall_with(cargo: List<(Kind, Int)>) -> Sea {
+  Sea(Chart { ..Chapter.first_fall.chart(), cargo })
+}
+
+test "once the rocks are gone, the advice doesn't ask for one" {
+  var sea = Sea(Chapter.first_fall.chart())
+  for x in [350, 550] { lay(edit sea, [:skull, :log, :rock], x) }
+  lay(edit sea, [:rib, :log], 770)
+  expect next_step(Forecast(sea))
+    == "No rock is left for the crabs. Undo some pieces, and try another way."
+}
+
+test "if the last rock already lies ahead, the advice asks only for food there" {
+  var sea = Sea(Chapter.first_fall.chart())
+  lay(edit sea, [:skull, :log], 350)
+  lay(edit sea, [:rock, :rock], 580)
+  expect next_step(Forecast(sea)) == "Crabs need food at Lantern Quay, which has a rock."
+  lay(edit sea, [:skull], 580)
+  expect Forecast(sea).frontier(:crabs) == Point(580, 300)
+}
+
+test "with only rocks left, the advice asks for one where there's food, and then for no more" {
+  var sea = first_fall_with([(:skull, 1), (:log, 1), (:rock, 2)])
+  lay(edit sea, [:skull, :log], 450)
+  expect next_step(Forecast(sea)) == "Crabs need a rock at Marrowgate, which has food."
+
+  sea = first_fall_with([(:rib, 1), (:rock, 2)])
+  lay(edit sea, [:rib, :rock], 470)
+  expect Forecast(sea).hungry_town(:crabs) is not none
+  expect next_step(Forecast(sea))
+    == "No food is left for the crabs. Undo some pieces, and try another way."
+}
+
+test "the advice doesn't send food to a town that's full" {
+  var sea = first_fall_with([(:rib, 2), (:rock, 7)])
+  lay(edit sea, [:rib, :rock, :rock, :rock, :rock, :rock], 470)
+  expect next_step(Forecast(sea))
+    == "Crabs will starve at Marrowgate before they spawn. Add food there."
+  lay(edit sea, [:rock], 470)
+  expect next_step(Forecast(sea))
+    == "Crabs need a rock and any food inside the blue ring, toward the canyon."
+}
+
+test "a species' last hope can't be fed without food, or without room" {
+  for (ribs, rocks, trouble) in [
+    (1, 1, "Nothing is left for the worms."),
+    (2, 6, "The worms have no town with room for more food."),
+  ] {
+    var sea = first_fall_with([(:rib, ribs), (:rock, rocks)])
+    for _ in 0..27 { sea.advance() }
+    lay(edit sea, [:rib], 450)
+    lay(edit sea, List.filled(rocks, Kind.rock), 450)
+    sea.advance()
+    expect next_step(Forecast(sea)) == "{trouble} Undo some pieces, and try another way."
+  }
+}
+
+test "in any game, the player can drop whatever the advice asks for" (chapter: Chapter, seed: u32) {
+  set_time_limit(120s)
+  history = games.play(chapter, seed)
+  for i, sea in history {
+    if i % 8 == 0 or sea.laid != history[i - 1].laid { check_advice(sea) }
+  }
+}
+
+// This goes by the words alone, as the player does.
+fn check_advice(sea: Sea) {
+  said = next_step(Forecast(sea)).lower_ascii()
+  if said.contains("undo") or said.contains("complete") { return }
+  meals: List<Kind> = if said.contains("worms") {
+    [:rib, :skull]
+  } else if said.contains("clams") {
+    [:log]
+  } else {
+    [:rib, :skull, :log]
+  }
+
+  is_possible = places_meant(sea, said).any(place => {
+    (said.contains("need a rock at") or meals.any(kind => can_drop(sea, kind, place)))
+      and (not said.contains("need a rock") or can_drop(sea, :rock, place))
+  })
+
+  expect (said, is_possible) == (said, true)
+}
+
+fn places_meant(sea: Sea, said: Str) -> List<Point> {
+  for town, place in sea.towns {
+    if said.contains(" at {town_name(town).lower_ascii()}") { return [place] }
+  }
+
+  if said.contains("their town") {
+    named = sea.family.colonies.filter(colony => said.contains(colony.species.name))
+    return named.filter(colony => colony.is_alive_in(sea.month())).map(colony => colony.at)
+  }
+
+  forecast = Forecast(sea)
+  var places = List.filled_by(50 * 25, i => Point(i % 50 * 40, i / 50 * 40))
+  for species in Species.all.filter(it => said.contains(it.name) or said.contains("all three")) {
+    ring = forecast.reaches(species, forecast.frontier(species) else return [])
+    places.retain(place => ring.any(brood => brood.can_reach(place)))
+  }
+
+  places
+}
+
+fn can_drop(sea: Sea, kind: Kind, place: Point) -> Bool {
+  sea.landing(kind, place) is not :refused(_)
+}
+
+test "the advice never gives up on a player who is following a solution" {
+  for chapter in Chapter.all {
+    var sea = Sea(chapter.chart())
+    for (month, place, kinds) in games.solution(chapter) {
+      while sea.month() < month { sea.advance() }
+      for kind in kinds {
+        expect not next_step(Forecast(sea)).contains("Undo")
+        _ = sea.lay(kind, place)
+      }
+    }
+
+    expect next_step(Forecast(sea)) == "The chain is complete. Let time run, and watch them cross."
+  }
 }
 
 test "a preview names the residents of a town, or says why a piece can't go there" {

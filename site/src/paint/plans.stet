@@ -13,7 +13,7 @@ pub fn paint_coming_journeys(pen: Pen, forecast: Forecast, time: F64) {
   pen.set_line_dash([0.1, 9.0])
   pen.line_dash_offset = -time * 10.0
   for colony in forecast.end.family.colonies {
-    if colony.born > forecast.made_in { paint_thread(pen, colony, 2.4, 0.7) }
+    if colony.born > forecast.start.month() { paint_thread(pen, colony, 2.4, 0.7) }
   }
 
   pen.restore()

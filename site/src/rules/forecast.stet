@@ -6,7 +6,7 @@ import ./point { Point }
 import ./sea { Sea, canyon }
 import ./species { Species }
 
-pub data Forecast { made_in: Size, end: Sea, broods: List<Brood> }
+pub data Forecast { start: Sea, end: Sea, broods: List<Brood> }
 
 // The food is finite, so sooner or later each species has either arrived or died out.
 pub fn Forecast.new(now: Sea) -> Forecast {
@@ -17,7 +17,7 @@ pub fn Forecast.new(now: Sea) -> Forecast {
     broods.append(end.family.adrift.filter(brood => brood.set_out == end.month()))
   }
 
-  Forecast { made_in: now.month(), end, broods }
+  Forecast { start: now, end, broods }
 }
 
 pub type Fate = arrives(month: Int) | dies_out(month: Int)
@@ -56,16 +56,29 @@ pub fn Forecast.reaches(self, species: Species, from: Point) -> List<Brood> {
   Map.of(own, brood => ((brood.current, brood.neighbors), brood)).values()
 }
 
+// The towns inside the species' ring that are nearer the canyon than the end of its chain.
+pub fn Forecast.towns_ahead(self, species: Species) -> List<Size> {
+  from = @frontier(species) else return []
+  (goal, ring) = (@end.chart.canyon, @reaches(species, from))
+  var ahead = List<Size>()
+  for town, place in @end.towns {
+    is_nearer = place.squared_distance(goal) < from.squared_distance(goal)
+    if is_nearer and ring.any(brood => brood.can_reach(place)) { ahead.push(town) }
+  }
+
+  ahead
+}
+
 // The species that are going to start a colony in this town.
 pub fn Forecast.settlers(self, town: Int) -> List<Species> {
   Species.all.filter(
-    species => @colonies(species).any(it => it.town == town and it.born > @made_in)
+    species => @colonies(species).any(it => it.town == town and it.born > @start.month())
   )
 }
 
 // The town where the species' chain breaks because its last colony starves before it can spawn.
 pub fn Forecast.hungry_town(self, species: Species) -> Size? {
-  remaining = @colonies(species).filter(colony => colony.last_alive >= @made_in)
+  remaining = @colonies(species).filter(colony => colony.last_alive >= @start.month())
   foremost =
     try remaining.min_by(it => (it.at.squared_distance(@end.chart.canyon), it.born - it.last_alive))
   is_too_brief = foremost.last_alive - foremost.born < species.maturity

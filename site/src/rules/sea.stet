@@ -51,12 +51,17 @@ pub fn Sea.town_near(self, place: Point) -> Size? {
   if nearest.is_within(joining_distance, place) { @towns.find(nearest) } else { none }
 }
 
+// Whether another piece can join this town.
+pub fn Sea.has_room(self, town: Int) -> Bool {
+  town != canyon and @larder.pieces_in(town).size < max_pieces_in_town
+}
+
 // What would come of dropping a piece here.
 pub fn Sea.landing(self, kind: Kind, place: Point) -> Landing {
   if @cargo_left(kind) <= 0 { return :refused(:none_left) }
   if @town_near(place) is some(town) {
     if town == canyon { return :refused(:at_canyon) }
-    if @larder.pieces_in(town).size >= max_pieces_in_town { return :refused(:town_full) }
+    if not @has_room(town) { return :refused(:town_full) }
     return :joins(town)
   }
 

@@ -46,6 +46,16 @@ test "the advice names a town that has too little food" {
   expect next_step(tab) == "Crabs will starve at Marrowgate before they spawn. Add food there."
 }
 
+test "the advice says when the rocks have run out, until Undo brings one back" {
+  set_time_limit(120s)
+  tab = open_game()
+  for x in [350.0, 550.0] { lay(tab, ["skull", "log", "rock"], x, 300) }
+  lay(tab, ["rib", "log"], 770, 300)
+  expect next_step(tab) == "No rock is left for the crabs. Undo some pieces, and try another way."
+  for _ in 0..3 { tab.click("Undo") }
+  expect next_step(tab) == "Crabs need a rock and any food inside the blue ring, toward the canyon."
+}
+
 test "the caption says what a piece would do before it's dropped" {
   set_time_limit(120s)
   tab = open_game()
