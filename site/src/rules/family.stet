@@ -33,6 +33,14 @@ pub type Family {
       brood.parent < number and had_living_parent(brood, @colonies) and grew_from(colony, brood)
     }
   }
+  // A town never has two colonies of one species at once: the earlier died before the later began.
+  claim every number, later in @colonies {
+    every other, earlier in @colonies {
+      if other < number and earlier.species == later.species and earlier.town == later.town {
+        earlier.last_alive < later.born
+      }
+    }
+  }
 
 spec fn had_living_parent(brood: Brood, colonies: [Colony]) -> Bool {
   parent = colonies.get(brood.parent) else return false
@@ -45,6 +53,19 @@ spec fn grew_from(colony: Colony, brood: Brood) -> Bool {
   colony.species == brood.species
     and brood.set_out < colony.born <= brood.set_out + brood.lifespan()
     and colony.at.is_within(brood.range(), brood.from)
+}
+
+// The record is never rewritten. Each colony keeps its number, species, parent, town and birth. One
+// that was alive may have lived longer, and one that was dead is just as it was.
+pub spec fn keeps_the_record(later: Family, earlier: Family) -> Bool {
+  later.month >= earlier.month
+    and later.colonies.size >= earlier.colonies.size
+    and every number, was in earlier.colonies {
+      now = later.colonies[number]
+      now == Colony { ..was, last_alive: now.last_alive }
+        and now.last_alive >= was.last_alive
+        and (was.last_alive == earlier.month or now.last_alive == was.last_alive)
+    }
 }
 
 pub fn Family.new(town: Size, at: Point) -> Family {
@@ -61,6 +82,8 @@ pub fn Family.pass_month(edit self, fed: [Int]) {
   claim every number, colony in old @colonies {
     @colonies[number].is_alive_in(@month) == (colony.is_alive_in(old @month) and fed.has(number))
   }
+
+  claim keeps_the_record(self, old self) and @adrift == old @adrift
 
   for number in 0..@colonies.size {
     if @colonies[number].last_alive == @month and fed.has(number) {
@@ -81,6 +104,8 @@ pub fn Family.spawn(edit self, parent: Size, current: Point) {
 
 // Turns a brood into a colony, if it has drifted as far as `at`. Returns whether it has.
 pub fn Family.settle(edit self, position: Size, town: Size, at: Point) -> Bool {
+  proved require if @adrift.get(position) is some(larvae) { not @lives_in(larvae.species, town) }
+
   brood = copy @adrift[position]
   if not brood.covers(at, @month - brood.set_out) { return false }
   _ = @adrift.remove(position)

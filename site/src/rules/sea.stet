@@ -1,7 +1,7 @@
 // One crossing: the towns that the player furnishes, and what happens in them each month.
 import ./brood { Brood, Site }
 import ./chart { Chart }
-import ./family { Family }
+import ./family { Family, keeps_the_record }
 import ./larder { Kind, Larder, is_no_fuller }
 import ./point { Point }
 import ./species { Species }
@@ -24,6 +24,8 @@ pub type Sea {
   pub readonly family: Family,
   pub readonly laid: List<Kind>,  // What the player has taken from the cargo.
 }
+  // Every colony lives in a town, at the very place where that town is.
+  claim every colony in @family.colonies { @towns.get(colony.town) == colony.at }
 
 pub fn Sea.new(chart: Chart) -> Sea {
   var towns: List<Point> = [chart.canyon, chart.whale]
@@ -94,7 +96,10 @@ pub fn Sea.lay(edit self, kind: Kind, place: Point) -> Size {
 
 // In each month the colonies eat, then the larvae drift, and then the grown colonies spawn.
 pub fn Sea.advance(edit self) {
+  claim @month() == old @month() + 1
+  claim identical(self, Sea { ..old self, larder: @larder, family: @family })
   claim is_no_fuller(@larder, old @larder)
+  claim keeps_the_record(@family, old @family)
 
   fed = feed(edit @larder, @family)
   @family.pass_month(fed)
