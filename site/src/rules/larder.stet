@@ -31,6 +31,7 @@ pub fn Larder.new() -> Larder { Larder { pieces: [], eaten: 0 } }
 
 pub fn Larder.add(edit self, kind: Kind, town: Int) {
   claim @pieces == old @pieces + [Piece { kind, town, food: kind.portions }]
+  claim @eaten == old @eaten
 
   @pieces.push(Piece { kind, town, food: kind.portions })
 }

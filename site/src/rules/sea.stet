@@ -2,7 +2,7 @@
 import ./brood { Brood, Site }
 import ./chart { Chart }
 import ./family { Family, keeps_the_record }
-import ./larder { Kind, Larder, is_no_fuller }
+import ./larder { Kind, Larder, Piece, is_no_fuller }
 import ./point { Point }
 import ./species { Species }
 
@@ -26,6 +26,10 @@ pub type Sea {
 }
   // Every colony lives in a town, at the very place where that town is.
   claim every colony in @family.colonies { @towns.get(colony.town) == colony.at }
+  // Every piece came with the whale, was part of a wreck, or has left the cargo.
+  claim @larder.pieces.map(piece => piece.kind)
+    == [Kind.whale, Kind.log, Kind.rock] + @chart.wreckage.map(wreck => wreck.0) + @laid
+  claim every kind in @laid { @laid.count(other => other == kind) <= @chart.supply(kind) }
 
 pub fn Sea.new(chart: Chart) -> Sea {
   var towns: List<Point> = [chart.canyon, chart.whale]
@@ -73,10 +77,11 @@ pub fn Sea.landing(self, kind: Kind, place: Point) -> Landing {
 
 // Drops a piece, and returns the number of the town that it ends up in.
 pub fn Sea.lay(edit self, kind: Kind, place: Point) -> Size {
+  claim fails == ((old self).landing(kind, place) is :refused(_))
   claim if fails {
     identical(self, old self)
   } else {
-    old @cargo_left(kind) > 0 and @laid == old @laid + [kind]
+    gains_one_piece(self, old self, kind, place, result)
   }
 
   // A new piece never tops up an old one.
@@ -92,6 +97,30 @@ pub fn Sea.lay(edit self, kind: Kind, place: Point) -> Size {
   @larder.add(kind, town)
   @laid.push(kind)
   town
+}
+
+// One whole piece has gone from the cargo to `town`, which is near `place` or is new and right
+// there. Nothing else has changed.
+pub spec fn gains_one_piece(
+  later: Sea,
+  earlier: Sea,
+  kind: Kind,
+  place: Point,
+  town: Size,
+) -> Bool {
+  is_in_place = if town < earlier.towns.size {
+    later.towns == earlier.towns and earlier.towns[town].is_within(joining_distance, place)
+  } else {
+    later.towns == earlier.towns + [place] and town == earlier.towns.size
+  }
+
+  is_in_place
+    and earlier.cargo_left(kind) > 0
+    and later.laid == earlier.laid + [kind]
+    and later.larder.pieces == earlier.larder.pieces + [Piece { kind, town, food: kind.portions }]
+    and later.larder.eaten == earlier.larder.eaten
+    and identical(later.family, earlier.family)
+    and identical(later.chart, earlier.chart)
 }
 
 // In each month the colonies eat, then the larvae drift, and then the grown colonies spawn.
