@@ -1,5 +1,5 @@
 // A cloud of larvae: how far it can drift, and where it settles.
-import ./point { Point }
+import ./point { Point, squared_gap }
 import ./species { Species }
 
 // Larvae from a shared town set out better fed. Each neighboring species adds this much.
@@ -27,10 +27,24 @@ pub fn Brood.middle(self, age: Int) -> Point {
 // Whether some of the larvae can be at this place when they're `age` months old.
 pub fn Brood.covers(self, place: Point, age: Int) -> Bool {
   claim if result { age <= @lifespan() and place.is_within(@range(), @from) }
+  claim result == @can_be_at(place, age)
 
   1 <= age <= @lifespan()
     and place.is_within(@range(), @from)
     and place.is_within(@species.speed * age, @middle(age))
+}
+
+// The larvae are alive, the place is in range, and they can swim what the current doesn't carry
+// them.
+pub spec fn Brood.can_be_at(self, place: Point, age: Int) -> Bool {
+  opaque
+
+  east = place.x - @from.x - @current.x * age
+  south = place.y - @from.y - @current.y * age
+  swum = @species.speed * age
+  1 <= age <= @lifespan()
+    and squared_gap(@from, place) <= @range() * @range()
+    and east * east + south * south <= swum * swum
 }
 
 pub fn Brood.can_reach(self, place: Point) -> Bool { @covers(place, @lifespan()) }
@@ -42,12 +56,12 @@ pub fn Brood.could_settle(self, site: Site) -> Bool { site.is_suitable and @can_
 
 // The position of the nearest suitable site in reach. The earlier one wins a tie.
 pub fn Brood.choose(self, sites: [Site]) -> Size? {
-  claim (result is none) == every site in sites { not @could_settle(site) }
+  claim (result is none) == every site in sites { not @would_do(site) }
   claim if result is some(chosen) { @is_best(sites, chosen, sites.size) }
 
   var nearest: Size? = none
   for i, site in sites {
-    invariant (nearest is none) == every j in 0..i { not @could_settle(sites[j]) }
+    invariant (nearest is none) == every j in 0..i { not @would_do(sites[j]) }
     invariant if nearest is some(best) { @is_best(sites, best, i) }
 
     if not @could_settle(site) { continue }
@@ -60,11 +74,15 @@ pub fn Brood.choose(self, sites: [Site]) -> Size? {
 
 fn Brood.remoteness(self, site: Site) -> Int { @from.squared_distance(site.at) }
 
+pub spec fn Brood.would_do(self, site: Site) -> Bool {
+  site.is_suitable and @can_be_at(site.at, @lifespan())
+}
+
 // Of the first `count` sites, `chosen` will do, and no other that would do is nearer, or is as near
 // and earlier.
 pub spec fn Brood.is_best(self, sites: [Site], chosen: Int, count: Int) -> Bool {
-  0 <= chosen < count <= sites.size and @could_settle(sites[chosen]) and every other in 0..count {
-    gap = @from.squared_distance(sites[other].at) - @from.squared_distance(sites[chosen].at)
-    not @could_settle(sites[other]) or gap > 0 or (gap == 0 and chosen <= other)
+  0 <= chosen < count <= sites.size and @would_do(sites[chosen]) and every other in 0..count {
+    gap = squared_gap(@from, sites[other].at) - squared_gap(@from, sites[chosen].at)
+    not @would_do(sites[other]) or gap > 0 or (gap == 0 and chosen <= other)
   }
 }

@@ -3,6 +3,7 @@ import ./brood { Brood, Site }
 import ./chart { Chart }
 import ./family { Family, keeps_the_record }
 import ./larder { Kind, Larder, Piece, is_no_fuller }
+import ./month
 import ./point { Point }
 import ./species { Species }
 
@@ -130,17 +131,17 @@ pub fn Sea.advance(edit self) {
   claim is_no_fuller(@larder, old @larder)
   claim keeps_the_record(@family, old @family)
 
-  fed = feed(edit @larder, @family)
-  @family.pass_month(fed)
-  var position = 0
-  while position < @family.adrift.size {
-    if not @drift(position) { position += 1 }
+  spec first = old @family.colonies.size
+  claim every number in first..@family.colonies.size {
+    month.settled_rightly(self, number, old @family.adrift)
   }
 
-  @family.lose_spent_larvae()
-  for number in 0..@family.colonies.size {
-    if @is_spawning(number) { @family.spawn(number, @chart.current_in(@month())) }
-  }
+  claim every brood in old @family.adrift { month.had_its_chance(self, brood, first) }
+
+  fed = feed(edit @larder, @family)
+  @family.pass_month(fed)
+  @drift_all()
+  @spawn_all()
 }
 
 // The older colonies eat first. Returns the numbers of those that will live another month.
@@ -173,34 +174,100 @@ fn dine(edit larder: Larder, species: Species, town: Int) -> Bool {
 
 // The canyon welcomes everyone, and any town has room for one colony of each species.
 pub fn Sea.suits(self, species: Species, town: Int) -> Bool {
+  claim result == month.is_suitable(self, species, town, @family.colonies.size)
+
   (town == canyon or species.can_live_in(@larder, town)) and not @family.lives_in(species, town)
 }
 
 fn Sea.sites(self, species: Species) -> List<Site> {
+  claim result.size == @towns.size and every town, site in result {
+    site.at == @towns[town]
+      and site.is_suitable == month.is_suitable(self, species, town, @family.colonies.size)
+  }
+
   List.filled_by(@towns.size, town => Site { at: @towns[town], is_suitable: @suits(species, town) })
 }
 
 // The town that a brood is making for. It chooses afresh each month, so a new piece can lure it.
-pub fn Sea.destination(self, brood: Brood) -> Size? { brood.choose(@sites(brood.species)) }
+pub fn Sea.destination(self, brood: Brood) -> Size? {
+  spec turn = @family.colonies.size
+  claim if result is some(town) {
+    month.is_nearest(self, brood, town, turn)
+  } else {
+    every town in 0..@towns.size { not month.is_candidate(self, brood, town, turn) }
+  }
+
+  brood.choose(@sites(brood.species))
+}
+
+// Each brood has one turn, and the older ones go first.
+fn Sea.drift_all(edit self) {
+  spec were_adrift = old @family.adrift
+  spec first = old @family.colonies.size
+  claim month.is_later_that_month(self, old self)
+  claim every number in first..@family.colonies.size {
+    month.settled_rightly(self, number, old @family.adrift)
+  }
+
+  claim every brood in old @family.adrift { month.had_its_chance(self, brood, first) }
+
+  var position = 0
+  while position < @family.adrift.size {
+    invariant month.is_later_that_month(self, old self) and 0 <= position <= @family.adrift.size
+    invariant every brood in @family.adrift { were_adrift.has(brood) }
+    invariant every brood in were_adrift {
+      month.has_settled(self, brood, first) or @family.adrift.has(brood)
+    }
+
+    invariant every done in 0..position {
+      month.could_not_settle(self, @family.adrift[done], first)
+    }
+
+    invariant every number in first..@family.colonies.size {
+      month.settled_rightly(self, number, were_adrift)
+    }
+
+    spec before_turn = self
+    if not @drift(position) { position += 1 }
+    proof month.turns_stay_fair(self, before_turn, were_adrift, first)
+  }
+
+  spec before_losses = self
+  @family.lose_spent_larvae()
+  proof month.turns_stay_fair(self, before_losses, were_adrift, first)
+}
 
 // Returns whether the brood has settled.
 fn Sea.drift(edit self, position: Size) -> Bool {
   spec larvae = (old @family).adrift[position]
-  claim if not result { identical(self, old self) }
+  spec turn = (old @family).colonies.size
+  claim month.is_later_that_month(self, old self)
+  claim if not result {
+    identical(self, old self) and month.is_short_of_home(self, larvae, turn)
+  }
+
+  claim if not result and @month() - larvae.set_out == larvae.lifespan() {
+    every town in 0..@towns.size { not month.is_candidate(self, larvae, town, turn) }
+  }
+
   claim if result {
-    colony = @family.colonies[(old @family).colonies.size]
-    colony.origin == larvae
-      and colony.at == @towns[colony.town]
-      and (old self).suits(larvae.species, colony.town)
-      and every other, place in @towns {
-        if (old self).suits(larvae.species, other) and larvae.can_reach(place) {
-          larvae.from.squared_distance(colony.at) <= larvae.from.squared_distance(place)
-        }
-      }
+    @family.colonies == old @family.colonies + [@family.colonies[turn]]
+      and @family.adrift == (old @family.adrift)[..position] + (old @family.adrift)[position + 1..]
+      and month.settled_rightly(self, turn, [larvae])
   }
 
   town = @destination(@family.adrift[position]) else return false
   @family.settle(position, town, @towns[town])
+}
+
+fn Sea.spawn_all(edit self) {
+  claim month.is_later_that_month(self, old self)
+  claim @family.colonies == old @family.colonies
+  claim @family.adrift.starts_with(old @family.adrift)
+
+  for number in 0..@family.colonies.size {
+    if @is_spawning(number) { @family.spawn(number, @chart.current_in(@month())) }
+  }
 }
 
 // Those who have reached the canyon have finished their journey.

@@ -69,6 +69,33 @@ test "a piece that's dropped in time rescues larvae whose parent has starved" {
   expect sea.family.colonies[3].origin?.set_out == 20
 }
 
+// The town and the month of each colony but the founders.
+fn arrivals(sea: Sea) -> List<(Size, Size)> {
+  sea.family.colonies[3..].map(colony => (colony.town, colony.born))
+}
+
+// Worms spawn in months 5 and 8, and take four months to swim 200 meters.
+test "the older of two towns as near gets the first brood, and the other gets the next" {
+  for first_y in [100, 500] {
+    var sea = Sea(plain)
+    older = sea.lay(:rib, Point(100, first_y))
+    newer = sea.lay(:rib, Point(100, 600 - first_y))
+    run(edit sea, 12)
+    expect arrivals(sea) == [(older, 9), (newer, 12)]
+  }
+}
+
+// After two months the larvae are at the town downstream, but it takes five to get to the other.
+test "larvae pass by a town that they get to first, for one that's nearer their parent" {
+  var sea = Sea(Chart { ..plain, whale: Point(200, 300), currents: [Point(25, 0)] })
+  _ = sea.lay(:rib, Point(360, 300))
+  upstream = sea.lay(:rib, Point(50, 300))
+  run(edit sea, 9)
+  expect arrivals(sea).is_empty()
+  run(edit sea, 1)
+  expect arrivals(sea)[0] == (upstream, 10)
+}
+
 type Step { kind: Kind, column: u8, row: u8, months: u8 }
 
 test "in any game, all who live have eaten, and larvae that can settle do" (steps: List<Step>) {
