@@ -1,10 +1,21 @@
 // What has to be true of a month, as the claims of Sea.advance put it. None of this runs, and it's
 // kept apart from the code that it judges. `sea` is always the sea at the end of the month.
 import ./brood { Brood }
+import ./family { Colony }
 import ./larder { Larder, Material }
 import ./point { squared_gap }
 import ./sea { Sea, canyon }
-import ./species { Species }
+import ./species { Species, spawning_interval }
+
+// Of a colony that was alive last month: it lives on in the canyon. Elsewhere it only lives on if
+// its town had food for it, and only dies if that's all gone.
+pub spec fn lived_by_its_food(sea: Sea, colony: Colony, larder_before: Larder) -> Bool {
+  if colony.last_alive == sea.month() {
+    colony.town == canyon or has_meal(larder_before, colony.species, colony.town)
+  } else {
+    colony.town != canyon and not has_meal(sea.larder, colony.species, colony.town)
+  }
+}
 
 // This colony began this month, from larvae that were adrift and had got as far as their nearest
 // town.
@@ -75,7 +86,7 @@ spec fn has_needs(larder: Larder, species: Species, town: Int) -> Bool {
       or any piece in larder.pieces { piece.town == town and piece.kind == :rock })
 }
 
-spec fn has_meal(larder: Larder, species: Species, town: Int) -> Bool {
+pub spec fn has_meal(larder: Larder, species: Species, town: Int) -> Bool {
   (species != :clams and has_some(larder, :bone, town))
     or (species != :worms and has_some(larder, :wood, town))
 }
@@ -84,6 +95,31 @@ spec fn has_some(larder: Larder, material: Material, town: Int) -> Bool {
   any piece in larder.pieces {
     piece.town == town and piece.kind.material == material and piece.food > 0
   }
+}
+
+// A living colony outside the canyon spawns when it's grown, and at each interval after that.
+pub spec fn is_due_to_spawn(sea: Sea, colony: Colony) -> Bool {
+  months_grown = sea.month() - colony.born - colony.species.maturity
+  colony.last_alive == sea.month()
+    and colony.town != canyon
+    and months_grown >= 0
+    and months_grown % spawning_interval == 0
+}
+
+// These larvae set out this month, in this month's current, and with the range and lifespan that
+// their parent's neighbors earn them.
+pub spec fn spawned_rightly(sea: Sea, brood: Brood) -> Bool {
+  parent = sea.family.colonies[brood.parent]
+  is_due_to_spawn(sea, parent)
+    and brood.set_out == sea.month()
+    and brood.current == sea.chart.current_in(sea.month())
+    and brood.neighbors == Species.all.count(
+      other => other != parent.species and sea.family.lives_in(other, parent.town)
+    )
+}
+
+pub spec fn has_spawned(sea: Sea, parent: Int) -> Bool {
+  any brood in sea.family.adrift { brood.parent == parent and brood.set_out == sea.month() }
 }
 
 // A colony that begins later in the month doesn't change what an earlier brood found.

@@ -33,6 +33,8 @@ pub type Sea {
   claim every kind in @laid { @laid.count(other => other == kind) <= @chart.supply(kind) }
 
 pub fn Sea.new(chart: Chart) -> Sea {
+  claim result.month() == 0 and result.family.adrift.is_empty() and result.laid.is_empty()
+
   var towns: List<Point> = [chart.canyon, chart.whale]
   var larder = Larder()
   larder.add(:whale, whalefall)
@@ -130,6 +132,11 @@ pub fn Sea.advance(edit self) {
   claim identical(self, Sea { ..old self, larder: @larder, family: @family })
   claim is_no_fuller(@larder, old @larder)
   claim keeps_the_record(@family, old @family)
+  claim every number, colony in old @family.colonies {
+    if colony.is_alive_in(old @month()) {
+      month.lived_by_its_food(self, @family.colonies[number], old @larder)
+    }
+  }
 
   spec first = old @family.colonies.size
   claim every number in first..@family.colonies.size {
@@ -137,6 +144,15 @@ pub fn Sea.advance(edit self) {
   }
 
   claim every brood in old @family.adrift { month.had_its_chance(self, brood, first) }
+  claim every brood in @family.adrift { @month() - brood.set_out < brood.lifespan() }
+
+  claim every brood in @family.adrift {
+    (old @family.adrift).has(brood) or month.spawned_rightly(self, brood)
+  }
+
+  claim every number, colony in @family.colonies {
+    if month.is_due_to_spawn(self, colony) { month.has_spawned(self, number) }
+  }
 
   fed = feed(edit @larder, @family)
   @family.pass_month(fed)
@@ -147,9 +163,26 @@ pub fn Sea.advance(edit self) {
 // The older colonies eat first. Returns the numbers of those that will live another month.
 fn feed(edit larder: Larder, family: Family) -> List<Int> {
   claim is_no_fuller(larder, old larder)
+  claim every number, colony in family.colonies {
+    if result.has(number) {
+      colony.town == canyon or month.has_meal(old larder, colony.species, colony.town)
+    } else if colony.is_alive_in(family.month) {
+      colony.town != canyon and not month.has_meal(larder, colony.species, colony.town)
+    }
+  }
 
   var fed = List<Int>()
   for number, colony in family.colonies {
+    invariant is_no_fuller(larder, old larder) and every done in fed { done < number }
+    invariant every done in 0..number {
+      diner = family.colonies[done]
+      if fed.has(done) {
+        diner.town == canyon or month.has_meal(old larder, diner.species, diner.town)
+      } else if diner.is_alive_in(family.month) {
+        diner.town != canyon and not month.has_meal(larder, diner.species, diner.town)
+      }
+    }
+
     if not colony.is_alive_in(family.month) { continue }
     if colony.town == canyon or dine(edit larder, colony.species, colony.town) { fed.push(number) }
   }
@@ -161,6 +194,7 @@ fn feed(edit larder: Larder, family: Family) -> List<Int> {
 fn dine(edit larder: Larder, species: Species, town: Int) -> Bool {
   claim is_no_fuller(larder, old larder)
   claim result == (larder.eaten > old larder.eaten)
+  claim result == month.has_meal(old larder, species, town)
   claim larder.eaten <= old larder.eaten + species.appetite
 
   var bites = 0
@@ -264,6 +298,13 @@ fn Sea.spawn_all(edit self) {
   claim month.is_later_that_month(self, old self)
   claim @family.colonies == old @family.colonies
   claim @family.adrift.starts_with(old @family.adrift)
+  claim every brood in @family.adrift {
+    (old @family.adrift).has(brood) or month.spawned_rightly(self, brood)
+  }
+
+  claim every number, colony in @family.colonies {
+    if month.is_due_to_spawn(self, colony) { month.has_spawned(self, number) }
+  }
 
   for number in 0..@family.colonies.size {
     if @is_spawning(number) { @family.spawn(number, @chart.current_in(@month())) }
