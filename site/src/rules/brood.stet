@@ -49,6 +49,25 @@ pub spec fn Brood.can_be_at(self, place: Point, age: Int) -> Bool {
 
 pub fn Brood.can_reach(self, place: Point) -> Bool { @covers(place, @lifespan()) }
 
+// Reach is judged by the last month alone. That misses no place, if the larvae outswim the current.
+pub proof fn reach_misses_nothing(brood: Brood, place: Point, age: Int) {
+  require squared_gap(Point(0, 0), brood.current) <= brood.species.speed * brood.species.speed
+  require brood.can_be_at(place, age)
+  claim brood.can_be_at(place, brood.lifespan())
+
+  (east, south) = (place.x - brood.from.x, place.y - brood.from.y)
+  downstream = east * brood.current.x + south * brood.current.y
+  lead = brood.species.speed * brood.species.speed - squared_gap(Point(0, 0), brood.current)
+  stays_covered(east * east + south * south, downstream, lead, age, brood.lifespan())
+}
+
+// This is the last line of can_be_at, multiplied out.
+proof fn stays_covered(gap: Int, downstream: Int, lead: Int, age: Int, later: Int) {
+  require gap >= 0 and lead >= 0 and 1 <= age <= later
+  require gap <= age * (2 * downstream + lead * age)
+  claim gap <= later * (2 * downstream + lead * later)
+}
+
 // A town as one species' larvae find it.
 pub data Site { at: Point, is_suitable: Bool }
 

@@ -1,5 +1,6 @@
 import ./games { solution }
 import ./sea { Sea }
+import ./species { Species }
 
 test "every crossing can be won with all of its stars" {
   for chapter in Chapter.all {
@@ -20,6 +21,13 @@ test "no crossing wins itself" {
     var sea = Sea(chapter.chart())
     while sea.outcome() == :under_way { sea.advance() }
     expect sea.outcome() is :lost(_)
+  }
+}
+
+// The proof of reach_misses_nothing needs this, and so does the drawing of the rings.
+test "larvae outswim every current" {
+  for current in Chapter.all.flat_map(chapter => chapter.chart().currents) {
+    expect Species.all.all(species => current.is_within(species.speed, Point(0, 0)))
   }
 }
 

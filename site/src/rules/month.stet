@@ -7,9 +7,39 @@ import ./point { squared_gap }
 import ./sea { Sea, canyon }
 import ./species { Species, spawning_interval }
 
+pub spec fn is_next_month(sea: Sea, before: Sea) -> Bool {
+  keeps_feeding_rule(sea, before)
+    and keeps_settling_rule(sea, before)
+    and keeps_spawning_rule(sea, before)
+}
+
+pub spec fn keeps_feeding_rule(sea: Sea, before: Sea) -> Bool {
+  every number, colony in before.family.colonies {
+    if colony.is_alive_in(before.month()) {
+      lived_by_its_food(sea, sea.family.colonies[number], before.larder)
+    }
+  }
+}
+
+pub spec fn keeps_settling_rule(sea: Sea, before: Sea) -> Bool {
+  first = before.family.colonies.size
+  were_adrift = before.family.adrift
+  (every number in first..sea.family.colonies.size { settled_rightly(sea, number, were_adrift) })
+    and (every brood in were_adrift { had_its_chance(sea, brood, first) })
+    and (every brood in sea.family.adrift { sea.month() - brood.set_out < brood.lifespan() })
+}
+
+pub spec fn keeps_spawning_rule(sea: Sea, before: Sea) -> Bool {
+  were_adrift = before.family.adrift
+  (every brood in sea.family.adrift { were_adrift.has(brood) or spawned_rightly(sea, brood) })
+    and every number, colony in sea.family.colonies {
+      if is_due_to_spawn(sea, colony) { has_spawned(sea, number) }
+    }
+}
+
 // Of a colony that was alive last month: it lives on in the canyon. Elsewhere it only lives on if
 // its town had food for it, and only dies if that's all gone.
-pub spec fn lived_by_its_food(sea: Sea, colony: Colony, larder_before: Larder) -> Bool {
+spec fn lived_by_its_food(sea: Sea, colony: Colony, larder_before: Larder) -> Bool {
   if colony.last_alive == sea.month() {
     colony.town == canyon or has_meal(larder_before, colony.species, colony.town)
   } else {

@@ -132,27 +132,9 @@ pub fn Sea.advance(edit self) {
   claim identical(self, Sea { ..old self, larder: @larder, family: @family })
   claim is_no_fuller(@larder, old @larder)
   claim keeps_the_record(@family, old @family)
-  claim every number, colony in old @family.colonies {
-    if colony.is_alive_in(old @month()) {
-      month.lived_by_its_food(self, @family.colonies[number], old @larder)
-    }
-  }
-
-  spec first = old @family.colonies.size
-  claim every number in first..@family.colonies.size {
-    month.settled_rightly(self, number, old @family.adrift)
-  }
-
-  claim every brood in old @family.adrift { month.had_its_chance(self, brood, first) }
-  claim every brood in @family.adrift { @month() - brood.set_out < brood.lifespan() }
-
-  claim every brood in @family.adrift {
-    (old @family.adrift).has(brood) or month.spawned_rightly(self, brood)
-  }
-
-  claim every number, colony in @family.colonies {
-    if month.is_due_to_spawn(self, colony) { month.has_spawned(self, number) }
-  }
+  claim month.keeps_feeding_rule(self, old self)
+  claim month.keeps_settling_rule(self, old self)
+  claim month.keeps_spawning_rule(self, old self)
 
   fed = feed(edit @larder, @family)
   @family.pass_month(fed)

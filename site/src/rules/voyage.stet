@@ -2,9 +2,11 @@
 // is how a game is undone, rewound and restored.
 import json { Json }
 import ./chapters { Chapter }
-import ./larder { Kind }
+import ./family { keeps_the_record }
+import ./larder { Kind, is_no_fuller }
+import ./month { is_next_month }
 import ./point { Point }
-import ./sea { Sea }
+import ./sea { Sea, gains_one_piece }
 
 // This is far outside any chart. It keeps a damaged save from overflowing a squared distance.
 const farthest = 1_000_000
@@ -45,6 +47,17 @@ pub fn Voyage.logbook(self) -> Logbook {
 }
 
 pub fn Voyage.lay(edit self, kind: Kind, at: Point) -> Size {
+  claim fails == ((old @sea).landing(kind, at) is :refused(_))
+  claim if fails {
+    identical(self, old self)
+  } else {
+    gains_one_piece(@sea, old @sea, kind, at, result)
+  }
+
+  claim if succeeds {
+    @moves == old @moves + [Move { month: @sea.month(), kind, at }]
+  }
+
   town = @sea.lay(kind, at)
   @moves.push(Move { month: @sea.month(), kind, at })
   town
@@ -52,7 +65,23 @@ pub fn Voyage.lay(edit self, kind: Kind, at: Point) -> Size {
 
 // Time stops once the crossing is won or lost.
 pub fn Voyage.advance_to(edit self, month: Int) {
-  while @sea.month() < month and @sea.outcome() == :under_way { @sea.advance() }
+  claim is_no_fuller(@sea.larder, old @sea.larder)
+    and keeps_the_record(@sea.family, old @sea.family)
+  claim @sea.towns == old @sea.towns and @sea.laid == old @sea.laid and @moves == old @moves
+  claim @sea.month() == max(month, old @sea.month()) or @sea.outcome() != :under_way
+  claim if (old @sea).outcome() != :under_way { identical(self, old self) }
+
+  // The page asks for one month at a time, so all that Sea.advance claims holds for it.
+  claim if month == old @sea.month() + 1 and (old @sea).outcome() == :under_way {
+    is_next_month(@sea, old @sea)
+  }
+
+  while @sea.month() < month and @sea.outcome() == :under_way {
+    invariant if @sea.month() == old @sea.month() { identical(self, old self) }
+    invariant if @sea.month() == old @sea.month() + 1 { is_next_month(@sea, old @sea) }
+
+    @sea.advance()
+  }
 }
 
 // The voyage as it stood just before its latest piece was dropped.
