@@ -18,6 +18,19 @@ test "each crossing is taken up where it was left, even after a reload" {
   expect helpers.month(tab) == "Month 2" and tab.texts(css(".tally")) == ["1 piece · par 6"]
 }
 
+test "when two tabs play one crossing, the later save wins and the best score is kept" {
+  set_time_limit(120s)
+  (winner, straggler) = (helpers.open_game(), helpers.open_game())
+  helpers.lay(straggler, ["rib"], 450, 300)
+  helpers.build_chain(winner)
+  helpers.play_to_the_end(winner)
+  helpers.step(straggler, 2)
+  winner.reload()
+  expect helpers.month(winner) == "Month 2" and winner.texts(css(".tally")) == ["1 piece · par 6"]
+  winner.click(css("#crossing"))
+  expect winner.count(css("#cross-first_fall .earned")) == 3
+}
+
 test "starting over asks first" {
   set_time_limit(120s)
   tab = helpers.open_game()

@@ -20,6 +20,20 @@ pub fn Progress.stars(self, chapter: Chapter) -> Int {
 }
 
 pub fn Progress.keep(edit self, logbook: Logbook, is_won: Bool) {
+  claim @current == logbook.chapter and @record(logbook.chapter).logbook == logbook
+  claim every other: Chapter {
+    other == logbook.chapter or @record(other) == (old self).record(other)
+  }
+
+  // Only a win changes the best score, and only for the better.
+  spec best_before = (old self).record(logbook.chapter).best
+  spec is_better = is_won and not (best_before is some(pieces) and pieces <= logbook.moves.size)
+  claim if is_better {
+    @record(logbook.chapter).best == logbook.moves.size
+  } else {
+    @record(logbook.chapter).best == best_before
+  }
+
   var best = @record(logbook.chapter).best
   if is_won { best = min(logbook.moves.size, best else logbook.moves.size) }
   @records.retain(record => record.logbook.chapter != logbook.chapter)

@@ -38,3 +38,29 @@ test "any voyage is restored exactly from its logbook" (chapter: Chapter, steps:
 
   expect json.decode<Logbook>(json.encode(voyage.logbook())).replay() == voyage
 }
+
+test "Undo and Rewind give back exactly what there was" (
+  chapter: Chapter,
+  steps: List<Step>,
+  back: u8,
+) {
+  var voyage = Voyage(chapter)
+  var before_last_piece: Voyage? = none
+  var at_end_of_month = List<Voyage>()
+  for step in steps {
+    for _ in 0..step.months % 4 {
+      if voyage.sea.outcome() != :under_way { break }
+      at_end_of_month.push(voyage)
+      voyage.advance_to(voyage.sea.month() + 1)
+    }
+
+    before = copy voyage
+    _ = voyage.lay(step.kind, Point(Int(step.x) * 4, Int(step.y) * 2)) catch _ { continue }
+    before_last_piece = before
+  }
+
+  at_end_of_month.push(voyage)
+  months = Int(back) % at_end_of_month.size
+  expect voyage.rewound(months) == at_end_of_month[voyage.sea.month() - months]
+  expect voyage.undone() == before_last_piece
+}
