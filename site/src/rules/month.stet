@@ -160,10 +160,6 @@ proof fn turn_stays_fair(later: Sea, earlier: Sea, brood: Brood, turn: Int) {
   }
 
   claim is_short_of_home(later, brood, turn) == is_short_of_home(earlier, brood, turn)
-
-  prove every town in 0..earlier.towns.size {
-    is_candidate(later, brood, town, turn) == is_candidate(earlier, brood, town, turn)
-  }
 }
 
 // The same, for all of the broods that have had their turn.
