@@ -262,10 +262,6 @@ fn Sea.drift(edit self, position: Size) -> Bool {
     identical(self, old self) and month.is_short_of_home(self, larvae, turn)
   }
 
-  claim if not result and @month() - larvae.set_out == larvae.lifespan() {
-    every town in 0..@towns.size { not month.is_candidate(self, larvae, town, turn) }
-  }
-
   claim if result {
     @family.colonies == old @family.colonies + [@family.colonies[turn]]
       and @family.adrift == (old @family.adrift)[..position] + (old @family.adrift)[position + 1..]

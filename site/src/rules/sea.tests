@@ -96,6 +96,22 @@ test "larvae pass by a town that they get to first, for one that's nearer their 
   expect arrivals(sea)[0] == (upstream, 10)
 }
 
+test "of two broods that get to a town in one month, the older settles and the other drifts on" {
+  var sea = Sea(plain)
+  run(edit sea, 10)
+  _ = sea.lay(:rib, Point(250, 300))
+  run(edit sea, 1)
+  expect sea.family.colonies[3..].filter_map(colony => colony.origin?.set_out) == [5]
+  expect sea.family.adrift.filter(it => it.species == :worms).map(it => it.set_out) == [8, 11]
+}
+
+test "the older colony gets the last of the food" {
+  var larder = Larder()
+  larder.add(:rib, whalefall)
+  for _ in 0..14 { _ = larder.bite(whalefall, :bone) }
+  expect feed(edit larder, Family(whalefall, plain.whale)) == [0]
+}
+
 type Step { kind: Kind, column: u8, row: u8, months: u8 }
 
 test "in any game, all who live have eaten, and larvae that can settle do" (steps: List<Step>) {
