@@ -34,35 +34,68 @@ Each crossing is saved in the browser.
 
 ## The rules, and how they're kept
 
-The rules are in site/src/rules, which knows nothing of the page. A proof covers every call that
-returns.
+The rules are in site/src/rules, which knows nothing of the page, and month.stet there says what a
+month has to do. The claims on a month and on a drop reach up to `Voyage.advance_to` and
+`Voyage.lay`, which the page calls. A proof covers every call that returns, on any chart. It isn't
+proved that nothing panics, or that the forecast ends. Indexes, overflow and the size of a saved
+move's coordinates are checked at run time.
 
 **Food is counted in whole portions, and never grows back.**
-- Proved: every portion that was laid down is still in its piece or has been eaten. No month adds
-  food to a piece, and a new piece leaves the old ones as they were.
-- Only tested: that every colony outside the canyon eats in each month after its first, and the
-  totals on the page.
+- Proved: every portion that was laid down is still in its piece or has been eaten, and no month
+  adds food to a piece. Every piece came with the whale or a wreck, or from the cargo, which is
+  never overdrawn.
+- Proved: a drop adds just one whole piece, to a town within 110 meters or a new one on the spot.
+  It changes no other piece, town, colony or larvae, and a refused drop changes nothing.
+- Proved: outside the canyon, a colony only lives through a month if its town had food for it, and
+  only dies if that's gone. In the canyon it lives on.
+- Only tested: how much each colony eats, that the older eats first, and the totals on the page.
 
 **Larvae settle on the nearest suitable site within their range and lifespan.**
-- Proved: every colony but a founder lies within its larvae's range of its parent, and began within
-  their lifespan. When larvae settle, the town suits them, and no suitable town in reach is nearer.
-- Only tested: exactly which places are in reach, that a town never has two living colonies of one
-  species, and that larvae aren't lost while they have somewhere to settle.
+- Proved: each month's new colonies come from larvae that were adrift and had got that far, within
+  their range and lifespan. The town suited them, and no suitable town in reach was nearer, or as
+  near and older. A town that another brood took earlier that month no longer counts.
+- Proved: larvae that have got to that town when their turn comes do settle. Otherwise they drift
+  on unchanged, and are only lost at the end of their lifespan, with no suitable town in reach.
+- Proved: a town never has two living colonies of one species, and no month moves a town.
+- Proved: a colony spawns in just the months when it's due. Its larvae get that month's current, and
+  a true count of their neighbors.
+- Proved: "in reach" leaves out no place that larvae could ever be, so long as they outswim the
+  current. That they do on the six crossings is tested.
+- Only tested: the figures for range and lifespan, when the currents turn, that the older brood has
+  the first turn, and that a colony sends out one brood at a time.
 
 **Every colony has one recorded parent that was alive when its larvae set out.**
 - Proved, for all but the three founders. The parent is of the same species and comes earlier in
-  the record, so nobody is their own ancestor, and passing a month never revives a dead colony.
+  the record, so nobody is their own ancestor.
+- Proved: the family tree is never rewritten. No month or drop removes a colony, changes its
+  species, parent, town or birth, shortens its life, or revives it. Undo and Rewind are outside
+  this, since they build the sea afresh.
 
-The rest is only tested: where a piece may land, that each crossing can be won with three stars,
-that the forecast comes true, that the rings match the larvae's reach, saving, and the controls.
-Tests read back the page's figures and sample the canvas's pixels, in Chromium. The look was checked
-by eye, and nobody has listened to the sound.
+**The advice only asks for what the player can supply.**
+- Proved: the cargo has each piece that it asks for, and a town that it sends one to has room. If it
+  says that something has run out, that's so. It only calls the chain complete if every species
+  arrives in the forecast.
+- Only tested: the count of what's left, the wording, which species and town it picks, and that the
+  ring has somewhere to drop a piece. It's a hint and not a search, so following it may not win, and
+  it may suggest Undo when a roundabout way is still open.
+
+**The best score is kept.**
+- Proved: recording a game only changes that crossing's best score for a better win, and leaves the
+  other crossings alone.
+- Only tested: the browser's storage, with one tab and with two.
+
+The rest is only tested: which town a piece joins and when it's refused, when a crossing is won or
+lost, that each can be won with three stars, that Undo and Rewind give back exactly what there was,
+that the rings match the larvae's reach, and the controls. So is that the forecast comes true, which
+is tried from moments throughout generated games on all six crossings. Tests read back the page's
+figures and sample the canvas's pixels, in Chromium. The look was checked by eye, and nobody has
+listened to the sound.
 
 ## The code
 
 | In site/src | |
 |-|-|
-| rules/ | Food, larvae, the family tree, the month's work, the crossings and the forecast |
+| rules/ | Food, larvae, the family tree, the month's work, the crossings, the forecast and the choice of advice |
 | game.stet, viewport.stet | The game's state, and where the player is looking |
 | words.stet, advice.stet | What the page says |
 | paint/ | The canvas |
