@@ -20,13 +20,19 @@ test "each crossing is taken up where it was left, even after a reload" {
 
 test "when two tabs play one crossing, the later save wins and the best score is kept" {
   set_time_limit(120s)
-  (winner, straggler) = (helpers.open_game(), helpers.open_game())
-  helpers.lay(straggler, ["rib"], 450, 300)
+  winner = helpers.open_game()
   helpers.build_chain(winner)
-  helpers.play_to_the_end(winner)
+  helpers.step(winner, 42)
+
+  // This tab opens before there's a score to keep.
+  straggler = helpers.open_game()
+  straggler.click("Undo")
+  helpers.step(winner, 1)
+  expect helpers.month(winner) == "Month 43"
+    and winner.has_text(css(".ending"), "Everyone is across")
   helpers.step(straggler, 2)
   winner.reload()
-  expect helpers.month(winner) == "Month 2" and winner.texts(css(".tally")) == ["1 piece · par 6"]
+  expect helpers.month(winner) == "Month 2" and winner.texts(css(".tally")) == ["5 pieces · par 6"]
   winner.click(css("#crossing"))
   expect winner.count(css("#cross-first_fall .earned")) == 3
 }
