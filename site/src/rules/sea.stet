@@ -226,7 +226,9 @@ fn Sea.drift_all(edit self) {
   }
 
   claim every brood in old @family.adrift { month.had_its_chance(self, brood, first) }
-  claim every brood in @family.adrift { were_adrift.has(brood) and @month() - brood.set_out < brood.lifespan() }
+  claim every brood in @family.adrift {
+    were_adrift.has(brood) and @month() - brood.set_out < brood.lifespan()
+  }
 
   var position = 0
   while position < @family.adrift.size {
