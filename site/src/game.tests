@@ -37,6 +37,19 @@ test "when two tabs play one crossing, the later save wins and the best score is
   expect winner.count(css("#cross-first_fall .earned")) == 3
 }
 
+test "a tab that was left open doesn't wipe out a game that's been played in another" {
+  set_time_limit(120s)
+  forgotten = helpers.open_game()
+  played = helpers.open_game()
+  helpers.lay(played, ["skull", "log"], 450, 300)
+  helpers.step(played, 2)
+  played.close()
+  helpers.step(forgotten, 1)
+  forgotten.reload()
+  expect helpers.month(forgotten) == "Month 3"
+  expect forgotten.texts(css(".tally")) == ["2 pieces · par 6"]
+}
+
 test "starting over asks first" {
   set_time_limit(120s)
   tab = helpers.open_game()
