@@ -1,4 +1,5 @@
-import test_tabs { css, wait }
+import random
+import test_tabs { BrowserTab, css, wait }
 import ./helpers
 
 with test_tabs
@@ -48,6 +49,46 @@ test "a tab that was left open doesn't wipe out a game that's been played in ano
   forgotten.reload()
   expect helpers.month(forgotten) == "Month 3"
   expect forgotten.texts(css(".tally")) == ["2 pieces · par 6"]
+}
+
+type Turn = drop | next_month | undo | rewind
+
+// Takes the same turn in a tab, and in a voyage that knows nothing of tabs.
+fn take_turn(turn: Turn, tab: BrowserTab, edit alone: Voyage) {
+  match turn {
+    :drop => {
+      helpers.lay(tab, ["rib"], 450, 300)
+      _ = alone.lay(:rib, Point(450, 300))
+    }
+    :next_month => {
+      tab.press("n")
+      alone.advance_to(alone.sea.month() + 1)
+    }
+    :undo => {
+      tab.press("ctrl+z")
+      alone = alone.undone() else return
+    }
+    :rewind => {
+      tab.press("r")
+      alone = alone.rewound(months_to_rewind)
+    }
+  }
+}
+
+test "two tabs that take turns at one crossing play a single game" {
+  set_time_limit(120s)
+  var dice = random.new(each(1, 2))
+  var turns = Turn.all[..] + [:drop, :drop, :next_month, :next_month, :next_month]
+  dice.shuffle(edit turns)
+  tabs = [helpers.open_game(), helpers.open_game()]
+  var alone = Voyage(:first_fall)
+  for i, turn in turns {
+    take_turn(turn, tabs[i % 2], edit alone)
+    for tab in tabs {
+      expect helpers.month(tab) == "Month {alone.sea.month()}"
+      expect helpers.cargo(tab) == "Rib ×{alone.sea.cargo_left(:rib)}, Skull ×2, Log ×3, Rock ×2"
+    }
+  }
 }
 
 test "starting over asks first" {
