@@ -30,7 +30,7 @@ Each crossing is saved in the browser.
 - **Larvae keep the current that they set out in,** even if it turns behind them.
 - **Undo and Rewind turn back the whole sea,** by replaying its moves. Food comes back only along
   with the months in which it was eaten.
-- If two tabs play the same crossing, the later save wins. The best score is kept.
+- **Two tabs on one crossing play one game.** When either saves, the other pauses and catches up.
 
 ## The rules, and how they're kept
 

@@ -14,7 +14,7 @@ const seconds_per_month = 0.75
 const fast_pace = 3.0
 pub const months_to_rewind = 6
 
-live saved = storage.slot("progress", Progress {})
+live saved = storage.slot("progress", Progress {}, on.outside_change: follow_other_tab())
 pub live progress = @saved.value
 
 pub var voyage = @progress.record(@progress.current).logbook.replay()
@@ -55,12 +55,23 @@ fn save() {
 }
 
 // Any jump in time leaves the sea paused, so that the player can take stock.
-fn jump_to(take other: Voyage) {
+fn show(take other: Voyage) {
   @voyage = other
   @traced = none
   @phase = 0.0
   @is_playing = false
+}
+
+fn jump_to(take other: Voyage) {
+  show(other)
   save()
+}
+
+// A tab that fell behind would save its old game over the newer one. If the save has been cleared
+// or damaged there's nothing to follow, and this tab's game is all that's left.
+fn follow_other_tab() {
+  latest = @progress.records.first_where(it => it.logbook.chapter == @voyage.chapter) else return
+  if latest.logbook != @voyage.logbook() { show(latest.logbook.replay()) }
 }
 
 // Each crossing is taken up where it was left.

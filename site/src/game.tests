@@ -19,7 +19,7 @@ test "each crossing is taken up where it was left, even after a reload" {
   expect helpers.month(tab) == "Month 2" and tab.texts(css(".tally")) == ["1 piece · par 6"]
 }
 
-test "when two tabs play one crossing, the later save wins and the best score is kept" {
+test "a best score that one tab earns is kept when another takes the win back" {
   set_time_limit(120s)
   winner = helpers.open_game()
   helpers.build_chain(winner)
@@ -27,10 +27,10 @@ test "when two tabs play one crossing, the later save wins and the best score is
 
   // This tab opens before there's a score to keep.
   straggler = helpers.open_game()
-  straggler.click("Undo")
   helpers.step(winner, 1)
   expect helpers.month(winner) == "Month 43"
     and winner.has_text(css(".ending"), "Everyone is across")
+  straggler.click("Undo")
   helpers.step(straggler, 2)
   winner.reload()
   expect helpers.month(winner) == "Month 2" and winner.texts(css(".tally")) == ["5 pieces · par 6"]
@@ -89,6 +89,33 @@ test "two tabs that take turns at one crossing play a single game" {
       expect helpers.cargo(tab) == "Rib ×{alone.sea.cargo_left(:rib)}, Skull ×2, Log ×3, Rock ×2"
     }
   }
+}
+
+test "a game plays on while another crossing is saved, or the save is damaged" {
+  set_time_limit(120s)
+  playing = helpers.open_game()
+  other = helpers.open_game()
+  other.click(css("#crossing"))
+  other.click(css("#cross-abyss"))
+  helpers.lay(playing, ["rib"], 450, 300)
+  playing.click("Play")
+  helpers.step(other, 1)
+  playing.store(:local, "progress", "?")
+  expect playing.is_visible("Pause") and playing.texts(css(".tally")) == ["1 piece · par 6"]
+  expect other.texts(css("#crossing")) == ["The Abyss"] and helpers.month(other) == "Month 1"
+}
+
+test "a game that couldn't be saved isn't set back by a save of another crossing" {
+  set_time_limit(120s)
+  tab = helpers.open_game()
+  helpers.step(tab, 1)
+  tab.set_storage_full(true)
+  helpers.lay(tab, ["rib"], 450, 300)
+  tab.set_storage_full(false)
+  other = helpers.open_game()
+  other.click(css("#crossing"))
+  other.click(css("#cross-abyss"))
+  expect tab.texts(css(".tally")) == ["1 piece · par 6"]
 }
 
 test "starting over asks first" {
