@@ -40,3 +40,16 @@ test "a loss stops time and takes no more pieces, and going back lets the player
   wait(12s)
   expect tab.has_text(css(".ending"), "Everyone is across")
 }
+
+test "Try again asks before it clears the floor" {
+  set_time_limit(120s)
+  tab = open_game()
+  lay(tab, ["rock"], 450, 300)
+  play_to_the_end(tab)
+  tab.click("Try again")
+  tab.press("escape")
+  expect month(tab) == "Month 28" and tab.texts(css(".tally")) == ["1 piece · par 6"]
+  tab.click("Try again")
+  tab.click("Clear the floor")
+  expect month(tab) == "Month 0" and tab.texts(css(".tally")) == ["0 pieces · par 6"]
+}
