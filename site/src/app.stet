@@ -1,12 +1,16 @@
 import widgets/dialog
 import widgets/toasts
 import widgets/tooltips
+import ./game
 import ./views/almanac
 import ./views/cargo { Cargo }
 import ./views/keys
 import ./views/outlook { Outlook }
 import ./views/stage { Stage }
 import ./views/top_bar { TopBar }
+
+// Undo can't bring back a floor that's been cleared, so the player has to have agreed to it.
+claim before game.start_over() { dialog.confirm returned true }
 
 view Page() {
   <main class="game dark" on.keydown={keys.press(event)}>
