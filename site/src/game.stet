@@ -1,5 +1,6 @@
 // The game that's being played, and everything that the player can do to it.
 import storage
+import widgets/dialog
 import widgets/toasts
 import ./rules/chapters { Chapter }
 import ./rules/forecast { Forecast }
@@ -79,6 +80,21 @@ pub fn open(chapter: Chapter) { jump_to(@progress.record(chapter).logbook.replay
 pub fn start_over() { jump_to(Voyage(@voyage.chapter)) }
 pub fn undo() { jump_to(@voyage.undone() else return) }
 pub fn rewind() { jump_to(@voyage.rewound(months_to_rewind)) }
+
+pub action ask_to_start_over() {
+  skip if running
+
+  pause()
+  detail = "Every piece goes back in the cargo. You keep your stars."
+  if await dialog.confirm(
+    "Start this crossing over?",
+    detail: detail,
+    accept: "Clear the floor",
+    is_destructive: true,
+  ) {
+    start_over()
+  }
+}
 
 pub fn pause() { @is_playing = false }
 pub fn toggle_play() { @is_playing = not @is_playing and not @is_over }

@@ -14,7 +14,7 @@ pub view Ending() {
         <button class="primary" on.click={game.rewind()}>
           "Go back {game.months_to_rewind} months"
         </button>
-        <button on.click={game.start_over()}>"Try again"</button>
+        <button on.click={game.ask_to_start_over()}>"Try again"</button>
       </div>
     </section>
   }
@@ -36,7 +36,7 @@ view Victory() {
       if not almanac.is_open {
         <button on.click={almanac.toggle()}>"See the family tree"</button>
       }
-      <button on.click={game.start_over()}>"Play again"</button>
+      <button on.click={game.ask_to_start_over()}>"Play again"</button>
     </div>
   </section>
 }

@@ -20,6 +20,7 @@ test "a win is scored, and its stars are kept after the crossing is started agai
   tab.click(css("#crossing"))
   tab.click(css("#cross-first_fall"))
   tab.click("Play again")
+  tab.click("Clear the floor")
   tab.reload()
   tab.click(css("#crossing"))
   expect tab.count(css("#cross-first_fall .earned")) == 3 and tab.count(css(".earned")) == 3

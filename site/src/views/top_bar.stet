@@ -1,6 +1,5 @@
 // The title, and the controls for time.
 import icons { Icon }
-import widgets/dialog
 import ../game
 import ../sound
 import ./almanac
@@ -15,21 +14,6 @@ var sheet: Sheet? = none
 fn show(chosen: Sheet) {
   game.pause()
   @sheet = chosen
-}
-
-action ask_to_start_over() {
-  skip if running
-
-  game.pause()
-  detail = "Every piece goes back in the cargo. You keep your stars."
-  if await dialog.confirm(
-    "Start this crossing over?",
-    detail: detail,
-    accept: "Clear the floor",
-    is_destructive: true,
-  ) {
-    game.start_over()
-  }
 }
 
 pub view TopBar() {
@@ -61,7 +45,7 @@ pub view TopBar() {
 view TimeControls() {
   <div class="controls" role="group" aria-label="Time">
     <p class="month">"Month {game.sea.month()}"</p>
-    <Tool label="Start over" on.click={ask_to_start_over()}><Icon name={icons.rotate_ccw}/></Tool>
+    <Tool label="Start over" on.click={game.ask_to_start_over()}><Icon name={icons.rotate_ccw}/></Tool>
     <Tool
       label="Undo"
       tip="Go back to just before your last piece"
