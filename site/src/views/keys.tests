@@ -1,5 +1,5 @@
 import test_tabs { css, wait }
-import ../helpers { cargo, month, open_game }
+import ../helpers { cargo, lay, month, open_game }
 
 with test_tabs
 
@@ -35,4 +35,16 @@ test "the field guide stops time, and gives each species' figures" {
   ]
   tab.press("escape")
   expect month(tab) == "Month 1"
+}
+
+test "holding R down rewinds once" {
+  set_time_limit(120s)
+  tab = open_game()
+  tab.press("n")
+  lay(tab, ["rib"], 450, 300)
+  for _ in 0..7 { tab.press("n") }
+  tab.key_down("r")
+  tab.key_repeat("r")
+  tab.key_up("r")
+  expect month(tab) == "Month 2" and cargo(tab) == "Rib ×3, Skull ×2, Log ×3, Rock ×2"
 }
