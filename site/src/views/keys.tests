@@ -48,3 +48,26 @@ test "holding R down rewinds once" {
   tab.key_up("r")
   expect month(tab) == "Month 2" and cargo(tab) == "Rib ×3, Skull ×2, Log ×3, Rock ×2"
 }
+
+test "every shortcut acts once when it's held down, but Next month keeps going" {
+  set_time_limit(120s)
+  tab = open_game()
+  lay(tab, ["rib"], 450, 300)
+  for _ in 0..8 { tab.press("n") }
+  lay(tab, ["skull", "log"], 450, 300)
+  for _ in 0..12 { tab.press("n") }
+  var repeating = List<Text>()
+  for command in commands {
+    chord = command.keys.replace("mod", "ctrl")
+    held = chord.split('+').list()
+    untouched = tab.screen()
+    for key in held { tab.key_down(key) }
+    pressed = tab.screen()
+    tab.key_repeat(held[held.size - 1])
+    for key in held { tab.key_up(key) }
+    expect pressed != untouched
+    if tab.screen() != pressed { repeating.push(command.label) }
+  }
+
+  expect repeating == ["Next month"]
+}
