@@ -22,6 +22,9 @@ var listener = shortcuts.Listener()
 
 pub fn press(event: KeyEvent) {
   order = @listener.press(event, commands) else return
+
+  // There's no Redo, so a key that's held a moment too long mustn't take back a whole game.
+  if event.repeat and order != :step { return }
   match order {
     :hold(kind) => {
       game.hold(kind)
