@@ -79,6 +79,17 @@ test "a species' last hope can't be fed without food, or without room" {
   }
 }
 
+// Crabs eat bone before wood, so a rib leaves more of the log for the clams.
+test "the advice doesn't give up on the clams while a rib would save them" {
+  var sea = Sea(Chapter.first_fall.chart())
+  lay(edit sea, [:skull, :log, :log, :rock], 450)
+  lay(edit sea, [:rib, :log, :rock], 730)
+  expect next_step(Forecast(sea))
+    == "No food is left for the clams. The rest of the cargo may help, or you can undo some pieces."
+  lay(edit sea, [:rib], 730)
+  expect next_step(Forecast(sea)) == "The chain is complete. Let time run, and watch them cross."
+}
+
 test "in any game, the player can drop whatever the advice asks for" (chapter: Chapter, seed: u32) {
   set_time_limit(120s)
   history = games.play(chapter, seed)
