@@ -45,7 +45,9 @@ pub view TopBar() {
 view TimeControls() {
   <div class="controls" role="group" aria-label="Time">
     <p class="month">"Month {game.sea.month()}"</p>
-    <Tool label="Start over" on.click={game.ask_to_start_over()}><Icon name={icons.rotate_ccw}/></Tool>
+    <Tool label="Start over" on.click={game.ask_to_start_over()}>
+      <Icon name={icons.rotate_ccw}/>
+    </Tool>
     <Tool
       label="Undo"
       tip="Go back to just before your last piece"
