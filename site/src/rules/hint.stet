@@ -24,6 +24,12 @@ pub fn hint(forecast: Forecast) -> Hint {
     every species: Species { forecast.end.has_arrived(species) }
   }
 
+  // A piece can help a species that has no use for it, by feeding or luring its neighbors. So the
+  // player is only told to give up when there's no move left to make.
+  claim if result is :undo(_, _) {
+    every kind: Kind { forecast.start.cargo_left(kind) <= 0 }
+  }
+
   goal = forecast.end.chart.canyon
   stranded = Species.all.filter(species => not forecast.end.has_arrived(species))
   if stranded.first_where(species => forecast.frontier(species) is none) is some(doomed) {
