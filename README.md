@@ -73,11 +73,11 @@ move's coordinates are checked at run time.
 
 **The advice only asks for what the player can supply.**
 - Proved: the cargo has each piece that it asks for, and a town that it sends one to has room. If it
-  says that something has run out, that's so. It only calls the chain complete if every species
+  says that something has run out, that's so, and it only gives up once the cargo is empty. It only calls the chain complete if every species
   arrives in the forecast.
 - Only tested: the count of what's left, the wording, which species and town it picks, and that the
-  ring has somewhere to drop a piece. It's a hint and not a search, so following it may not win, and
-  it may suggest Undo when a roundabout way is still open.
+  ring has somewhere to drop a piece. It's a hint and not a search, so following it may not win. When
+  a species' own pieces have run out, it can't tell whether the others would help.
 
 **The best score is kept.**
 - Proved: recording a game only changes that crossing's best score for a better win, and leaves the

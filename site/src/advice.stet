@@ -42,14 +42,15 @@ pub fn next_step(forecast: Forecast) -> Text {
       "{species.label} need food at {town_name(town)}, which has a rock."
     :bring_rock(species, town) =>
       "{species.label} need a rock at {town_name(town)}, which has food."
-    :undo(species, shortage) =>
-      "{dead_end(species, shortage)} Undo some pieces, and try another way."
+    :improvise(species, shortage) =>
+      "{trouble(species, shortage)} The rest of the cargo may help, or you can undo some pieces."
+    :undo(species) =>
+      "Nothing is left for the {species.name}. Undo some pieces, and try another way."
   }
 }
 
-fn dead_end(species: Species, shortage: Shortage) -> Text {
+fn trouble(species: Species, shortage: Shortage) -> Text {
   match shortage {
-    :everything => "Nothing is left for the {species.name}."
     :food => "No food is left for the {species.name}."
     :rock => "No rock is left for the {species.name}."
     :room => "The {species.name} have no town with room for more food."

@@ -6,6 +6,9 @@ test "the advice never asks for a piece when nothing of use is left" {
   var sea = Sea(Chart { ..Chapter.first_fall.chart(), cargo: [(:log, 2)] })
   _ = sea.lay(:log, Point(450, 300))
   expect next_step(Forecast(sea))
+    == "No food is left for the worms. The rest of the cargo may help, or you can undo some pieces."
+  _ = sea.lay(:log, Point(450, 300))
+  expect next_step(Forecast(sea))
     == "Nothing is left for the worms. Undo some pieces, and try another way."
 }
 
@@ -31,7 +34,7 @@ test "once the rocks are gone, the advice doesn't ask for one" {
   for x in [350, 550] { lay(edit sea, [:skull, :log, :rock], x) }
   lay(edit sea, [:rib, :log], 770)
   expect next_step(Forecast(sea))
-    == "No rock is left for the crabs. Undo some pieces, and try another way."
+    == "No rock is left for the crabs. The rest of the cargo may help, or you can undo some pieces."
 }
 
 test "if the last rock already lies ahead, the advice asks only for food there" {
@@ -52,7 +55,7 @@ test "with only rocks left, the advice asks for one where there's food, and then
   lay(edit sea, [:rib, :rock], 470)
   expect Forecast(sea).hungry_town(:crabs) is not none
   expect next_step(Forecast(sea))
-    == "No food is left for the crabs. Undo some pieces, and try another way."
+    == "No food is left for the crabs. The rest of the cargo may help, or you can undo some pieces."
 }
 
 test "the advice doesn't send food to a town that's full" {
@@ -66,16 +69,20 @@ test "the advice doesn't send food to a town that's full" {
 }
 
 test "a species' last hope can't be fed without food, or without room" {
-  for (ribs, rocks, trouble) in [
-    (1, 1, "Nothing is left for the worms."),
-    (2, 6, "The worms have no town with room for more food."),
+  for (ribs, rocks, said) in [
+    (1, 1, "Nothing is left for the worms. Undo some pieces, and try another way."),
+    (
+      2,
+      6,
+      "The worms have no town with room for more food. The rest of the cargo may help, or you can undo some pieces.",
+    ),
   ] {
     var sea = first_fall_with([(:rib, ribs), (:rock, rocks)])
     for _ in 0..27 { sea.advance() }
     lay(edit sea, [:rib], 450)
     lay(edit sea, List.filled(rocks, Kind.rock), 450)
     sea.advance()
-    expect next_step(Forecast(sea)) == "{trouble} Undo some pieces, and try another way."
+    expect next_step(Forecast(sea)) == said
   }
 }
 
@@ -148,7 +155,7 @@ test "the advice never gives up on a player who is following a solution" {
     for (month, place, kinds) in games.solution(chapter) {
       while sea.month() < month { sea.advance() }
       for kind in kinds {
-        expect not next_step(Forecast(sea)).contains("Undo")
+        expect not next_step(Forecast(sea)).lower_ascii().contains("undo")
         _ = sea.lay(kind, place)
       }
     }

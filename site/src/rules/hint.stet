@@ -4,7 +4,7 @@ import ./larder { Kind }
 import ./sea { Sea, canyon, max_pieces_in_town }
 import ./species { Species, eats }
 
-pub type Shortage = everything | food | rock | room
+pub type Shortage = food | rock | room
 
 pub type Hint =
   | start_a_town
@@ -14,7 +14,8 @@ pub type Hint =
   | extend_chain(Species)
   | bring_food(species: Species, town: Size)
   | bring_rock(species: Species, town: Size)
-  | undo(species: Species, shortage: Shortage)
+  | improvise(species: Species, shortage: Shortage)
+  | undo(Species)
 
 // A species that's about to starve comes first, and then the one whose chain ends farthest from the
 // canyon.
@@ -22,12 +23,6 @@ pub fn hint(forecast: Forecast) -> Hint {
   claim fits_the_cargo(result, forecast.start)
   claim if result == :let_time_run {
     every species: Species { forecast.end.has_arrived(species) }
-  }
-
-  // A piece can help a species that has no use for it, by feeding or luring its neighbors. So the
-  // player is only told to give up when there's no move left to make.
-  claim if result is :undo(_, _) {
-    every kind: Kind { forecast.start.cargo_left(kind) <= 0 }
   }
 
   goal = forecast.end.chart.canyon
@@ -43,7 +38,8 @@ pub fn hint(forecast: Forecast) -> Hint {
 }
 
 // A hint only asks for pieces that are left, and only names a town that can take one. It only
-// gives up over something that really has run out.
+// reports a shortage that's real. A piece can help a species that has no use for it, by feeding or
+// luring its neighbors, so a hint only gives up when there's no move left to make.
 pub spec fn fits_the_cargo(given: Hint, sea: Sea) -> Bool {
   has_rock = sea.cargo_left(:rock) > 0
   match given {
@@ -54,11 +50,10 @@ pub spec fn fits_the_cargo(given: Hint, sea: Sea) -> Bool {
       carries_food(sea, species) and takes_pieces(sea, town)
     :extend_chain(species) => carries_food(sea, species) and (has_rock or species != :crabs)
     :bring_rock(species, town) => species == :crabs and has_rock and takes_pieces(sea, town)
-    :undo(species, :everything) =>
-      not carries_food(sea, species) and not (has_rock and species == :crabs)
-    :undo(species, :food) => not carries_food(sea, species)
-    :undo(species, :rock) => species == :crabs and not has_rock
-    :undo(species, :room) => not has_open_home(sea, species)
+    :improvise(species, :food) => not carries_food(sea, species)
+    :improvise(species, :rock) => species == :crabs and not has_rock
+    :improvise(species, :room) => not has_open_home(sea, species)
+    :undo(_) => every kind: Kind { sea.cargo_left(kind) <= 0 }
   }
 }
 
@@ -79,11 +74,11 @@ spec fn has_open_home(sea: Sea, species: Species) -> Bool {
 fn rescue(sea: Sea, species: Species) -> Hint {
   claim fits_the_cargo(result, sea) and result != :let_time_run
 
-  if not can_feed(sea, species) { return :undo(species, shortage(sea, species)) }
+  if not can_feed(sea, species) { return run_short(sea, species) }
   has_room = sea.family.colonies.any(
     it => it.species == species and it.is_alive_in(sea.month()) and sea.has_room(it.town)
   )
-  if has_room { :feed_survivors(species) } else { :undo(species, :room) }
+  if has_room { :feed_survivors(species) } else { :improvise(species, :room) }
 }
 
 fn help_along(forecast: Forecast, species: Species) -> Hint {
@@ -107,18 +102,13 @@ fn help_along(forecast: Forecast, species: Species) -> Hint {
     }
   }
 
-  :undo(species, shortage(sea, species))
+  run_short(sea, species)
 }
 
-// What the cargo lacks, when it can't make a whole home for this species.
-fn shortage(sea: Sea, species: Species) -> Shortage {
-  if can_feed(sea, species) {
-    :rock
-  } else if can_shelter(sea, species) {
-    :food
-  } else {
-    :everything
-  }
+// What to say when the cargo can't make a whole home for this species.
+fn run_short(sea: Sea, species: Species) -> Hint {
+  if Kind.all.all(kind => sea.cargo_left(kind) <= 0) { return :undo(species) }
+  :improvise(species, if can_feed(sea, species) { :rock } else { :food })
 }
 
 fn can_feed(sea: Sea, species: Species) -> Bool {

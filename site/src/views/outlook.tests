@@ -51,7 +51,8 @@ test "the advice says when the rocks have run out, until Undo brings one back" {
   tab = open_game()
   for x in [350.0, 550.0] { lay(tab, ["skull", "log", "rock"], x, 300) }
   lay(tab, ["rib", "log"], 770, 300)
-  expect next_step(tab) == "No rock is left for the crabs. Undo some pieces, and try another way."
+  expect next_step(tab)
+    == "No rock is left for the crabs. The rest of the cargo may help, or you can undo some pieces."
   for _ in 0..3 { tab.click("Undo") }
   expect next_step(tab) == "Crabs need a rock and any food inside the blue ring, toward the canyon."
 }
