@@ -54,3 +54,14 @@ test "Try again asks before it clears the floor" {
   tab.click("Clear the floor")
   expect month(tab) == "Month 0" and tab.texts(css(".tally")) == ["0 pieces · par 6"]
 }
+
+// The last larvae all settle in month 28, and the rib is gone before the worms can spawn.
+test "a species whose larvae found a home, and then starved there, is said to have starved" {
+  set_time_limit(120s)
+  tab = open_game()
+  for _ in 0..27 { tab.press("n") }
+  lay(tab, ["rib", "log", "rock"], 450, 300)
+  for _ in 0..6 { tab.press("n") }
+  expect tab.texts(css(".ending h2")) == ["The worms have died out"]
+  expect tab.texts(css(".ending p")) == ["Their last colony ran out of food."]
+}
