@@ -4,6 +4,7 @@ import ./rules/chart { Chart, months_per_current }
 import ./rules/family { Colony, Family }
 import ./rules/larder { Kind, Material }
 import ./rules/sea { Refusal, Sea, canyon, whalefall }
+import ./rules/species { Species }
 
 // The sizes of these lists have no common factor, so 143 towns go by before a name comes again.
 const first_halves = [
@@ -65,6 +66,10 @@ pub fn biography(family: Family, number: Size) -> Text {
 
   if colony.is_alive_in(family.month) { return start }
   "{start} It had its last meal in month {colony.last_alive}."
+}
+
+pub fn cause_of_loss(_family: Family, _species: Species) -> Text {
+  "Their larvae found no new home in time."
 }
 
 const compass = [

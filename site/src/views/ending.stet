@@ -1,5 +1,6 @@
 // The card that ends a crossing. It isn't modal, so the player can still look over what they built.
 import ../game
+import ../words
 import ./almanac
 import ./crossings { Stars }
 
@@ -9,7 +10,7 @@ pub view Ending() {
     :won => <Victory/>
     :lost(species) => <section class="ending" role="alert">
       <h2>"The {species.name} have died out"</h2>
-      <p>"Their larvae found no new home in time."</p>
+      <p>{words.cause_of_loss(game.sea.family, species)}</p>
       <div class="row">
         <button class="primary" on.click={game.rewind()}>
           "Go back {game.months_to_rewind} months"
