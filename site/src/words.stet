@@ -68,7 +68,11 @@ pub fn biography(family: Family, number: Size) -> Text {
   "{start} It had its last meal in month {colony.last_alive}."
 }
 
-pub fn cause_of_loss(_family: Family, _species: Species) -> Text {
+// Of a species that has died out this month.
+pub fn cause_of_loss(family: Family, species: Species) -> Text {
+  has_starved =
+    family.colonies.any(it => it.species == species and it.is_alive_in(family.month - 1))
+  if has_starved { return "Their last colony ran out of food." }
   "Their larvae found no new home in time."
 }
 
