@@ -31,3 +31,15 @@ test "a loss is put down to what became of the last of the species" (chapter: Ch
       "Their larvae found no new home in time."
     }
 }
+
+// The crabs land in month 18, and the worms finish the rib before their first turn to eat.
+test "a colony that never got a meal isn't said to have had a last one" {
+  var sea = Sea(Chapter.first_fall.chart())
+  _ = sea.lay(:rib, Point(450, 300))
+  for _ in 0..17 { sea.advance() }
+  _ = sea.lay(:rock, Point(450, 300))
+  for _ in 0..2 { sea.advance() }
+  expect colony_name(sea.family.colonies[4]) == "Marrowgate crabs"
+  expect biography(sea.family, 4)
+    == "Its larvae left Whalefall in month 9, and settled in month 18. It starved before its first meal."
+}
