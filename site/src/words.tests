@@ -43,3 +43,27 @@ test "a colony that never got a meal isn't said to have had a last one" {
   expect biography(sea.family, 4)
     == "Its larvae left Whalefall in month 9, and settled in month 18. It starved before its first meal."
 }
+
+// The later the rock comes, the less there is for the crabs.
+test "each dead colony's biography ends with the last meal that it was seen to eat" {
+  var sea = Sea(Chapter.first_fall.chart())
+  _ = sea.lay(each(Kind.rib, Kind.skull, Kind.log), Point(450, 300))
+  rock_month = each(0..28)
+  var last_meals = Map<Int, Size>()
+  for month in 0..60 {
+    if month == rock_month { _ = sea.lay(:rock, Point(450, 300)) }
+    before = copy sea
+    sea.advance()
+    for number, colony in before.family.colonies {
+      has_less = provisions(sea, colony.town) != provisions(before, colony.town)
+      if has_less and sea.family.colonies[number].is_alive_in(sea.month()) {
+        last_meals[number] = sea.month()
+      }
+    }
+  }
+
+  for number in 0..sea.family.colonies.size {
+    ending = last_meals.get(number).map(month => "It had its last meal in month {month}.")
+    expect biography(sea.family, number).ends_with(ending else "It starved before its first meal.")
+  }
+}
