@@ -65,6 +65,7 @@ pub fn biography(family: Family, number: Size) -> Text {
   }
 
   if colony.is_alive_in(family.month) { return start }
+  if colony.last_alive == colony.born { return "{start} It starved before its first meal." }
   "{start} It had its last meal in month {colony.last_alive}."
 }
 
