@@ -1,5 +1,5 @@
 import test_tabs { BrowserTab, TestColor, css, wait }
-import ../helpers { aim, color, lay, open_game, step }
+import ../helpers { aim, color, lay, open_game, play_to_the_end, step }
 
 with test_tabs
 
@@ -93,4 +93,14 @@ test "each ring is drawn at its larvae's range, and moves on with its chain" {
   lay(tab, ["log"], 450, 320)
   wait(250ms)
   expect line_color(tab, 720, 320).a > 70 and line_color(tab, 510, 320).a < 70
+}
+
+test "no card promises an arrival that the end of the crossing would cut short" {
+  set_time_limit(120s)
+  tab = open_game()
+  for x in [445.0, 720.0] { lay(tab, ["skull"], x, 320) }
+  expect fates(tab)
+    == ["Would arrive in 31 months", "Will die out in 28 months", "Will die out in 28 months"]
+  play_to_the_end(tab)
+  expect fates(tab) == ["Would arrive in 3 months", "Died out", "Died out"]
 }
