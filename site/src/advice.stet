@@ -1,5 +1,5 @@
 // What the page tells the player about what's going to happen, and what to do about it.
-import ./rules/forecast { Fate, Forecast }
+import ./rules/forecast { Forecast }
 import ./rules/hint { Shortage, hint }
 import ./rules/larder { Kind }
 import ./rules/point { Point }
@@ -19,8 +19,9 @@ table ring_color(species: Species) -> Str {
   :clams => "gold"
 }
 
-pub fn outlook(fate: Fate, now: Int) -> Text {
-  match fate {
+pub fn outlook(forecast: Forecast, species: Species) -> Text {
+  now = forecast.start.month()
+  match forecast.fate(species) {
     :arrives(month) if month <= now => "Safe in the canyon"
     :arrives(month) => "Will arrive in {(month - now).with_noun("month", "months")}"
     :dies_out(month) if month <= now => "Died out"

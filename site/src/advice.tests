@@ -170,5 +170,24 @@ test "a preview names the residents of a town, or says why a piece can't go ther
   expect preview(sea, :rib, Point(700, 200)).heading == "Nothing can live in the brine."
 }
 
-expect outlook(:dies_out(9), 8) == "Will die out in 1 month"
-  and outlook(:dies_out(9), 9) == "Died out"
+test "a card counts down to the last month" {
+  var sea = Sea(Chapter.first_fall.chart())
+  for _ in 0..27 { sea.advance() }
+  expect outlook(Forecast(sea), :worms) == "Will die out in 1 month"
+  sea.advance()
+  expect outlook(Forecast(sea), :worms) == "Died out"
+}
+
+test "a card says Will of just what happens before time stops" (chapter: Chapter, seed: u32) {
+  set_time_limit(120s)
+  history = games.play(chapter, seed)
+  for now in [history[Int(seed) % history.size], history[history.size - 1]] {
+    var end = copy now
+    while end.outcome() == :under_way { end.advance() }
+    for species in Species.all.filter(it => now.family.survives(it) and not now.has_arrived(it)) {
+      said = outlook(Forecast(now), species)
+      expect (said, said.starts_with("Will arrive")) == (said, end.has_arrived(species))
+      expect (said, said.starts_with("Will die out")) == (said, not end.family.survives(species))
+    }
+  }
+}

@@ -27,7 +27,7 @@ view Card(species: Species) {
     ></canvas>
     <strong>{species.label}</strong>
     <small>"need {advice.needs(species)}"</small>
-    <p>{advice.outlook(@fate, game.sea.month())}</p>
+    <p>{advice.outlook(game.forecast, species)}</p>
   </li>
 }
 
