@@ -30,6 +30,8 @@ Each crossing is saved in the browser.
 - **Larvae keep the current that they set out in,** even if it turns behind them.
 - **Undo and Rewind turn back the whole sea,** by replaying its moves. Food comes back only along
   with the months in which it was eaten.
+- **The forecast follows each species to its own end,** though time stops when the first dies out.
+  A card says "Would" of anything that comes after that.
 - **Two tabs on one crossing play one game.** When either saves, the other pauses and catches up.
 
 ## The rules, and how they're kept

@@ -23,10 +23,15 @@ pub fn outlook(forecast: Forecast, species: Species) -> Text {
   now = forecast.start.month()
   match forecast.fate(species) {
     :arrives(month) if month <= now => "Safe in the canyon"
-    :arrives(month) => "Will arrive in {(month - now).with_noun("month", "months")}"
+    :arrives(month) => foretell(forecast, "arrive", month)
     :dies_out(month) if month <= now => "Died out"
-    :dies_out(month) => "Will die out in {(month - now).with_noun("month", "months")}"
+    :dies_out(month) => foretell(forecast, "die out", month)
   }
+}
+
+fn foretell(forecast: Forecast, event: Str, month: Int) -> Text {
+  verb = if forecast.is_lost_before(month) { "Would" } else { "Will" }
+  "{verb} {event} in {(month - forecast.start.month()).with_noun("month", "months")}"
 }
 
 pub fn next_step(forecast: Forecast) -> Text {

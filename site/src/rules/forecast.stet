@@ -34,6 +34,11 @@ pub fn Forecast.fate(self, species: Species) -> Fate {
   :dies_out(months.max() else panic("every species has a founder"))
 }
 
+// Time stops when the first species dies out, though the forecast follows the others to their end.
+pub fn Forecast.is_lost_before(self, month: Int) -> Bool {
+  Species.all.any(species => @fate(species) is :dies_out(last) and last < month)
+}
+
 // The colony that a brood will become, unless it's going to be lost.
 pub fn Forecast.child_of(self, brood: Brood) -> Colony? {
   @end.family.colonies.first_where(colony => colony.origin == brood)

@@ -36,8 +36,8 @@ pub view FieldGuide(on.close) {
         "{lifespan_per_neighbor} more month to live. To hold a quick species back, drop its piece later."
       </Note>
       <Note title="Read the water">
-        "Dotted lines are journeys that will happen if you do nothing more. A ring is how far the "
-        "end of a chain can reach, and it shrinks against a current."
+        "Dotted lines are journeys that will happen if you do nothing more, unless a species dies "
+        "out first. A ring is how far the end of a chain can reach, and it shrinks against a current."
       </Note>
       <Note title="Reach the canyon">
         "Get all three species to the green light. Par earns three stars, and up to {leeway} pieces "
