@@ -20,12 +20,11 @@ table ring_color(species: Species) -> Str {
 }
 
 pub fn outlook(forecast: Forecast, species: Species) -> Text {
-  now = forecast.start.month()
   match forecast.fate(species) {
-    :arrives(month) if month <= now => "Safe in the canyon"
+    :arrives(month) if month <= forecast.start.month() => "Safe in the canyon"
     :arrives(month) => foretell(forecast, "arrive", month)
-    :dies_out(month) if month <= now => "Died out"
     :dies_out(month) => foretell(forecast, "die out", month)
+    :extinct => "Died out"
   }
 }
 

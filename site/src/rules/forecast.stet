@@ -20,9 +20,11 @@ pub fn Forecast.new(now: Sea) -> Forecast {
   Forecast { start: now, end, broods }
 }
 
-pub type Fate = arrives(month: Int) | dies_out(month: Int)
+pub type Fate = arrives(month: Int) | dies_out(month: Int) | extinct
 
 pub fn Forecast.fate(self, species: Species) -> Fate {
+  // Lost larvae leave no record, so there's no telling when a species that's gone died out.
+  if not @start.family.survives(species) { return :extinct }
   colonies = @colonies(species)
   if colonies.first_where(colony => colony.town == canyon) is some(colony) {
     return :arrives(colony.born)
@@ -36,7 +38,11 @@ pub fn Forecast.fate(self, species: Species) -> Fate {
 
 // Time stops when the first species dies out, though the forecast follows the others to their end.
 pub fn Forecast.is_lost_before(self, month: Int) -> Bool {
-  Species.all.any(species => @fate(species) is :dies_out(last) and last < month)
+  Species.all.any(species => match @fate(species) {
+    :arrives(_) => false
+    :dies_out(last) => last < month
+    :extinct => @start.month() < month
+  })
 }
 
 // The colony that a brood will become, unless it's going to be lost.

@@ -77,7 +77,8 @@ fn check_forecast(now: Sea) {
   for species in Species.all.filter(it => not is_on_its_way(now, it)) {
     expect match forecast.fate(species) {
       :arrives(month) => now.has_arrived(species) and month <= now.month()
-      :dies_out(month) => not now.has_arrived(species) and month <= now.month()
+      :dies_out(_) => false
+      :extinct => not now.family.survives(species)
     }
   }
 

@@ -16,7 +16,8 @@ pub view Outlook() {
 
 view Card(species: Species) {
   live fate = game.forecast.fate(species)
-  live is_urgent = @fate is :dies_out(month) and month - game.sea.month() <= months_of_warning
+  live is_urgent = @fate == :extinct
+    or (@fate is :dies_out(month) and month - game.sea.month() <= months_of_warning)
 
   <li class="species-{species.name}" class.safe={@fate is :arrives(_)} class.urgent={@is_urgent}>
     <canvas

@@ -103,4 +103,5 @@ test "no card promises an arrival that the end of the crossing would cut short" 
     == ["Would arrive in 31 months", "Will die out in 28 months", "Will die out in 28 months"]
   play_to_the_end(tab)
   expect fates(tab) == ["Would arrive in 3 months", "Died out", "Died out"]
+  expect tab.count(css(".urgent")) == 2
 }
