@@ -71,3 +71,19 @@ test "every shortcut acts once when it's held down, but Next month keeps going" 
 
   expect repeating == ["Next month"]
 }
+
+test "Enter drops nothing once the panel has covered the place that was aimed at" {
+  set_time_limit(120s)
+  tab = open_game()
+  for _ in 0..2 { tab.click("Zoom in") }
+  tab.press("1")
+  for _ in 0..14 { tab.press("right") }
+  expect tab.count(css(".caption")) == 1
+  tab.press("f")
+  wait(500ms)
+  tab.press("enter")
+  expect cargo(tab) == "Rib ×4, Skull ×2, Log ×3, Rock ×2" and tab.count(css(".caption")) == 0
+  tab.press("left")
+  tab.press("enter")
+  expect cargo(tab) == "Rib ×3, Skull ×2, Log ×3, Rock ×2"
+}
