@@ -20,6 +20,12 @@ live floor_size = Spot(F64(game.sea.chart.width), F64(game.sea.chart.height))
 pub live lens = Camera { frame: @frame, floor: @floor_size, zoom: @framing }
 pub live aim = if game.is_over { none } else { @cursor.map(pixel => @lens.place_under(pixel)) }
 
+// Whatever is aimed at is in sight, give or take the rounding to whole meters.
+tested claim if @aim is some(place) {
+  (drawn, meter) = (@lens.pixel_of(place), @lens.scale())
+  -meter <= drawn.x <= @frame.x + meter and -meter <= drawn.y <= @frame.y + meter
+}
+
 // In a narrow frame the whole floor would be tiny, so the view starts close in, near the whale.
 task frame_each_chart {
   restart on game.voyage.chapter, @is_narrow
