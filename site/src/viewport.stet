@@ -12,8 +12,12 @@ var frame = Spot(1280, 600)
 var framing = Zoom()
 var pointers = gestures.Pointers()
 
-// The pixel that the player is aiming at.
-pub var cursor: Spot? = none
+var pointed_at: Spot? = none
+
+// The pixel that the player is aiming at. The frame can shrink and leave it outside.
+pub live cursor = if @pointed_at is some(pixel) and is_in_frame(pixel) { pixel } else { none }
+
+fn is_in_frame(pixel: Spot) -> Bool { 0.0 <= pixel.x <= @frame.x and 0.0 <= pixel.y <= @frame.y }
 
 live is_narrow = @frame.x < 600.0
 live floor_size = Spot(F64(game.sea.chart.width), F64(game.sea.chart.height))
@@ -61,7 +65,7 @@ pub fn cancel_pointer(event: PointerEvent) { @pointers.cancel(event) }
 
 pub fn move_pointer(event: PointerEvent) {
   if @pointers.move(event) is some(motion) { follow(motion) }
-  @cursor = if event.touch { none } else { Spot(event.x, event.y) }
+  @pointed_at = if event.touch { none } else { Spot(event.x, event.y) }
 }
 
 pub fn lift_pointer(event: PointerEvent) {
@@ -69,10 +73,10 @@ pub fn lift_pointer(event: PointerEvent) {
   if is_tap { game.drop_piece(@lens.place_under(Spot(event.x, event.y))) }
 
   // The next piece's ghost would hide the one that's sinking, so it waits for the pointer to move.
-  @cursor = none
+  @pointed_at = none
 }
 
-pub fn stop_aiming() { @cursor = none }
+pub fn stop_aiming() { @pointed_at = none }
 
 pub fn press_key(event: KeyEvent) {
   if event.ctrl or event.alt or event.meta { return }
@@ -94,5 +98,5 @@ fn nudge_cursor(x: F64, y: F64) {
   wanted = (@cursor else Spot(@frame.x / 2.0, @frame.y / 2.0)).plus(x, y)
   kept = Spot(wanted.x.clamp(0, @frame.x), wanted.y.clamp(0, @frame.y))
   follow(Motion { x: kept.x, y: kept.y, dx: kept.x - wanted.x, dy: kept.y - wanted.y })
-  @cursor = kept
+  @pointed_at = kept
 }
