@@ -25,6 +25,11 @@ pub fn hint(forecast: Forecast) -> Hint {
     every species: Species { forecast.end.has_arrived(species) }
   }
 
+  // A player whose pieces have completed the chain is told so, and is never sent back.
+  claim if every species: Species { forecast.end.has_arrived(species) } {
+    result == :let_time_run or forecast.start.laid.is_empty()
+  }
+
   goal = forecast.end.chart.canyon
   stranded = Species.all.filter(species => not forecast.end.has_arrived(species))
   if stranded.first_where(species => forecast.frontier(species) is none) is some(doomed) {

@@ -303,9 +303,25 @@ pub fn Sea.has_arrived(self, species: Species) -> Bool { @family.lives_in(specie
 pub type Outcome = under_way | won | lost(Species)
 
 pub fn Sea.outcome(self) -> Outcome {
+  claim (result == :won) == every species: Species { is_across(self, species) }
+  claim (result is :lost(_)) == any species: Species { is_extinct(self, species) }
+  claim if result is :lost(gone) { is_extinct(self, gone) }
+
   if Species.all.first_where(species => not @family.survives(species)) is some(species) {
     return :lost(species)
   }
 
   if Species.all.all(species => @has_arrived(species)) { :won } else { :under_way }
+}
+
+spec fn is_across(sea: Sea, species: Species) -> Bool {
+  any colony in sea.family.colonies {
+    colony.species == species and colony.town == canyon and colony.last_alive == sea.month()
+  }
+}
+
+spec fn is_extinct(sea: Sea, species: Species) -> Bool {
+  (every colony in sea.family.colonies {
+    colony.species != species or colony.last_alive < sea.month()
+  }) and every brood in sea.family.adrift { brood.species != species }
 }

@@ -69,6 +69,7 @@ pub fn Voyage.advance_to(edit self, month: Int) {
     and keeps_the_record(@sea.family, old @sea.family)
   claim @sea.towns == old @sea.towns and @sea.laid == old @sea.laid and @moves == old @moves
   claim @sea.month() == max(month, old @sea.month()) or @sea.outcome() != :under_way
+  claim @sea.month() <= max(month, old @sea.month())
   claim if (old @sea).outcome() != :under_way { identical(self, old self) }
 
   // The page asks for one month at a time, so all that Sea.advance claims holds for it.
