@@ -4,7 +4,7 @@ import ./chart { Chart }
 import ./family { Family, keeps_the_record }
 import ./larder { Kind, Larder, Piece, is_no_fuller }
 import ./month
-import ./point { Point }
+import ./point { Point, squared_gap }
 import ./species { Species }
 
 // The numbers of the two towns that every crossing starts with.
@@ -67,6 +67,18 @@ pub fn Sea.has_room(self, town: Int) -> Bool {
 
 // What would come of dropping a piece here.
 pub fn Sea.landing(self, kind: Kind, place: Point) -> Landing {
+  claim match result {
+    :joins(town) => @cargo_left(kind) > 0 and is_nearby(self, place, town) and can_grow(self, town)
+    :founds => @cargo_left(kind) > 0 and is_apart(self, place) and is_firm(self, place)
+    :refused(:none_left) => @cargo_left(kind) <= 0
+    :refused(:at_canyon) => is_nearby(self, place, canyon)
+    :refused(:town_full) => any town in 1..@towns.size {
+      is_nearby(self, place, town) and not can_grow(self, town)
+    }
+    :refused(:off_chart) => is_apart(self, place) and not @chart.has_floor(place)
+    :refused(:in_brine) => is_apart(self, place) and @chart.is_brine(place)
+  }
+
   if @cargo_left(kind) <= 0 { return :refused(:none_left) }
   if @town_near(place) is some(town) {
     if town == canyon { return :refused(:at_canyon) }
@@ -76,6 +88,25 @@ pub fn Sea.landing(self, kind: Kind, place: Point) -> Landing {
 
   if not @chart.has_floor(place) { return :refused(:off_chart) }
   if @chart.is_brine(place) { :refused(:in_brine) } else { :founds }
+}
+
+// The town is close enough to join, and no other is closer.
+spec fn is_nearby(sea: Sea, place: Point, town: Int) -> Bool {
+  at = sea.towns.get(town) else return false
+  squared_gap(at, place) <= joining_distance * joining_distance
+    and every other in sea.towns { squared_gap(at, place) <= squared_gap(other, place) }
+}
+
+spec fn is_apart(sea: Sea, place: Point) -> Bool {
+  every at in sea.towns { squared_gap(at, place) > joining_distance * joining_distance }
+}
+
+spec fn is_firm(sea: Sea, place: Point) -> Bool {
+  sea.chart.has_floor(place) and not sea.chart.is_brine(place)
+}
+
+spec fn can_grow(sea: Sea, town: Int) -> Bool {
+  town != canyon and sea.larder.pieces.count(piece => piece.town == town) < max_pieces_in_town
 }
 
 // Drops a piece, and returns the number of the town that it ends up in.
