@@ -37,11 +37,11 @@ pub spec fn keeps_spawning_rule(sea: Sea, before: Sea) -> Bool {
     }
 }
 
-// Of a colony that was alive last month: it lives on in the canyon. Elsewhere it only lives on if
-// its town had food for it, and only dies if that's all gone.
+// Of a colony that was alive last month: it lives on in the canyon. Elsewhere it only lives on by
+// using up some of its town's food, and only dies if that's all gone.
 spec fn lived_by_its_food(sea: Sea, colony: Colony, larder_before: Larder) -> Bool {
   if colony.last_alive == sea.month() {
-    colony.town == canyon or has_meal(larder_before, colony.species, colony.town)
+    colony.town == canyon or has_eaten(sea.larder, larder_before, colony.species, colony.town)
   } else {
     colony.town != canyon and not has_meal(sea.larder, colony.species, colony.town)
   }
@@ -119,6 +119,19 @@ spec fn has_needs(larder: Larder, species: Species, town: Int) -> Bool {
 pub spec fn has_meal(larder: Larder, species: Species, town: Int) -> Bool {
   (species != :clams and has_some(larder, :bone, town))
     or (species != :worms and has_some(larder, :wood, town))
+}
+
+// The town has less than it did of something that this species eats.
+pub spec fn has_eaten(later: Larder, earlier: Larder, species: Species, town: Int) -> Bool {
+  any i, piece in earlier.pieces {
+    is_food = match piece.kind.material {
+      :bone => species != :clams
+      :wood => species != :worms
+      :stone => false
+    }
+
+    piece.town == town and is_food and later.pieces[i].food < piece.food
+  }
 }
 
 spec fn has_some(larder: Larder, material: Material, town: Int) -> Bool {

@@ -178,7 +178,7 @@ fn feed(edit larder: Larder, family: Family) -> List<Int> {
   claim is_no_fuller(larder, old larder)
   claim every number, colony in family.colonies {
     if result.has(number) {
-      colony.town == canyon or month.has_meal(old larder, colony.species, colony.town)
+      colony.town == canyon or month.has_eaten(larder, old larder, colony.species, colony.town)
     } else if colony.is_alive_in(family.month) {
       colony.town != canyon and not month.has_meal(larder, colony.species, colony.town)
     }
@@ -190,7 +190,7 @@ fn feed(edit larder: Larder, family: Family) -> List<Int> {
     invariant every done in 0..number {
       diner = family.colonies[done]
       if fed.has(done) {
-        diner.town == canyon or month.has_meal(old larder, diner.species, diner.town)
+        diner.town == canyon or month.has_eaten(larder, old larder, diner.species, diner.town)
       } else if diner.is_alive_in(family.month) {
         diner.town != canyon and not month.has_meal(larder, diner.species, diner.town)
       }
@@ -208,7 +208,10 @@ fn dine(edit larder: Larder, species: Species, town: Int) -> Bool {
   claim is_no_fuller(larder, old larder)
   claim result == (larder.eaten > old larder.eaten)
   claim result == month.has_meal(old larder, species, town)
+  claim if result { month.has_eaten(larder, old larder, species, town) }
   claim larder.eaten <= old larder.eaten + species.appetite
+  claim larder.eaten == old larder.eaten + species.appetite
+    or not month.has_meal(larder, species, town)
 
   var bites = 0
   while bites < species.appetite {

@@ -112,6 +112,14 @@ test "the older colony gets the last of the food" {
   expect feed(edit larder, Family(whalefall, plain.whale)) == [0]
 }
 
+test "crabs that finish the bone make up their meal with wood" {
+  var larder = Larder()
+  for kind in [Kind.rib, Kind.log] { larder.add(kind, whalefall) }
+  for _ in 0..15 { _ = larder.bite(whalefall, :bone) }
+  expect dine(edit larder, :crabs, whalefall)
+  expect larder.pieces.map(piece => piece.food) == [0, 19]
+}
+
 type Step { kind: Kind, column: u8, row: u8, months: u8 }
 
 test "in any game, all who live have eaten, and larvae that can settle do" (steps: List<Step>) {
@@ -143,11 +151,36 @@ fn check_month(before: Sea, after: Sea) {
     expect diners.size <= eaten <= diners.sum(colony => colony.species.appetite)
   }
 
+  for town in whalefall..after.towns.size { check_meals(before, after, town) }
   check_larvae(before, after)
+}
+
+// A model of one town's meals, from the field guide. The older colonies come first in the record.
+fn check_meals(before: Sea, after: Sea, town: Int) {
+  var bone = before.larder.portions(town, :bone), wood = before.larder.portions(town, :wood)
+  for number, colony in before.family.colonies {
+    if colony.town != town or colony.last_alive < before.month() { continue }
+    (of_bone, of_wood) = match colony.species {
+      :worms => (min(bone, 2), 0)
+      :clams => (0, min(wood, 1))
+      :crabs => (min(bone, 2), min(wood, 2 - min(bone, 2)))
+    }
+
+    bone -= of_bone
+    wood -= of_wood
+    expect after.family.colonies[number].is_alive_in(after.month()) == (of_bone + of_wood > 0)
+  }
+
+  expect (after.larder.portions(town, :bone), after.larder.portions(town, :wood)) == (bone, wood)
 }
 
 fn check_larvae(before: Sea, after: Sea) {
   newcomers = after.family.colonies[before.family.colonies.size..]
+
+  // A colony sends out one brood at a time, and each is adrift or has founded one colony.
+  broods = after.family.adrift + after.family.colonies.filter_map(colony => colony.origin)
+  expect Set.of(broods.map(brood => (brood.parent, brood.set_out))).size == broods.size
+
   for brood in before.family.adrift {
     is_lost = not after.family.adrift.has(brood) and not newcomers.any(it => it.origin == brood)
     if is_lost { expect after.destination(brood) is none }
