@@ -133,8 +133,8 @@ pub fn Sea.lay(edit self, kind: Kind, place: Point) -> Size {
   town
 }
 
-// One whole piece has gone from the cargo to `town`, which is near `place` or is new and right
-// there. Nothing else has changed.
+// One whole piece has gone from the cargo to `town`, which is the nearest to `place`, or is new and
+// right there if none is close. Nothing else has changed.
 pub spec fn gains_one_piece(
   later: Sea,
   earlier: Sea,
@@ -143,9 +143,12 @@ pub spec fn gains_one_piece(
   town: Size,
 ) -> Bool {
   is_in_place = if town < earlier.towns.size {
-    later.towns == earlier.towns and earlier.towns[town].is_within(joining_distance, place)
+    later.towns == earlier.towns and is_nearby(earlier, place, town) and can_grow(earlier, town)
   } else {
-    later.towns == earlier.towns + [place] and town == earlier.towns.size
+    later.towns == earlier.towns + [place]
+      and town == earlier.towns.size
+      and is_apart(earlier, place)
+      and is_firm(earlier, place)
   }
 
   is_in_place
