@@ -20,6 +20,18 @@ Then open the address that it prints. The page is written in Stet, whose pages a
 Drag to look around, and scroll or pinch to zoom. The **?** button has the figures and the keys.
 Each crossing is saved in the browser.
 
+## Questions for the owner
+
+- **Should there be a Redo?** Rewind forgets where the pieces that it returns had lain, and each
+  Undo forgets one. Keeping them would change what's saved.
+- **Should the advice search for a win?** It goes by rules of thumb, so following it may not win. A
+  search would know when to give up, but would be slow in a large game on Open Water.
+- **Should a damaged save keep its good crossings?** If any part can't be read, every crossing
+  starts afresh with no stars, and the old text is kept in the browser under "progress.unread".
+- **Is it right that founders have no parent, and that nobody eats in the canyon?** The brief says
+  that every colony has a parent, and that diners use up their homes. The whale could count as the
+  founders' parent, and the canyon could have food that runs out.
+
 ## Where the brief was open
 
 - **The three founders have no parent,** since a tree has to start somewhere. No other colony lacks one.
@@ -32,6 +44,7 @@ Each crossing is saved in the browser.
   with the months in which it was eaten.
 - **The forecast follows each species to its own end,** though time stops when the first dies out.
   A card says "Would" of anything that comes after that.
+- **Clearing the floor always asks first,** and a shortcut that's held down acts once, apart from N.
 - **Two tabs on one crossing play one game.** When either saves, the other pauses and catches up.
 
 ## The rules, and how they're kept
@@ -45,12 +58,17 @@ move's coordinates are checked at run time.
 **Food is counted in whole portions, and never grows back.**
 - Proved: every portion that was laid down is still in its piece or has been eaten, and no month
   adds food to a piece. Every piece came with the whale or a wreck, or from the cargo, which is
-  never overdrawn.
-- Proved: a drop adds just one whole piece, to a town within 110 meters or a new one on the spot.
-  It changes no other piece, town, colony or larvae, and a refused drop changes nothing.
-- Proved: outside the canyon, a colony only lives through a month if its town had food for it, and
-  only dies if that's gone. In the canyon it lives on.
-- Only tested: how much each colony eats, that the older eats first, and the totals on the page.
+  never overdrawn. Adding up what a crossing carries is only tested.
+- Proved: a drop adds just one whole piece. It changes no other piece, town, colony or larvae, and a
+  refused drop changes nothing.
+- Proved: a piece joins the nearest town within 110 meters, or starts one on firm floor if there's
+  none. It's only refused if none is left, if that town is full or is the canyon, or if a new town
+  would be in brine or off the plain. Where those lie is only tested.
+- Proved: outside the canyon, a colony only lives through a month that leaves its town with less of
+  its food, and only dies if that's gone. In the canyon it lives on. A meal is a colony's whole
+  appetite, or else all that's left for it.
+- Only tested, against a model: that each living colony has one meal a month and no other food goes,
+  that the older eats first, and that crabs eat bone first. The totals on the page are tested too.
 
 **Larvae settle on the nearest suitable site within their range and lifespan.**
 - Proved: each month's new colonies come from larvae that were adrift and had got that far, within
@@ -73,25 +91,31 @@ move's coordinates are checked at run time.
   species, parent, town or birth, shortens its life, or revives it. Undo and Rewind are outside
   this, since they build the sea afresh.
 
-**The advice only asks for what the player can supply.**
-- Proved: the cargo has each piece that it asks for, and a town that it sends one to has room. If it
-  says that something has run out, that's so, and it only gives up once the cargo is empty. It only calls the chain complete if every species
-  arrives in the forecast.
-- Only tested: the count of what's left, the wording, which species and town it picks, and that the
-  ring has somewhere to drop a piece. It's a hint and not a search, so following it may not win. When
-  a species' own pieces have run out, it can't tell whether the others would help.
+**The goal is to pass every species to the canyon.**
+- Proved: a crossing is won just when all three live in the canyon, and is lost just when one has no
+  living colony and no larvae. Asking for another month then changes nothing.
+- Only tested: that the page takes no more pieces then, and the cause that it gives for a loss.
 
-**The best score is kept.**
+**The advice only asks for what the player can supply.**
+- Proved: the cargo has each piece that it names, and a town that it sends one to has room. If it
+  says that something has run out, that's so, and it only gives up once the cargo is empty. Once a
+  piece is down, it calls the chain complete just when every species arrives in the forecast.
+- Only tested: the count of what's left, the wording, which species and town it picks, and that the
+  ring has somewhere to drop a piece. When a species' own pieces have run out, it can't tell whether
+  the others would help, and says that they may.
+
+**The best score is kept, and so is a game.**
 - Proved: recording a game only changes that crossing's best score for a better win, and leaves the
   other crossings alone.
-- Only tested: the browser's storage, with one tab and with two.
+- Proved: no control starts a crossing over until the player has said yes in a dialog.
+- Only tested: the browser's storage, with one tab and with two. If two tabs save within a few
+  milliseconds of each other, one's latest move can be lost.
 
-The rest is only tested: which town a piece joins and when it's refused, when a crossing is won or
-lost, that each can be won with three stars, that Undo and Rewind give back exactly what there was,
-that the rings match the larvae's reach, and the controls. So is that the forecast comes true, which
-is tried from moments throughout generated games on all six crossings. Tests read back the page's
-figures and sample the canvas's pixels, in Chromium. The look was checked by eye, and nobody has
-listened to the sound.
+The rest is only tested: that each crossing can be won with three stars, that Undo and Rewind give
+back exactly what there was, that the rings match the larvae's reach, and the controls. So is that
+the forecast comes true for as long as the crossing lasts, which is tried from moments throughout
+generated games on all six. Tests read back the page's figures and sample the canvas's pixels, in
+Chromium. The look was checked by eye, and nobody has listened to the sound.
 
 ## The code
 
