@@ -20,17 +20,32 @@ Then open the address that it prints. The page is written in Stet, whose pages a
 Drag to look around, and scroll or pinch to zoom. The **?** button has the figures and the keys.
 Each crossing is saved in the browser.
 
-## Questions for the owner
+## Planning
 
-- **Should there be a Redo?** Rewind forgets where the pieces that it returns had lain, and each
-  Undo forgets one. Keeping them would change what's saved.
-- **Should the advice search for a win?** It goes by rules of thumb, so following it may not win. A
-  search would know when to give up, but would be slow in a large game on Open Water.
-- **Should a damaged save keep its good crossings?** If any part can't be read, every crossing
-  starts afresh with no stars, and the old text is kept in the browser under "progress.unread".
-- **Is it right that founders have no parent, and that nobody eats in the canyon?** The brief says
-  that every colony has a parent, and that diners use up their homes. The whale could count as the
-  founders' parent, and the canyon could have food that runs out.
+These must always hold:
+- In every month, however the player got there, the sea is just what they'd have had by dropping the
+  plan's pieces by hand in their months.
+- Every piece that's carried is either in the cargo or in the plan, once. Changing one piece never
+  loses, moves or delays another.
+- What the cards say will happen does happen, if nothing is changed.
+
+And these are the rules:
+- **The timeline** runs from month 0 to the month when the plan wins or loses, and marks each drop,
+  arrival and dying out. Going to a month pauses. Reaching the end that way counts like playing to
+  it. Neither the timeline nor Rewind takes a piece back.
+- **A drop belongs to the month on show,** and lands when that month comes. A month's drops land in
+  the order in which they were given that month. Until then a piece feeds and lures nobody, but it's
+  out of the cargo, counts in the tally, and takes one of its town's seven places.
+- **A piece joins a town within 110 meters, even a planned one.** A town stays put while it has any
+  piece, and goes with its last.
+- **Any of the player's pieces can be taken back, given another month or moved,** even after a win
+  or a loss. A town that they started can be moved to firm floor over 110 meters from every other.
+  The cards show what would come of a move or a new month before it's confirmed. A revision pauses,
+  and stays in the month on show, or goes to the end if that's now sooner.
+- **A drop for the month when the crossing ends, or later, is too late,** and never lands. Stars
+  count only the pieces that landed. A card's "Would" treats such drops as though time went on.
+- **Undo** reverses the latest drop or revision, and returns to the month when it was made. **Redo**
+  makes it again, until a new change is made. Both last through a reload, with the plan and the month.
 
 ## Where the brief was open
 
@@ -40,12 +55,15 @@ Each crossing is saved in the browser.
 - **Nearest** is measured from the parent's town, in the month of settling, so a new piece can lure
   or rescue larvae that are adrift. The older town wins a tie.
 - **Larvae keep the current that they set out in,** even if it turns behind them.
-- **Undo and Rewind turn back the whole sea,** by replaying its moves. Food comes back only along
+- **Going back or revising builds the whole sea afresh** from the plan. Food comes back only along
   with the months in which it was eaten.
 - **The forecast follows each species to its own end,** though time stops when the first dies out.
   A card says "Would" of anything that comes after that.
 - **Clearing the floor always asks first,** and a shortcut that's held down acts once, apart from N.
 - **Two tabs on one crossing play one game.** When either saves, the other pauses and catches up.
+- **The advice is a rule of thumb,** so following it may not win.
+- **A damaged save starts every crossing afresh,** with no stars. The old text is kept in the
+  browser under "progress.unread".
 
 ## The rules, and how they're kept
 
