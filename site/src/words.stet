@@ -43,6 +43,7 @@ pub fn explain(refusal: Refusal, kind: Kind) -> Text {
     :in_brine => "Nothing can live in the brine."
     :at_canyon => "The canyon needs no furnishing."
     :town_full => "That town has no room for more."
+    :before_the_start => "The crossing starts in month 0."
   }
 }
 

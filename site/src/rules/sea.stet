@@ -15,7 +15,15 @@ pub const whalefall = 1
 pub const joining_distance = 110
 pub const max_pieces_in_town = 7
 
-pub type Refusal = none_left | off_chart | in_brine | at_canyon | town_full
+pub type Refusal =
+  | none_left
+  | off_chart
+  | in_brine
+  | at_canyon
+  | town_full
+  // Only a plan gives the rest.
+  | before_the_start
+
 pub type Landing = founds | joins(town: Size) | refused(Refusal)
 
 pub type Sea {
@@ -77,6 +85,7 @@ pub fn Sea.landing(self, kind: Kind, place: Point) -> Landing {
     }
     :refused(:off_chart) => is_apart(self, place) and not @chart.has_floor(place)
     :refused(:in_brine) => is_apart(self, place) and @chart.is_brine(place)
+    :refused(_) => false
   }
 
   if @cargo_left(kind) <= 0 { return :refused(:none_left) }
