@@ -1,6 +1,7 @@
 import ./rules/chapters { Chapter }
 import ./rules/chart { Chart }
 import ./rules/games
+import ./rules/plan { Drop }
 
 test "the advice never asks for a piece when nothing of use is left" {
   var sea = Sea(Chart { ..Chapter.first_fall.chart(), cargo: [(:log, 2)] })
@@ -95,6 +96,27 @@ test "the advice doesn't give up on the clams while a rib would save them" {
     == "No food is left for the clams. The rest of the cargo may help, or you can undo some pieces."
   lay(edit sea, [:rib], 730)
   expect next_step(Forecast(sea)) == "The chain is complete. Let time run, and watch them cross."
+}
+
+fn planned(kinds: [Kind], x: Int, month: Int) -> List<Drop> {
+  kinds.map(kind => Drop { month, kind, at: Point(x, 300) })
+}
+
+test "the advice allows for pieces that are only planned" {
+  sea = Sea(Chapter.first_fall.chart())
+  expect next_step(Forecast(sea, planned([:rib, :rock], 470, 3)))
+    == "Crabs will starve at Marrowgate before they spawn. Add food there."
+  chain = planned([:skull, :log, :rock], 450, 3) + planned([:skull, :log, :rock], 730, 12)
+  expect next_step(Forecast(sea, chain))
+    == "The chain is complete. Let time run, and watch them cross."
+}
+
+test "the advice doesn't count on a rock that's too late, or ask for it again" {
+  var sea = Sea(Chapter.first_fall.chart())
+  lay(edit sea, [:skull, :log], 350)
+  lay(edit sea, [:rib], 580)
+  expect next_step(Forecast(sea, planned([:rock, :rock], 580, 99)))
+    == "No rock is left for the crabs. The rest of the cargo may help, or you can undo some pieces."
 }
 
 test "in any game, the player can drop whatever the advice asks for" (chapter: Chapter, seed: u32) {

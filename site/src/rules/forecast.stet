@@ -1,23 +1,33 @@
 // Nothing in the sea is left to chance, so it can be run ahead to see what will happen if the
-// player lays nothing more.
+// player changes nothing.
 import ./brood { Brood }
 import ./family { Colony }
+import ./larder { Larder }
+import ./plan { Drop, furnished, land_due }
 import ./point { Point }
 import ./sea { Sea, canyon }
 import ./species { Species }
 
-pub data Forecast { start: Sea, end: Sea, broods: List<Brood> }
+pub data Forecast {
+  start: Sea,
+  coming: List<Drop>,  // The plan's drops that haven't landed yet.
+  planned: Sea,  // The start with all of those down, which shows the cargo and room that's left.
+  end: Sea,
+  broods: List<Brood>,
+}
 
-// The food is finite, so sooner or later each species has either arrived or died out.
-pub fn Forecast.new(now: Sea) -> Forecast {
+// The food is finite, so sooner or later each species has either arrived or died out. Pieces go on
+// landing until then, even if the crossing has ended.
+pub fn Forecast.new(now: Sea, coming: [Drop] = []) -> Forecast {
   var end = copy now
   var broods = copy now.family.adrift
   while Species.all.any(species => end.family.survives(species) and not end.has_arrived(species)) {
+    land_due(edit end, coming)
     end.advance()
     broods.append(end.family.adrift.filter(brood => brood.set_out == end.month()))
   }
 
-  Forecast { start: now, end, broods }
+  Forecast { start: now, coming, planned: furnished(now, coming), end, broods }
 }
 
 pub type Fate = arrives(month: Int) | dies_out(month: Int) | extinct
@@ -43,6 +53,28 @@ pub fn Forecast.is_lost_before(self, month: Int) -> Bool {
     :dies_out(last) => last < month
     :extinct => @start.month() < month
   })
+}
+
+// The month in which the crossing is won or lost.
+pub fn Forecast.last_month(self) -> Int {
+  var last_arrival = 0
+  var losses = List<Int>()
+  for species in Species.all {
+    match @fate(species) {
+      :arrives(month) => last_arrival = max(last_arrival, month)
+      :dies_out(month) => losses.push(month)
+      :extinct => losses.push(@start.month())
+    }
+  }
+
+  losses.min() else last_arrival
+}
+
+pub fn Forecast.is_too_late(self, drop: Drop) -> Bool { drop.month >= @last_month() }
+
+// What's in the towns now, together with the pieces that will land before the crossing ends.
+pub fn Forecast.stock(self) -> Larder {
+  furnished(@start, @coming.filter(drop => not @is_too_late(drop))).larder
 }
 
 // The colony that a brood will become, unless it's going to be lost.

@@ -46,6 +46,25 @@ test "crabs that share one rib with worms starve before they spawn" {
   expect Forecast(sea).hungry_town(:crabs) is none
 }
 
+// Everyone's last larvae are lost in month 28, unless they settle in it.
+test "a planned piece is forecast to feed nobody until its month" {
+  rib = Drop { month: 27, kind: :rib, at: halfway }
+  expect Forecast(Sea(plain), [rib]).settlers(2) == [:worms]
+  expect Forecast(Sea(plain), [Drop { ..rib, month: 28 }]).settlers(2).is_empty()
+}
+
+// The worms grow up on the skull, and reach the rib after the others have died out.
+test "a piece that's too late for the crossing still counts toward what would happen" {
+  drops = [
+    Drop { month: 0, kind: :skull, at: Point(250, 300) },
+    Drop { month: 28, kind: :rib, at: Point(500, 300) },
+  ]
+  forecast = Forecast(Sea(plain), drops)
+  expect forecast.last_month() == 28 and drops.map(it => forecast.is_too_late(it)) == [false, true]
+  expect forecast.fate(:worms) is :arrives(_)
+  expect Forecast(Sea(plain), drops[..1]).fate(:worms) is :dies_out(_)
+}
+
 test "what's forecast comes true, in the very month" (
   pieces: List<(Kind, u8, u8)>,
   species: Species,

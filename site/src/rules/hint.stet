@@ -20,23 +20,23 @@ pub type Hint =
 // A species that's about to starve comes first, and then the one whose chain ends farthest from the
 // canyon.
 pub fn hint(forecast: Forecast) -> Hint {
-  claim fits_the_cargo(result, forecast.start)
+  claim fits_the_cargo(result, forecast.planned)
   claim if result == :let_time_run {
     every species: Species { forecast.end.has_arrived(species) }
   }
 
   // A player whose pieces have completed the chain is told so, and is never sent back.
   claim if every species: Species { forecast.end.has_arrived(species) } {
-    result == :let_time_run or forecast.start.laid.is_empty()
+    result == :let_time_run or forecast.planned.laid.is_empty()
   }
 
   goal = forecast.end.chart.canyon
   stranded = Species.all.filter(species => not forecast.end.has_arrived(species))
   if stranded.first_where(species => forecast.frontier(species) is none) is some(doomed) {
-    return rescue(forecast.start, doomed)
+    return rescue(forecast.planned, doomed)
   }
 
-  if forecast.start.laid.is_empty() { return :start_a_town }
+  if forecast.planned.laid.is_empty() { return :start_a_town }
   hindmost =
     stranded.min_by(species => -(forecast.frontier(species) else goal).squared_distance(goal))
   help_along(forecast, hindmost else return :let_time_run)
@@ -87,9 +87,9 @@ fn rescue(sea: Sea, species: Species) -> Hint {
 }
 
 fn help_along(forecast: Forecast, species: Species) -> Hint {
-  claim fits_the_cargo(result, forecast.start) and result != :let_time_run
+  claim fits_the_cargo(result, forecast.planned) and result != :let_time_run
 
-  sea = forecast.start
+  sea = forecast.planned
   (has_food, has_rock) = (can_feed(sea, species), can_shelter(sea, species))
   if has_food and forecast.hungry_town(species) is some(town) and sea.has_room(town) {
     return :feed_hungry(species, town)
@@ -98,11 +98,12 @@ fn help_along(forecast: Forecast, species: Species) -> Hint {
   if has_food and (has_rock or not species.needs_rock()) { return :extend_chain(species) }
 
   // The cargo can't make a whole home, but it may have what a town ahead is missing.
+  stock = forecast.stock()
   for town in forecast.towns_ahead(species) {
     if not sea.has_room(town) { continue }
-    if sea.larder.has_rock(town) {
+    if stock.has_rock(town) {
       if has_food { return :bring_food(species, town) }
-    } else if has_rock and species.next_meal(sea.larder, town) is not none {
+    } else if has_rock and species.next_meal(stock, town) is not none {
       return :bring_rock(species, town)
     }
   }

@@ -31,6 +31,13 @@ pub fn furnished(sea: Sea, drops: [Drop]) -> Sea {
   later
 }
 
+// Lands the drops that are for the sea's month.
+pub fn land_due(edit sea: Sea, drops: [Drop]) {
+  for drop in drops {
+    if drop.month == sea.month() { land(edit sea, drop) }
+  }
+}
+
 // A piece lands as if it were dropped by hand. A plan has saved it a place, so nothing is in its
 // way.
 pub fn land(edit sea: Sea, drop: Drop) {
