@@ -3,8 +3,8 @@ import ./rules/forecast { Forecast }
 import ./rules/hint { Shortage, hint }
 import ./rules/larder { Kind }
 import ./rules/point { Point }
-import ./rules/sea { Sea }
 import ./rules/species { Species }
+import ./rules/voyage { Voyage }
 import ./words { explain, town_name }
 
 pub table needs(species: Species) -> Str {
@@ -65,15 +65,15 @@ fn trouble(species: Species, shortage: Shortage) -> Text {
 // What would come of dropping a piece, which the player sees before they do.
 pub data Preview { heading: Text, detail: Text, forecast: Forecast? }
 
-pub fn preview(sea: Sea, kind: Kind, place: Point) -> Preview {
-  var trial = copy sea
+pub fn preview(voyage: Voyage, kind: Kind, place: Point) -> Preview {
+  var trial = copy voyage
   town = trial.lay(kind, place) catch refusal {
     return Preview { heading: explain(refusal, kind), detail: "", forecast: none }
   }
 
-  forecast = Forecast(trial)
+  forecast = trial.forecast()
   settlers = forecast.settlers(town)
-  residents = sea.family.residents(town)
+  residents = trial.sea.family.residents(town)
   detail = if not settlers.is_empty() {
     "Will be settled by {listed(settlers)}"
   } else if not residents.is_empty() {
@@ -82,7 +82,8 @@ pub fn preview(sea: Sea, kind: Kind, place: Point) -> Preview {
     "No larvae will settle here yet"
   }
 
-  heading = if town < sea.towns.size { "Add to {town_name(town)}" } else { "Start a town" }
+  is_joining = trial.plan.layout.towns.size == voyage.plan.layout.towns.size
+  heading = if is_joining { "Add to {town_name(town)}" } else { "Start a town" }
   Preview { heading, detail, forecast }
 }
 

@@ -2,6 +2,7 @@ import ./rules/chapters { Chapter }
 import ./rules/chart { Chart }
 import ./rules/games
 import ./rules/plan { Drop }
+import ./rules/sea { Sea }
 
 test "the advice never asks for a piece when nothing of use is left" {
   var sea = Sea(Chart { ..Chapter.first_fall.chart(), cargo: [(:log, 2)] })
@@ -187,9 +188,17 @@ test "the advice never gives up on a player who is following a solution" {
 }
 
 test "a preview names the residents of a town, or says why a piece can't go there" {
-  sea = Sea(Chapter.brine_lake.chart())
-  expect preview(sea, :rib, sea.chart.whale).detail == "Home to worms, crabs and clams"
-  expect preview(sea, :rib, Point(700, 200)).heading == "Nothing can live in the brine."
+  voyage = Voyage(:brine_lake)
+  expect preview(voyage, :rib, voyage.sea.chart.whale).detail == "Home to worms, crabs and clams"
+  expect preview(voyage, :rib, Point(700, 200)).heading == "Nothing can live in the brine."
+}
+
+test "a preview allows for a town that's only planned, and for what's to land in it" {
+  var voyage = Voyage(:first_fall).in_month(10)
+  _ = voyage.lay(:log, Point(450, 300))
+  shown = preview(voyage.in_month(0), :rock, Point(540, 300))
+  expect (shown.heading, shown.detail)
+    == ("Add to Marrowgate", "Will be settled by crabs and clams")
 }
 
 test "a card counts down to the last month" {

@@ -3,11 +3,10 @@ import storage
 import widgets/dialog
 import widgets/toasts
 import ./rules/chapters { Chapter }
-import ./rules/forecast { Forecast }
 import ./rules/larder { Kind }
 import ./rules/point { Point }
 import ./rules/progress { Progress }
-import ./rules/voyage { Voyage }
+import ./rules/voyage { Voyage, replay }
 import ./sound
 import ./words
 
@@ -18,9 +17,10 @@ pub const months_to_rewind = 6
 live saved = storage.slot("progress", Progress {}, on.outside_change: follow_other_tab())
 pub live progress = @saved.value
 
-pub var voyage = @progress.record(@progress.current).logbook.replay()
+pub var voyage = replay(@progress.record(@progress.current).logbook)
 pub live sea = @voyage.sea
-pub live forecast = Forecast(@sea)
+pub live plan = @voyage.plan
+pub live forecast = @voyage.forecast()
 pub live is_over = @sea.outcome() != :under_way
 
 pub var is_playing = false
@@ -51,8 +51,9 @@ pub fn drop_piece(place: Point) {
 }
 
 fn save() {
-  (logbook, is_won) = (@voyage.logbook(), @sea.outcome() == :won)
-  @saved.change(it => it.keep(logbook, is_won))
+  logbook = @voyage.logbook()
+  score: Int? = if @sea.outcome() == :won { @sea.laid.size } else { none }
+  @saved.change(it => it.keep(logbook, score))
 }
 
 // Any jump in time leaves the sea paused, so that the player can take stock.
@@ -72,14 +73,15 @@ fn jump_to(take other: Voyage) {
 // or damaged there's nothing to follow, and this tab's game is all that's left.
 fn follow_other_tab() {
   latest = @progress.records.first_where(it => it.logbook.chapter == @voyage.chapter) else return
-  if latest.logbook != @voyage.logbook() { show(latest.logbook.replay()) }
+  if latest.logbook != @voyage.logbook() { show(replay(latest.logbook)) }
 }
 
 // Each crossing is taken up where it was left.
-pub fn open(chapter: Chapter) { jump_to(@progress.record(chapter).logbook.replay()) }
+pub fn open(chapter: Chapter) { jump_to(replay(@progress.record(chapter).logbook)) }
 pub fn start_over() { jump_to(Voyage(@voyage.chapter)) }
 pub fn undo() { jump_to(@voyage.undone() else return) }
-pub fn rewind() { jump_to(@voyage.rewound(months_to_rewind)) }
+pub fn go_to(month: Int) { jump_to(@voyage.in_month(month)) }
+pub fn rewind() { go_to(@sea.month() - months_to_rewind) }
 
 pub action ask_to_start_over() {
   skip if running

@@ -70,7 +70,7 @@ fn take_turn(turn: Turn, tab: BrowserTab, edit alone: Voyage) {
     }
     :rewind => {
       tab.press("r")
-      alone = alone.rewound(months_to_rewind)
+      alone = alone.in_month(alone.sea.month() - months_to_rewind)
     }
   }
 }
@@ -86,7 +86,8 @@ test "two tabs that take turns at one crossing play a single game" {
     take_turn(turn, tabs[i % 2], edit alone)
     for tab in tabs {
       expect helpers.month(tab) == "Month {alone.sea.month()}"
-      expect helpers.cargo(tab) == "Rib ×{alone.sea.cargo_left(:rib)}, Skull ×2, Log ×3, Rock ×2"
+      expect helpers.cargo(tab)
+        == "Rib ×{alone.plan.layout.cargo_left(:rib)}, Skull ×2, Log ×3, Rock ×2"
     }
   }
 }
@@ -128,6 +129,43 @@ test "starting over asks first" {
   tab.click("Start over")
   tab.click("Clear the floor")
   expect tab.texts(css(".tally")) == ["0 pieces · par 6"]
+}
+
+// The game wrote this before it had plans. Some pieces were dropped off their towns' middles.
+const save_without_plans = `
+  {"current":"brine_lake","records":[
+  {"logbook":{"chapter":"first_fall","moves":[],"month":0},"best":6},
+  {"logbook":{"chapter":"brine_lake","moves":[
+    {"month":0,"kind":"skull","at":{"x":460,"y":380}},
+    {"month":0,"kind":"log","at":{"x":440,"y":400}},
+    {"month":0,"kind":"skull","at":{"x":750,"y":530}},
+    {"month":0,"kind":"rock","at":{"x":750,"y":530}},
+    {"month":0,"kind":"log","at":{"x":760,"y":490}},
+    {"month":0,"kind":"log","at":{"x":1080,"y":450}},
+    {"month":0,"kind":"rock","at":{"x":1080,"y":450}},
+    {"month":0,"kind":"rib","at":{"x":1080,"y":450}},
+    {"month":25,"kind":"rock","at":{"x":430,"y":350}}
+  ],"month":30}}]}
+  `
+
+// The ticket's case 8.
+test "a save from before there were plans opens with its pieces, month, stars and Undo" {
+  set_time_limit(120s)
+  tab = helpers.open_game()
+  tab.store(:local, "progress", save_without_plans)
+  tab.reload()
+  expect helpers.month(tab) == "Month 30" and helpers.tally(tab) == "9 pieces · par 10"
+  expect helpers.fates(tab) == [25, 37, 36].map(months => "Will arrive in {months} months")
+  tab.click("Rewind")
+  expect helpers.month(tab) == "Month 24"
+  expect helpers.cargo(tab) == "Rib ×4, Skull ×0, Log ×2, Rock ×1"
+  expect helpers.fates(tab) == [31, 43, 42].map(months => "Will arrive in {months} months")
+  tab.click("Undo")
+  expect helpers.month(tab) == "Month 25" and helpers.tally(tab) == "8 pieces · par 10"
+  expect helpers.cargo(tab) == "Rib ×4, Skull ×0, Log ×2, Rock ×2"
+  tab.reload()
+  tab.click(css("#crossing"))
+  expect tab.count(css("#cross-first_fall .earned")) == 3
 }
 
 test "a damaged save gives a fresh game" {

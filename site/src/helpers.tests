@@ -41,6 +41,10 @@ pub fn cargo(tab: BrowserTab) -> Text { tab.texts(css(".cargo strong")).join(", 
 
 pub fn month(tab: BrowserTab) -> Text { tab.texts(css(".month")).join("") }
 
+pub fn tally(tab: BrowserTab) -> Text { tab.texts(css(".tally")).join("") }
+
+pub fn fates(tab: BrowserTab) -> List<Text> { tab.texts(css(".outlook p")) }
+
 pub fn step(tab: BrowserTab, months: Int) {
   for _ in 0..months { tab.click("Next month") }
 }

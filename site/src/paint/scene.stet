@@ -77,11 +77,12 @@ fn write(pen: Pen, text: Str, y: F64, color: Str) {
   pen.fill_text(text, 0, y)
 }
 
-// The piece in the player's hand, shown where it would come to rest.
-pub fn paint_ghost(pen: Pen, sea: Sea, kind: Kind, aim: Point) {
-  at = match sea.landing(kind, aim) {
+// The piece in the player's hand, shown where it would come to rest. That's ahead of any that are
+// planned for later.
+pub fn paint_ghost(pen: Pen, layout: Sea, sea: Sea, kind: Kind, aim: Point) {
+  at = match layout.landing(kind, aim) {
     :founds => Spot.of(aim)
-    :joins(town) => plot(sea, town, sea.larder.pieces_in(town).size)
+    :joins(town) => plot(layout, town, sea.larder.pieces_in(town).size)
     :refused(_) => {
       line(pen, "M{aim.x - 8} {aim.y - 8}l16 16m0 -16l-16 16", 2.5, white.css(0.6))
       return

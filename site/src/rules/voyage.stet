@@ -1,98 +1,90 @@
-// A crossing together with the moves that led to it. Replaying the moves gives the same sea, which
-// is how a game is undone, rewound and restored.
-import json { Json }
+// A crossing: its plan, the changes that made it, and the sea in the month on show. Replaying the
+// changes gives the same plan, which is how a game is undone and restored.
 import ./chapters { Chapter }
 import ./family { keeps_the_record }
-import ./larder { Kind, is_no_fuller }
+import ./forecast { Forecast }
+import ./larder { Kind }
+import ./logbook { Logbook, Step }
 import ./month { is_next_month }
+import ./plan { Drop, Plan, land, land_due }
 import ./point { Point }
 import ./sea { Sea, gains_one_piece }
 
-// This is far outside any chart. It keeps a damaged save from overflowing a squared distance.
-const farthest = 1_000_000
-
-pub data Move { month: Int, kind: Kind, at: Point }
-  where -farthest <= at.x <= farthest and -farthest <= at.y <= farthest
-
-Move is Json
-
-pub data Logbook { chapter: Chapter = :first_fall, moves: List<Move> = [], month: Int = 0 }
-Logbook is Json
-
 pub type Voyage {
   pub readonly chapter: Chapter,
+  pub readonly plan: Plan,
   pub readonly sea: Sea,
-  pub readonly moves: List<Move>,
+  pub readonly steps: List<Step>,
 }
 
-pub fn Voyage.new(chapter: Chapter) -> Voyage {
-  Voyage { chapter, sea: Sea(chapter.chart()), moves: [] }
-}
+pub fn Voyage.new(chapter: Chapter) -> Voyage { replay(Logbook { chapter }) }
 
-// Every move goes through the rules again, and one that they refuse is left out.
-pub fn Logbook.replay(self) -> Voyage {
-  var voyage = Voyage(@chapter)
-  for move in @moves {
-    if move.month > @month { break }
-    voyage.advance_to(move.month)
-    _ = voyage.lay(move.kind, move.at) catch _ { continue }
+// Every step goes through the rules again, and one that they refuse is left out.
+pub fn replay(logbook: Logbook) -> Voyage {
+  var plan = Plan(logbook.chapter.chart())
+  var steps = List<Step>()
+  for step in logbook.steps {
+    take_step(edit plan, step) catch _ { continue }
+    steps.push(step)
   }
 
-  voyage.advance_to(@month)
-  voyage
+  Voyage { chapter: logbook.chapter, plan, sea: sea_in(plan, logbook.month), steps }
+}
+
+fn take_step(edit plan: Plan, step: Step) {
+  match step.change {
+    :drop(kind, at) => _ = plan.add(kind, at, step.month)
+  }
+}
+
+// What the plan makes of the sea by this month, or by the end of the crossing if that's sooner.
+fn sea_in(plan: Plan, month: Int) -> Sea {
+  var sea = copy plan.start
+  land_due(edit sea, plan.drops)
+  while sea.month() < month and sea.outcome() == :under_way { run_month(edit sea, plan.drops) }
+  sea
+}
+
+// A drop for the month that ends the crossing is too late.
+fn run_month(edit sea: Sea, drops: [Drop]) {
+  sea.advance()
+  if sea.outcome() == :under_way { land_due(edit sea, drops) }
 }
 
 pub fn Voyage.logbook(self) -> Logbook {
-  Logbook { chapter: @chapter, moves: @moves, month: @sea.month() }
+  Logbook { chapter: @chapter, steps: @steps, month: @sea.month() }
 }
 
+pub fn Voyage.forecast(self) -> Forecast { Forecast(@sea, @plan.drops[@sea.laid.size..]) }
+
+// Drops a piece in the month on show, and returns the number of its town.
 pub fn Voyage.lay(edit self, kind: Kind, at: Point) -> Size {
-  claim fails == ((old @sea).landing(kind, at) is :refused(_))
-  claim if fails {
-    identical(self, old self)
-  } else {
-    gains_one_piece(@sea, old @sea, kind, at, result)
-  }
+  claim fails == ((old @plan.layout).landing(kind, at) is :refused(_))
+  claim if fails { identical(self, old self) }
 
-  claim if succeeds {
-    @moves == old @moves + [Move { month: @sea.month(), kind, at }]
-  }
-
-  town = @sea.lay(kind, at)
-  @moves.push(Move { month: @sea.month(), kind, at })
-  town
+  drop = @plan.add(kind, at, @sea.month())
+  if @sea.outcome() == :under_way { land(edit @sea, drop) }
+  @steps.push(Step { month: @sea.month(), change: :drop(kind, at) })
+  @plan.town_at(drop.at)
 }
 
 // Time stops once the crossing is won or lost.
 pub fn Voyage.advance_to(edit self, month: Int) {
-  claim is_no_fuller(@sea.larder, old @sea.larder)
-    and keeps_the_record(@sea.family, old @sea.family)
-  claim @sea.towns == old @sea.towns and @sea.laid == old @sea.laid and @moves == old @moves
+  claim keeps_the_record(@sea.family, old @sea.family)
+  claim identical(self, Voyage { ..old self, sea: @sea })
   claim @sea.month() == max(month, old @sea.month()) or @sea.outcome() != :under_way
   claim @sea.month() <= max(month, old @sea.month())
   claim if (old @sea).outcome() != :under_way { identical(self, old self) }
 
-  // The page asks for one month at a time, so all that Sea.advance claims holds for it.
-  claim if month == old @sea.month() + 1 and (old @sea).outcome() == :under_way {
-    is_next_month(@sea, old @sea)
-  }
-
-  while @sea.month() < month and @sea.outcome() == :under_way {
-    invariant if @sea.month() == old @sea.month() { identical(self, old self) }
-    invariant if @sea.month() == old @sea.month() + 1 { is_next_month(@sea, old @sea) }
-
-    @sea.advance()
-  }
+  while @sea.month() < month and @sea.outcome() == :under_way { run_month(edit @sea, @plan.drops) }
 }
 
-// The voyage as it stood just before its latest piece was dropped.
+// The same plan, with another month on show.
+pub fn Voyage.in_month(self, month: Int) -> Voyage { Voyage { ..self, sea: sea_in(@plan, month) } }
+
+// The voyage as it stood just before its latest change.
 pub fn Voyage.undone(self) -> Voyage? {
-  var moves = copy @moves
-  latest = try moves.pop()
-  Logbook { chapter: @chapter, moves, month: latest.month }.replay()
-}
-
-// The voyage as it stood some months ago. Pieces that were dropped since are back in the cargo.
-pub fn Voyage.rewound(self, months: Size) -> Voyage {
-  Logbook { ..@logbook(), month: max(@sea.month() - months, 0) }.replay()
+  var steps = copy @steps
+  latest = try steps.pop()
+  replay(Logbook { chapter: @chapter, steps, month: latest.month })
 }

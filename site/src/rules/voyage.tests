@@ -1,3 +1,5 @@
+import json
+
 const halfway = Point(450, 300)
 
 test "undoing a piece also takes back the months in which it was eaten" {
@@ -10,57 +12,60 @@ test "undoing a piece also takes back the months in which it was eaten" {
   expect voyage.undone() == before
 }
 
-test "rewinding returns only the pieces that were dropped later" {
+test "going back keeps the later pieces in the plan, and they land again in their month" {
   var voyage = Voyage(:first_fall)
   _ = voyage.lay(:rib, halfway)
   voyage.advance_to(9)
   _ = voyage.lay(:log, halfway)
   voyage.advance_to(15)
-  expect voyage.rewound(6).sea.laid == [:rib, :log]
-  expect voyage.rewound(7).sea.laid == [:rib]
-  expect voyage.rewound(99).sea.month() == 0 and voyage.rewound(99).sea.laid == [:rib]
+  expect voyage.in_month(9).sea.laid == [:rib, :log] and voyage.in_month(8).sea.laid == [:rib]
+  var earliest = voyage.in_month(-84)
+  expect earliest.sea.month() == 0 and earliest.sea.laid == [:rib] and earliest.plan == voyage.plan
+  earliest.advance_to(15)
+  expect earliest == voyage
 }
 
 test "a forged logbook gets no extra cargo, and can't run for ever" {
-  moves = List.filled(5, Move { month: 0, kind: :skull, at: halfway })
-  voyage = Logbook { moves, month: Int.max_value() }.replay()
+  steps = List.filled(5, Step { month: 0, change: :drop(:skull, halfway) })
+  voyage = replay(Logbook { steps, month: Int.max_value() })
   expect voyage.sea.laid == [:skull, :skull] and voyage.sea.month() == 28
 }
 
-type Step { months: u8, kind: Kind, x: u8, y: u8 }
+type Turn { months: u8, kind: Kind, x: u8, y: u8 }
 
-test "any voyage is restored exactly from its logbook" (chapter: Chapter, steps: List<Step>) {
+test "any voyage is restored exactly from its logbook" (chapter: Chapter, turns: List<Turn>) {
   var voyage = Voyage(chapter)
-  for step in steps {
-    voyage.advance_to(voyage.sea.month() + step.months % 4)
-    _ = voyage.lay(step.kind, Point(Int(step.x) * 4, Int(step.y) * 2)) catch _ { continue }
+  for turn in turns {
+    voyage.advance_to(voyage.sea.month() + turn.months % 4)
+    _ = voyage.lay(turn.kind, Point(Int(turn.x) * 4, Int(turn.y) * 2)) catch _ { continue }
   }
 
-  expect json.decode<Logbook>(json.encode(voyage.logbook())).replay() == voyage
+  expect replay(json.decode<Logbook>(json.encode(voyage.logbook()))) == voyage
 }
 
 test "Undo and Rewind give back exactly what there was" (
   chapter: Chapter,
-  steps: List<Step>,
+  turns: List<Turn>,
   back: u8,
 ) {
   var voyage = Voyage(chapter)
   var before_last_piece: Voyage? = none
   var at_end_of_month = List<Voyage>()
-  for step in steps {
-    for _ in 0..step.months % 4 {
+  for turn in turns {
+    for _ in 0..turn.months % 4 {
       if voyage.sea.outcome() != :under_way { break }
       at_end_of_month.push(voyage)
       voyage.advance_to(voyage.sea.month() + 1)
     }
 
     before = copy voyage
-    _ = voyage.lay(step.kind, Point(Int(step.x) * 4, Int(step.y) * 2)) catch _ { continue }
+    _ = voyage.lay(turn.kind, Point(Int(turn.x) * 4, Int(turn.y) * 2)) catch _ { continue }
     before_last_piece = before
   }
 
   at_end_of_month.push(voyage)
-  months = Int(back) % at_end_of_month.size
-  expect voyage.rewound(months) == at_end_of_month[voyage.sea.month() - months]
+  month = Int(back) % at_end_of_month.size
+  expect voyage.in_month(month).sea == at_end_of_month[month].sea
+  expect voyage.in_month(month).plan == voyage.plan
   expect voyage.undone() == before_last_piece
 }

@@ -8,7 +8,7 @@ import ../words
 pub view Cargo() {
   <div class="cargo" role="group" aria-label="Cargo">
     for kind in game.sea.chart.cargo.map(load => load.0) {
-      left = game.sea.cargo_left(kind)
+      left = game.plan.layout.cargo_left(kind)
       <button
         class="plain"
         class.spent={left == 0}

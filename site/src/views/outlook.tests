@@ -1,9 +1,8 @@
 import test_tabs { BrowserTab, TestColor, css, wait }
-import ../helpers { aim, color, lay, open_game, play_to_the_end, step }
+import ../helpers { aim, color, fates, lay, open_game, play_to_the_end, step }
 
 with test_tabs
 
-fn fates(tab: BrowserTab) -> List<Text> { tab.texts(css(".outlook p")) }
 fn next_step(tab: BrowserTab) -> Text { tab.texts(css(".next-step")).join("") }
 
 test "the outlook counts down, and turns urgent with eight months left" {

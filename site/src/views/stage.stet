@@ -14,7 +14,7 @@ import ../viewport
 import ../words
 import ./ending { Ending }
 
-live preview = viewport.aim.map(place => advice.preview(game.sea, game.held, place))
+live preview = viewport.aim.map(place => advice.preview(game.voyage, game.held, place))
 
 // The floor has thousands of strokes, which is too many to paint in each frame of a drag. So a
 // snapshot of it follows the view, and it's painted sharply once that has been still for this long.
@@ -43,18 +43,18 @@ fn keep_floor_painted(canvas: HTMLCanvasElement) {
 
 fn animate(canvas: HTMLCanvasElement) {
   pen = canvas.get_context("2d") else return
-  var moves_seen = game.voyage.moves.size
+  var laid_before = game.sea.laid.size
   var lands_at = 0.0
   loop {
     time = (await Window.next_frame()) / 1000.0
 
     // A new piece takes a second to sink.
-    moves = game.voyage.moves.size
-    if moves != moves_seen {
-      lands_at = if moves == moves_seen + 1 { time + 1.0 } else { time }
+    laid = game.sea.laid.size
+    if laid != laid_before {
+      lands_at = if laid == laid_before + 1 { time + 1.0 } else { time }
     }
 
-    moves_seen = moves
+    laid_before = laid
     if Window.matches_media("(prefers-reduced-motion: reduce)") {
       paint_frame(pen, 0, 0)
     } else {
@@ -70,7 +70,7 @@ fn paint_frame(pen: Pen, time: F64, lift: F64) {
   paint_coming_journeys(pen, @preview?.forecast else game.forecast, time)
   paint_scene(pen, game.sea, game.forecast, frame)
   if game.traced is some(colony) { paint_ancestry(pen, game.sea.family, colony) }
-  if viewport.aim is some(aim) { paint_ghost(pen, game.sea, game.held, aim) }
+  if viewport.aim is some(aim) { paint_ghost(pen, game.plan.layout, game.sea, game.held, aim) }
 }
 
 fn measure(canvas: HTMLCanvasElement) {
@@ -102,7 +102,7 @@ pub view Stage() {
     ></canvas>
     <div class="guidance">
       <Ending/>
-      if game.voyage.moves.is_empty() and not game.is_over {
+      if game.plan.drops.is_empty() and not game.is_over {
         <p class="story">{story(game.voyage.chapter)}</p>
       }
       if not game.is_over {

@@ -23,7 +23,7 @@ pub view TopBar() {
       {game.voyage.chapter.title}<Icon name={icons.chevron_down}/>
     </button>
     <p class="tally">
-      "{game.sea.laid.size.with_noun("piece", "pieces")} · par {game.voyage.chapter.par}"
+      "{game.plan.drops.size.with_noun("piece", "pieces")} · par {game.voyage.chapter.par}"
     </p>
     <TimeControls/>
     <div class="extras">
@@ -51,7 +51,7 @@ view TimeControls() {
     <Tool
       label="Undo"
       tip="Go back to just before your last piece"
-      disabled={game.voyage.moves.is_empty()}
+      disabled={game.voyage.steps.is_empty()}
       on.click={game.undo()}
     >
       <Icon name={icons.undo_2}/>

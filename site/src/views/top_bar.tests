@@ -32,7 +32,7 @@ test "nobody starves in a hidden tab" {
   expect month(tab) == "Month 2"
 }
 
-test "Rewind goes back six months, and returns the pieces that were dropped in them" {
+test "Rewind goes back six months, and keeps the pieces that were dropped in them" {
   set_time_limit(120s)
   tab = open_game()
   expect tab.is_disabled("Rewind")
@@ -42,7 +42,7 @@ test "Rewind goes back six months, and returns the pieces that were dropped in t
   tab.click("Play")
   tab.click("Rewind")
   wait(2s)
-  expect month(tab) == "Month 2" and cargo(tab) == "Rib ×3, Skull ×2, Log ×3, Rock ×2"
+  expect month(tab) == "Month 2" and cargo(tab) == "Rib ×3, Skull ×2, Log ×2, Rock ×2"
 }
 
 // The towns are 300 meters apart, so the worms' thread peaks 63 meters north of them.

@@ -1,0 +1,37 @@
+// A crossing as it's saved: the changes that made its plan, and the month on show.
+import json { Json }
+import ./chapters { Chapter }
+import ./larder { Kind }
+import ./point { Point }
+
+// This is far outside any chart. It keeps a damaged save from overflowing a squared distance.
+const farthest = 1_000_000
+
+pub type Place = Point where -farthest <= it.x <= farthest and -farthest <= it.y <= farthest
+
+pub type Change = | drop(kind: Kind, at: Place)
+
+Change is Json
+
+// `month` was on show when the change was made.
+pub data Step { month: Int, change: Change }
+Step is Json
+
+pub data Logbook { chapter: Chapter = :first_fall, steps: List<Step> = [], month: Int = 0 }
+
+pub Logbook is Json {
+  version = 2
+  fn upgrade(take old: LogbookV1) -> Logbook {
+    steps = old.moves.map(move => Step { month: move.month, change: :drop(move.kind, move.at) })
+    Logbook { chapter: old.chapter, steps, month: old.month }
+  }
+}
+
+// Before there were plans, a drop was the only change.
+data LogbookV1 { chapter: Chapter = :first_fall, moves: List<Move> = [], month: Int = 0 }
+pub LogbookV1 is Json
+
+data Move { month: Int, kind: Kind, at: Point }
+  where -farthest <= at.x <= farthest and -farthest <= at.y <= farthest
+
+pub Move is Json
