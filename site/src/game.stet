@@ -80,6 +80,7 @@ fn follow_other_tab() {
 pub fn open(chapter: Chapter) { jump_to(replay(@progress.record(chapter).logbook)) }
 pub fn start_over() { jump_to(Voyage(@voyage.chapter)) }
 pub fn undo() { jump_to(@voyage.undone() else return) }
+pub fn redo() { jump_to(@voyage.redone() else return) }
 pub fn go_to(month: Int) { jump_to(@voyage.in_month(month)) }
 pub fn rewind() { go_to(@sea.month() - months_to_rewind) }
 

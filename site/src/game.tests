@@ -51,7 +51,7 @@ test "a tab that was left open doesn't wipe out a game that's been played in ano
   expect forgotten.texts(css(".tally")) == ["2 pieces · par 6"]
 }
 
-type Turn = drop | next_month | undo | rewind
+type Turn = drop | next_month | undo | redo | rewind
 
 // Takes the same turn in a tab, and in a voyage that knows nothing of tabs.
 fn take_turn(turn: Turn, tab: BrowserTab, edit alone: Voyage) {
@@ -67,6 +67,10 @@ fn take_turn(turn: Turn, tab: BrowserTab, edit alone: Voyage) {
     :undo => {
       tab.press("ctrl+z")
       alone = alone.undone() else return
+    }
+    :redo => {
+      tab.press("ctrl+shift+z")
+      alone = alone.redone() else return
     }
     :rewind => {
       tab.press("r")

@@ -17,7 +17,13 @@ Change is Json
 pub data Step { month: Int, change: Change }
 Step is Json
 
-pub data Logbook { chapter: Chapter = :first_fall, steps: List<Step> = [], month: Int = 0 }
+pub data Logbook {
+  chapter: Chapter = :first_fall,
+  steps: List<Step> = [],
+  undone_steps: List<Step> = [],  // Redo makes the last of these next.
+  month: Int = 0,
+}
+
 
 pub Logbook is Json {
   version = 2

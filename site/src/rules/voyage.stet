@@ -15,6 +15,7 @@ pub type Voyage {
   pub readonly plan: Plan,
   pub readonly sea: Sea,
   pub readonly steps: List<Step>,
+  pub readonly undone_steps: List<Step>,
 }
 
 pub fn Voyage.new(chapter: Chapter) -> Voyage { replay(Logbook { chapter }) }
@@ -28,7 +29,8 @@ pub fn replay(logbook: Logbook) -> Voyage {
     steps.push(step)
   }
 
-  Voyage { chapter: logbook.chapter, plan, sea: sea_in(plan, logbook.month), steps }
+  sea = sea_in(plan, logbook.month)
+  Voyage { chapter: logbook.chapter, plan, sea, steps, undone_steps: logbook.undone_steps }
 }
 
 fn take_step(edit plan: Plan, step: Step) {
@@ -52,7 +54,7 @@ fn run_month(edit sea: Sea, drops: [Drop]) {
 }
 
 pub fn Voyage.logbook(self) -> Logbook {
-  Logbook { chapter: @chapter, steps: @steps, month: @sea.month() }
+  Logbook { chapter: @chapter, steps: @steps, undone_steps: @undone_steps, month: @sea.month() }
 }
 
 pub fn Voyage.forecast(self) -> Forecast { Forecast(@sea, @plan.drops[@sea.laid.size..]) }
@@ -65,6 +67,7 @@ pub fn Voyage.lay(edit self, kind: Kind, at: Point) -> Size {
   drop = @plan.add(kind, at, @sea.month())
   if @sea.outcome() == :under_way { land(edit @sea, drop) }
   @steps.push(Step { month: @sea.month(), change: :drop(kind, at) })
+  @undone_steps.clear()
   @plan.town_at(drop.at)
 }
 
@@ -84,7 +87,16 @@ pub fn Voyage.in_month(self, month: Int) -> Voyage { Voyage { ..self, sea: sea_i
 
 // The voyage as it stood just before its latest change.
 pub fn Voyage.undone(self) -> Voyage? {
-  var steps = copy @steps
-  latest = try steps.pop()
-  replay(Logbook { chapter: @chapter, steps, month: latest.month })
+  var logbook = @logbook()
+  step = try logbook.steps.pop()
+  logbook.undone_steps.push(step)
+  replay(Logbook { ..logbook, month: step.month })
+}
+
+// The voyage as it stood just after the change that was last undone.
+pub fn Voyage.redone(self) -> Voyage? {
+  var logbook = @logbook()
+  step = try logbook.undone_steps.pop()
+  logbook.steps.push(step)
+  replay(Logbook { ..logbook, month: step.month })
 }

@@ -1,6 +1,10 @@
 import json
+import ./sea { Refusal }
 
 const halfway = Point(450, 300)
+
+// All but what there is to redo.
+fn state(voyage: Voyage) -> (Plan, Sea, List<Step>) { (voyage.plan, voyage.sea, voyage.steps) }
 
 test "undoing a piece also takes back the months in which it was eaten" {
   var voyage = Voyage(:first_fall)
@@ -9,7 +13,18 @@ test "undoing a piece also takes back the months in which it was eaten" {
   before = copy voyage
   _ = voyage.lay(:rib, halfway)
   voyage.advance_to(15)
-  expect voyage.undone() == before
+  expect voyage.undone().map(state) == state(before)
+}
+
+test "Redo makes a change again in its month, until a new one is made" {
+  var voyage = Voyage(:first_fall).in_month(4)
+  _ = voyage.lay(:rib, halfway)
+  expect voyage.redone() is none
+  var earlier = (voyage.undone() else panic("there's a drop")).in_month(9)
+  expect earlier.lay(:rib, earlier.sea.chart.canyon) fails Refusal.at_canyon
+  expect earlier.redone() == voyage
+  _ = earlier.lay(:log, halfway)
+  expect earlier.redone() is none
 }
 
 test "going back keeps the later pieces in the plan, and they land again in their month" {
@@ -67,5 +82,5 @@ test "Undo and Rewind give back exactly what there was" (
   month = Int(back) % at_end_of_month.size
   expect voyage.in_month(month).sea == at_end_of_month[month].sea
   expect voyage.in_month(month).plan == voyage.plan
-  expect voyage.undone() == before_last_piece
+  expect voyage.undone().map(state) == before_last_piece.map(state)
 }

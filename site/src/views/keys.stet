@@ -4,7 +4,7 @@ import ../game
 import ../rules/larder { Kind }
 import ./almanac
 
-pub type Order = hold(Kind) | play | step | rewind | undo | family_tree
+pub type Order = hold(Kind) | play | step | rewind | undo | redo | family_tree
 
 pub const commands: List<Command<Order>> = [
   Command { id: :hold(:rib), label: "Take a rib", keys: "1" },
@@ -15,6 +15,7 @@ pub const commands: List<Command<Order>> = [
   Command { id: :step, label: "Next month", keys: "n" },
   Command { id: :rewind, label: "Rewind", keys: "r" },
   Command { id: :undo, label: "Undo", keys: "mod+z" },
+  Command { id: :redo, label: "Redo", keys: "mod+shift+z" },
   Command { id: :family_tree, label: "Family tree", keys: "f" },
 ]
 
@@ -23,7 +24,7 @@ var listener = shortcuts.Listener()
 pub fn press(event: KeyEvent) {
   order = @listener.press(event, commands) else return
 
-  // There's no Redo, so a key that's held a moment too long mustn't take back a whole game.
+  // A key that's held a moment too long mustn't take back a whole game.
   if event.repeat and order != :step { return }
   match order {
     :hold(kind) => {
@@ -34,6 +35,7 @@ pub fn press(event: KeyEvent) {
     :step => game.step()
     :rewind => game.rewind()
     :undo => game.undo()
+    :redo => game.redo()
     :family_tree => almanac.toggle()
   }
 }

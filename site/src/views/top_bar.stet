@@ -50,11 +50,19 @@ view TimeControls() {
     </Tool>
     <Tool
       label="Undo"
-      tip="Go back to just before your last piece"
+      tip="Go back to just before your last change"
       disabled={game.voyage.steps.is_empty()}
       on.click={game.undo()}
     >
       <Icon name={icons.undo_2}/>
+    </Tool>
+    <Tool
+      label="Redo"
+      tip="Make that change again"
+      disabled={game.voyage.undone_steps.is_empty()}
+      on.click={game.redo()}
+    >
+      <Icon name={icons.redo_2}/>
     </Tool>
     <Tool
       label="Rewind"

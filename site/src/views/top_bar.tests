@@ -45,6 +45,22 @@ test "Rewind goes back six months, and keeps the pieces that were dropped in the
   expect month(tab) == "Month 2" and cargo(tab) == "Rib ×3, Skull ×2, Log ×2, Rock ×2"
 }
 
+test "Redo brings back a piece in its month, even after a reload, until another is dropped" {
+  set_time_limit(120s)
+  tab = open_game()
+  step(tab, 2)
+  lay(tab, ["rib"], 450, 300)
+  expect tab.is_disabled("Redo")
+  tab.click("Undo")
+  tab.click("Rewind")
+  tab.reload()
+  tab.click("Redo")
+  expect month(tab) == "Month 2" and cargo(tab) == "Rib ×3, Skull ×2, Log ×3, Rock ×2"
+  tab.click("Undo")
+  lay(tab, ["log"], 450, 300)
+  expect tab.is_disabled("Redo")
+}
+
 // The towns are 300 meters apart, so the worms' thread peaks 63 meters north of them.
 test "a pink thread joins two towns once worms have gone from one to the other" {
   set_time_limit(120s)
