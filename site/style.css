@@ -40,13 +40,13 @@ body { background: var(--abyss) }
   display: grid;
   grid-template-columns: minmax(0, min(28rem, 42%)) minmax(0, 50rem);
   justify-content: center;
-  gap: 0.5rem 1.5rem;
-  padding: 0.6rem 1rem;
+  gap: 0.3rem 1.5rem;
+  padding: 0.3rem 1rem 0.6rem;
   background: var(--panel);
   border-top: 1px solid var(--edge);
 }
 
-.toasts { --toasts-inset: auto 1rem 11rem auto }
+.toasts { --toasts-inset: auto 1rem 14rem auto }
 
 h1, h2 { font-family: var(--font-heading); color: var(--ivory); font-weight: 500; letter-spacing: 0.01em }
 
@@ -57,5 +57,5 @@ dialog.roomy h2 { font-size: 1.5rem }
 
 @media (max-width: 44rem) {
   .dock { grid-template-columns: minmax(0, 1fr); gap: 0.2rem; padding: 0.5rem }
-  .toasts { --toasts-inset: auto 1rem 15rem auto }
+  .toasts { --toasts-inset: auto 1rem 18rem auto }
 }

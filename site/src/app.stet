@@ -7,6 +7,7 @@ import ./views/cargo { Cargo }
 import ./views/keys
 import ./views/outlook { Outlook }
 import ./views/stage { Stage }
+import ./views/timeline { Timeline }
 import ./views/top_bar { TopBar }
 
 // Undo can't bring back a floor that's been cleared, so the player has to have agreed to it.
@@ -17,7 +18,7 @@ view Page() {
     <TopBar/>
     <Stage/>
     if almanac.is_open { <almanac.Almanac/> }
-    <footer class="dock"><Cargo/><Outlook/></footer>
+    <footer class="dock"><Timeline/><Cargo/><Outlook/></footer>
     <dialog.ConfirmDialog/>
     <toasts.ToastList/>
     <tooltips.Tooltips/>

@@ -1,5 +1,10 @@
-// Steps that the page's tests share. Places are in meters, on the first crossing.
+// Steps that the page's tests share. Places are in meters, on the first crossing unless another is
+// given.
+import json
 import test_tabs { BrowserTab, TestColor, css, open_tab, wait }
+import ./rules/chapters { Chapter }
+import ./rules/progress { Progress }
+import ./rules/voyage { Voyage }
 
 pub const sea_canvas = css("#sea")
 
@@ -11,29 +16,47 @@ pub fn open_game() -> BrowserTab {
   tab
 }
 
-// The first crossing is 1200 meters by 560, and is centered in the canvas.
-pub fn pixel(tab: BrowserTab, x: F64, y: F64) -> (F64, F64) {
-  box = tab.bounding_box(sea_canvas)
-  scale = min(box.width / 1200.0, box.height / 560.0)
-  (box.width / 2.0 + (x - 600.0) * scale, box.height / 2.0 + (y - 280.0) * scale)
+// Opens the page on a save of this voyage, with no stars.
+pub fn open_plan(voyage: Voyage) -> BrowserTab {
+  var progress = Progress {}
+  progress.keep(voyage.logbook(), none)
+  tab = open_game()
+  tab.store(:local, "progress", json.encode(progress))
+  tab.reload()
+  wait(500ms)
+  tab
 }
 
-pub fn aim(tab: BrowserTab, x: F64, y: F64) {
-  (across, down) = pixel(tab, x, y)
+// The whole chart is centered in the canvas.
+pub fn pixel(tab: BrowserTab, x: F64, y: F64, chapter: Chapter = :first_fall) -> (F64, F64) {
+  box = tab.bounding_box(sea_canvas)
+  (width, height) = (F64(chapter.chart().width), F64(chapter.chart().height))
+  scale = min(box.width / width, box.height / height)
+  (box.width / 2.0 + (x - width / 2.0) * scale, box.height / 2.0 + (y - height / 2.0) * scale)
+}
+
+pub fn aim(tab: BrowserTab, x: F64, y: F64, chapter: Chapter = :first_fall) {
+  (across, down) = pixel(tab, x, y, chapter)
   tab.point_at(sea_canvas, across, down)
 }
 
-pub fn lay(tab: BrowserTab, kinds: [Str], x: F64, y: F64) {
+pub fn lay(tab: BrowserTab, kinds: [Str], x: F64, y: F64, chapter: Chapter = :first_fall) {
   for kind in kinds {
     tab.click(css("#hold-{kind}"))
-    aim(tab, x, y)
+    aim(tab, x, y, chapter)
     tab.pointer_down()
     tab.pointer_up()
   }
 }
 
-pub fn color(tab: BrowserTab, x: F64, y: F64, layer: Str = sea_canvas) -> TestColor {
-  (across, down) = pixel(tab, x, y)
+pub fn color(
+  tab: BrowserTab,
+  x: F64,
+  y: F64,
+  layer: Str = sea_canvas,
+  chapter: Chapter = :first_fall,
+) -> TestColor {
+  (across, down) = pixel(tab, x, y, chapter)
   tab.color_at(layer, across, down)
 }
 
@@ -44,6 +67,8 @@ pub fn month(tab: BrowserTab) -> Text { tab.texts(css(".month")).join("") }
 pub fn tally(tab: BrowserTab) -> Text { tab.texts(css(".tally")).join("") }
 
 pub fn fates(tab: BrowserTab) -> List<Text> { tab.texts(css(".outlook p")) }
+
+pub fn go_to(tab: BrowserTab, wanted: Int) { tab.type("Timeline", "{wanted}") }
 
 pub fn step(tab: BrowserTab, months: Int) {
   for _ in 0..months { tab.click("Next month") }

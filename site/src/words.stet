@@ -3,6 +3,7 @@ import math { tau }
 import ./rules/chart { Chart, months_per_current }
 import ./rules/family { Colony, Family }
 import ./rules/larder { Kind, Material }
+import ./rules/plan { Drop }
 import ./rules/sea { Refusal, Sea, canyon, whalefall }
 import ./rules/species { Species }
 
@@ -34,6 +35,12 @@ pub fn provisions(sea: Sea, town: Int) -> Text {
 
 pub fn purpose(kind: Kind) -> Text {
   if kind == :rock { "crab shelter" } else { "{kind.portions} {kind.material.name}" }
+}
+
+// As in "1 rib, 2 logs".
+pub fn pieces(drops: [Drop]) -> Text {
+  counts = Kind.all.map(kind => (kind.name, drops.count(drop => drop.kind == kind)))
+  counts.filter(it => it.1 > 0).map(((name, count)) => count.with_noun(name, "{name}s")).join(", ")
 }
 
 pub fn explain(refusal: Refusal, kind: Kind) -> Text {

@@ -5,6 +5,7 @@ import ./chapters { Chapter }
 import ./larder { Kind }
 import ./point { Point }
 import ./sea { Sea, whalefall }
+import ./voyage { Voyage }
 
 // Each row is a month, a place, and the pieces to drop there.
 pub fn solution(chapter: Chapter) -> List<(Int, Point, List<Kind>)> {
@@ -52,6 +53,17 @@ pub fn solution(chapter: Chapter) -> List<(Int, Point, List<Kind>)> {
       (24, Point(520, 360), [:rock]),
     ]
   }
+}
+
+// The solution as a plan, seen from month 0.
+pub fn solved(chapter: Chapter) -> Voyage {
+  var voyage = Voyage(chapter)
+  for (month, place, kinds) in solution(chapter) {
+    voyage.advance_to(month)
+    for kind in kinds { _ = voyage.lay(kind, place) }
+  }
+
+  voyage.in_month(0)
 }
 
 // The sea at the start, and after each piece and each month, until the crossing is won or lost.

@@ -24,7 +24,6 @@ pub data Logbook {
   month: Int = 0,
 }
 
-
 pub Logbook is Json {
   version = 2
   fn upgrade(take old: LogbookV1) -> Logbook {

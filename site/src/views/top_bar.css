@@ -39,3 +39,7 @@ h1 { margin: 0; font-size: 1.4rem; white-space: nowrap }
   .month { flex: 1; min-width: 0; font-size: 0.8rem; line-height: 1.1 }
   .play { min-width: 5rem; padding-inline: 0.4rem }
 }
+
+@media (max-width: 22rem) {
+  .controls .icon { width: 1.8rem; min-width: 0 }
+}

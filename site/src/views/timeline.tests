@@ -1,0 +1,78 @@
+import test_tabs { BrowserTab, css, wait }
+import ../helpers { cargo, fates, go_to, month, open_game, open_plan, tally }
+import ../rules/games { solved }
+
+with test_tabs
+
+fn marks(tab: BrowserTab) -> List<Text> {
+  List.filled_by(tab.count(css(".mark")), i => tab.name_of(css(".mark:nth-child({i + 1})")))
+}
+
+fn finish(tab: BrowserTab) -> Text { tab.texts(css(".finish")).join("") }
+
+test "with no plan, the timeline ends when everyone dies out" {
+  set_time_limit(120s)
+  tab = open_game()
+  expect finish(tab) == "Loses in month 28" and tab.attribute("Timeline", "max") == "28"
+  for _ in 0..2 {
+    expect marks(tab) == ["worms", "crabs", "clams"].map(name => "Month 28: {name} die out")
+    tab.press_in("Timeline", "end")
+  }
+
+  expect month(tab) == "Month 28" and tab.is_visible("The worms have died out")
+}
+
+// The ticket's case 1.
+test "a rock that's dropped in month 25 is planned when it's seen from month 0, and wins" {
+  set_time_limit(120s)
+  tab = open_plan(solved(:brine_lake).undone()?.in_month(0) else panic("there are drops"))
+  expect finish(tab) == "Loses in month 28"
+  go_to(tab, 25)
+  helpers.lay(tab, ["rock"], 460, 380, chapter: :brine_lake)
+  go_to(tab, 0)
+  expect tally(tab) == "9 pieces · par 10" and cargo(tab) == "Rib ×4, Skull ×0, Log ×2, Rock ×1"
+  expect fates(tab) == [55, 67, 66].map(months => "Will arrive in {months} months")
+  expect tab.is_visible("The chain is complete. Let time run, and watch them cross.")
+  expect finish(tab) == "Wins in month 67"
+    and marks(tab) == [
+      "Month 0: 1 rib, 2 skulls, 3 logs, 2 rocks",
+      "Month 25: 1 rock",
+      "Month 55: worms arrive",
+      "Month 67: crabs arrive",
+      "Month 66: clams arrive",
+    ]
+
+  helpers.play_to_the_end(tab)
+  wait(6s)
+  expect month(tab) == "Month 67" and tab.texts(css(".ending p"))[0].starts_with("15 colonies")
+  expect tab.name_of(css(".ending .stars")) == "3 of 3 stars"
+}
+
+test "going to a month pauses, and going to the end earns the stars" {
+  set_time_limit(120s)
+  tab = open_plan(solved(:first_fall))
+  tab.click("Play")
+  tab.click("Month 39: crabs arrive")
+  wait(1s)
+  expect month(tab) == "Month 39" and tab.value("Timeline") == "39"
+  tab.press_in("Timeline", "end")
+  tab.press_in("Timeline", "home")
+  expect month(tab) == "Month 0" and tally(tab) == "6 pieces · par 6"
+  tab.click(css("#crossing"))
+  expect tab.count(css("#cross-first_fall .earned")) == 3
+}
+
+test "on a phone the timeline fits, and a finger can drag along it" {
+  set_time_limit(120s)
+  tab = open_plan(solved(:first_fall))
+  tab.resize(320, 640)
+  wait(500ms)
+  box = tab.bounding_box("Timeline")
+  expect not tab.overflows_horizontally(css("html")) and box.width > 150.0
+  expect box.y + box.height < 640.0
+  tab.finger_down("Timeline", 8, 21)
+  tab.finger_move("Timeline", box.width / 2.0, 21)
+  tab.finger_move("Timeline", box.width - 2.0, 21)
+  tab.finger_up()
+  expect month(tab) == "Month 43"
+}
