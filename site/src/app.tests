@@ -1,5 +1,5 @@
 import test_tabs { css, wait }
-import ./helpers { aim, cargo, color, lay, open_game, play_to_the_end, sea_canvas }
+import ./helpers { aim, cargo, color, go_to, lay, open_game, play_to_the_end, sea_canvas }
 
 with test_tabs
 
@@ -29,6 +29,21 @@ test "a piece leaves the cargo and lands where it's dropped, and Undo takes it b
   tab.click("Undo")
   wait(500ms)
   expect cargo(tab) == full_cargo and color(tab, 711, 134).a < 255
+}
+
+test "a planned piece is faint until its month comes" {
+  set_time_limit(120s)
+  tab = open_game()
+  tab.set_reduced_motion(true)
+  go_to(tab, 3)
+  lay(tab, ["rib"], 700, 150)
+  go_to(tab, 2)
+  wait(500ms)
+  faint = color(tab, 697, 100)
+  expect 60 < faint.a < 200 and faint.r > faint.b
+  tab.click("Next month")
+  wait(500ms)
+  expect color(tab, 697, 100).a == 255
 }
 
 test "a log that's been eaten bare turns the blue of a ruin" {

@@ -21,6 +21,7 @@ pub var voyage = replay(@progress.record(@progress.current).logbook)
 pub live sea = @voyage.sea
 pub live plan = @voyage.plan
 pub live forecast = @voyage.forecast()
+pub live last_month = @forecast.last_month()
 pub live is_over = @sea.outcome() != :under_way
 
 pub var is_playing = false

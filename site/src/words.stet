@@ -43,6 +43,10 @@ pub fn pieces(drops: [Drop]) -> Text {
   counts.filter(it => it.1 > 0).map(((name, count)) => count.with_noun(name, "{name}s")).join(", ")
 }
 
+pub fn schedule(drop: Drop, last_month: Int) -> Text {
+  if drop.is_too_late(last_month) { "month {drop.month}, too late" } else { "month {drop.month}" }
+}
+
 pub fn explain(refusal: Refusal, kind: Kind) -> Text {
   match refusal {
     :none_left => "You have no {kind.name}s left."

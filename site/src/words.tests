@@ -12,6 +12,10 @@ test "a town's sign counts its bone and its wood apart" {
   expect provisions(sea, whalefall) == "76 bone · 19 wood"
 }
 
+const late_rib = Drop { month: 43, kind: :rib, at: Point(450, 300) }
+
+expect schedule(late_rib, 44) == "month 43" and schedule(late_rib, 43) == "month 43, too late"
+
 expect current(Chapter.first_fall.chart(), 3) == "Still water"
 expect current(Chapter.timber_ship.chart(), 3) == "Current runs northwest"
 expect current(Chapter.turning_tide.chart(), 11) == "Current runs north, and turns in 1 month"

@@ -2,6 +2,7 @@
 import browser
 import ../rules/forecast { Forecast }
 import ../rules/larder { Kind }
+import ../rules/plan { Plan }
 import ../rules/point { Point }
 import ../rules/sea { Sea, canyon, whalefall }
 import ../words
@@ -9,7 +10,7 @@ import ./brush { Pen, Spot, black, line, placed, white }
 import ./pieces { material_tint, paint_piece }
 import ./plans { paint_rings }
 import ./routes { paint_brood, paint_thread, paint_welcome }
-import ./towns { paint_town, plot }
+import ./towns { paint_town, plot, plot_of }
 import ./water { paint_water }
 
 pub data Frame {
@@ -19,7 +20,7 @@ pub data Frame {
   pixel: F64,  // The size of one of the screen's pixels, in meters.
 }
 
-pub fn paint_scene(pen: Pen, sea: Sea, forecast: Forecast, frame: Frame) {
+pub fn paint_scene(pen: Pen, plan: Plan, sea: Sea, forecast: Forecast, frame: Frame) {
   paint_rings(pen, forecast, frame.pixel)
   for colony in sea.family.colonies {
     paint_thread(pen, colony, 6, 0.07)
@@ -27,13 +28,17 @@ pub fn paint_scene(pen: Pen, sea: Sea, forecast: Forecast, frame: Frame) {
   }
 
   paint_towns(pen, sea, frame)
+  for piece in sea.laid.size..plan.drops.size {
+    paint_faint(pen, plan.drops[piece].kind, plot_of(plan, piece), 0.35)
+  }
+
   for colony in sea.family.colonies { paint_welcome(pen, colony, frame.now) }
   for brood in sea.family.adrift {
     paint_brood(pen, brood, forecast.child_of(brood), frame.now, frame.time)
   }
 
   paint_water(pen, sea.chart, sea.month(), frame.time)
-  for town in 0..sea.towns.size { paint_sign(pen, sea, town, frame.pixel) }
+  for town in 0..plan.layout.towns.size { paint_sign(pen, plan.layout, sea, town, frame.pixel) }
 }
 
 fn paint_towns(pen: Pen, sea: Sea, frame: Frame) {
@@ -45,11 +50,11 @@ fn paint_towns(pen: Pen, sea: Sea, frame: Frame) {
 }
 
 // A sign is the same size on the screen at any zoom.
-fn paint_sign(pen: Pen, sea: Sea, town: Size, pixel: F64) {
+fn paint_sign(pen: Pen, layout: Sea, sea: Sea, town: Size, pixel: F64) {
   is_large = town == canyon or town == whalefall
   clearance = if is_large {
     72.0
-  } else if sea.larder.pieces_in(town).size > 1 {
+  } else if layout.larder.pieces_in(town).size > 1 {
     54.0
   } else {
     20.0
@@ -57,15 +62,40 @@ fn paint_sign(pen: Pen, sea: Sea, town: Size, pixel: F64) {
 
   placed(
     pen,
-    Spot.of(sea.towns[town]).plus(if town == canyon { 55 } else { 0 }, clearance),
+    Spot.of(layout.towns[town]).plus(if town == canyon { 55 } else { 0 }, clearance),
     pixel,
     () => {
       pen.font = "italic 16px 'Iowan Old Style', Palatino, Georgia, serif"
       write(pen, words.town_name(town), 12, material_tint(:bone).css())
       pen.font = "12px system-ui, sans-serif"
-      write(pen, words.provisions(sea, town), 29, "#a5bed0")
+      stock = if town < sea.towns.size { words.provisions(sea, town) } else { "planned" }
+      write(pen, stock, 29, "#a5bed0")
     },
   )
+}
+
+// Each piece that hasn't landed has its month at its foot. A tag that would cover another is raised.
+pub fn paint_tags(pen: Pen, plan: Plan, sea: Sea, last_month: Int, pixel: F64) {
+  pen.font = "11px system-ui, sans-serif"
+  var tags = List<Tag>()
+  for piece in sea.laid.size..plan.drops.size {
+    text = words.schedule(plan.drops[piece], last_month)
+    foot = plot_of(plan, piece)
+    var tag = Tag { x: foot.x / pixel, y: foot.y / pixel + 10.0, width: pen.measure_text(text).width }
+    while tags.any(other => other.overlaps(tag)) { tag.y -= 4.0 }
+    tags.push(tag)
+    placed(pen, Spot(tag.x * pixel, tag.y * pixel), pixel, () => {
+      line(pen, "M{-tag.width / 2.0} -4h{tag.width}", 13, black.css(0.7))
+      write(pen, text, 0, if plan.drops[piece].is_too_late(last_month) { "#ffb0a4" } else { "#ebf6ff" })
+    })
+  }
+}
+
+// These are in pixels.
+data Tag { x: F64, y: F64, width: F64 }
+
+fn Tag.overlaps(self, other: Tag) -> Bool {
+  (@x - other.x).abs() < (@width + other.width) / 2.0 + 6.0 and (@y - other.y).abs() < 13.0
 }
 
 fn write(pen: Pen, text: Str, y: F64, color: Str) {
@@ -90,8 +120,12 @@ pub fn paint_ghost(pen: Pen, layout: Sea, sea: Sea, kind: Kind, aim: Point) {
   }
 
   line(pen, "M{aim.x - 6} {aim.y}h12m-6 -6v12", 1.2, white.css(0.8))
+  paint_faint(pen, kind, at, 0.5)
+}
+
+fn paint_faint(pen: Pen, kind: Kind, at: Spot, opacity: F64) {
   placed(pen, at, 1, () => {
-    pen.global_alpha = 0.5
+    pen.global_alpha = opacity
     paint_piece(pen, kind)
   })
 }

@@ -3,6 +3,7 @@ import browser
 import math { tau }
 import ../rules/family { Colony }
 import ../rules/larder { Piece }
+import ../rules/plan { Plan }
 import ../rules/sea { Sea, canyon, whalefall }
 import ../rules/species { Species }
 import ./brush { Pen, Spot, disc, glow, line, mix, noise, placed, white }
@@ -22,6 +23,13 @@ const whale_plots = [
 pub fn plot(sea: Sea, town: Int, position: Int) -> Spot {
   offset = if town == whalefall { whale_plots[position] } else { plots[position] }
   Spot.of(sea.towns[town]).plus(offset.x, offset.y)
+}
+
+// Where the plan's piece of this number will stand.
+pub fn plot_of(plan: Plan, piece: Size) -> Spot {
+  town = plan.town_at(plan.drops[piece].at)
+  earlier = plan.layout.larder.pieces[..plan.start.larder.pieces.size + piece]
+  plot(plan.layout, town, earlier.count(other => other.town == town))
 }
 
 data Building { piece: Piece, at: Spot }

@@ -70,11 +70,10 @@ pub fn Forecast.last_month(self) -> Int {
   losses.min() else last_arrival
 }
 
-pub fn Forecast.is_too_late(self, drop: Drop) -> Bool { drop.month >= @last_month() }
-
 // What's in the towns now, together with the pieces that will land before the crossing ends.
 pub fn Forecast.stock(self) -> Larder {
-  furnished(@start, @coming.filter(drop => not @is_too_late(drop))).larder
+  last_month = @last_month()
+  furnished(@start, @coming.filter(drop => not drop.is_too_late(last_month))).larder
 }
 
 // The colony that a brood will become, unless it's going to be lost.

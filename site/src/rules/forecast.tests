@@ -60,7 +60,7 @@ test "a piece that's too late for the crossing still counts toward what would ha
     Drop { month: 28, kind: :rib, at: Point(500, 300) },
   ]
   forecast = Forecast(Sea(plain), drops)
-  expect forecast.last_month() == 28 and drops.map(it => forecast.is_too_late(it)) == [false, true]
+  expect forecast.last_month() == 28 and drops.map(it => it.is_too_late(28)) == [false, true]
   expect forecast.fate(:worms) is :arrives(_)
   expect Forecast(Sea(plain), drops[..1]).fate(:worms) is :dies_out(_)
 }

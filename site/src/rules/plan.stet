@@ -8,6 +8,9 @@ import ./sea { Refusal, Sea }
 // lands first starts the town in the same place, and the town lasts for as long as it has any.
 pub data Drop { month: Int, kind: Kind, at: Point }
 
+// `last_month` is the one in which the crossing is won or lost.
+pub fn Drop.is_too_late(self, last_month: Int) -> Bool { @month >= last_month }
+
 pub type Plan {
   pub readonly start: Sea,         // The sea as the player finds it.
   pub readonly drops: List<Drop>,  // In the order in which they land.

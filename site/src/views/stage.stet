@@ -8,7 +8,7 @@ import ../paint/camera { Camera, max_zoom }
 import ../paint/floor
 import ../paint/plans { paint_coming_journeys }
 import ../paint/routes { paint_ancestry }
-import ../paint/scene { Frame, paint_ghost, paint_scene }
+import ../paint/scene { Frame, paint_ghost, paint_scene, paint_tags }
 import ../rules/chapters { story }
 import ../viewport
 import ../words
@@ -68,7 +68,8 @@ fn paint_frame(pen: Pen, time: F64, lift: F64) {
   frame = Frame { time, now, lift, pixel: 1.0 / viewport.lens.scale() }
   viewport.lens.prepare(pen)
   paint_coming_journeys(pen, @preview?.forecast else game.forecast, time)
-  paint_scene(pen, game.sea, game.forecast, frame)
+  paint_scene(pen, game.plan, game.sea, game.forecast, frame)
+  paint_tags(pen, game.plan, game.sea, game.last_month, frame.pixel)
   if game.traced is some(colony) { paint_ancestry(pen, game.sea.family, colony) }
   if viewport.aim is some(aim) { paint_ghost(pen, game.plan.layout, game.sea, game.held, aim) }
 }

@@ -3,7 +3,6 @@ import ../game
 import ../rules/species { Species }
 import ../words
 
-live last_month = game.forecast.last_month()
 live is_winning = Species.all.all(species => game.forecast.fate(species) is :arrives(_))
 
 pub view Timeline() {
@@ -14,7 +13,7 @@ pub view Timeline() {
         aria-label="Timeline"
         aria-valuetext="Month {game.sea.month()}"
         min="0"
-        max={@last_month}
+        max={game.last_month}
         value={Int(game.sea.month())}
         on.pointerdown={game.pause()}
         on.input={game.go_to(value)}
@@ -25,14 +24,14 @@ pub view Timeline() {
       <small>
         if @is_winning { "Wins in " } else { "Loses in " }
       </small>
-      "month {@last_month}"
+      "month {game.last_month}"
     </p>
   </div>
 }
 
 // A month's drops share a mark, and so do all that are too late.
 view Drops() {
-  in_time = game.plan.drops.filter(drop => not game.forecast.is_too_late(drop))
+  in_time = game.plan.drops.filter(drop => not drop.is_too_late(game.last_month))
   too_late = game.plan.drops[in_time.size..]
 
   for month in Set.of(in_time.map(drop => drop.month)) {
@@ -44,7 +43,7 @@ view Drops() {
     />
   }
   if not too_late.is_empty() {
-    <Mark class="drop late" month={@last_month} label="Too late: {words.pieces(too_late)}"/>
+    <Mark class="drop late" month={game.last_month} label="Too late: {words.pieces(too_late)}"/>
   }
 }
 
@@ -53,10 +52,10 @@ view Fates() {
     (month, has_arrived) = match game.forecast.fate(species) {
       :arrives(when) => (when, true)
       :dies_out(when) => (when, false)
-      :extinct => (@last_month, false)
+      :extinct => (game.last_month, false)
     }
 
-    if month > @last_month { continue }
+    if month > game.last_month { continue }
     <Mark
       class="fate species-{species.name}"
       class.lost={not has_arrived}
@@ -73,7 +72,7 @@ view Mark(month: Int, label: Str, ...button) {
     tabindex="-1"
     aria-label={label}
     data-tip={label}
-    style.left="{F64(month) * 100.0 / F64(@last_month)}%"
+    style.left="{F64(month) * 100.0 / F64(game.last_month)}%"
     on.click={game.go_to(month)}
     ...
   ></button>
