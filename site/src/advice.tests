@@ -201,6 +201,19 @@ test "a preview allows for a town that's only planned, and for what's to land in
     == ("Add to Marrowgate", "Will be settled by crabs and clams")
 }
 
+fn cards(voyage: Voyage) -> List<Text> {
+  Species.all.map(species => outlook(voyage.forecast(), species))
+}
+
+// The ticket's case 2.
+test "the cards follow the month of the last rock on The Brine Lake" {
+  voyage = games.solved(:brine_lake)
+  expect cards(voyage.revised(:change_month(8, 19)))
+    == [52, 61, 63].map(months => "Will arrive in {months} months")
+  expect cards(voyage.revised(:change_month(8, 18)))
+    == ["Will arrive in 52 months", "Would arrive in 60 months", "Will die out in 55 months"]
+}
+
 test "a card counts down to the last month" {
   var sea = Sea(Chapter.first_fall.chart())
   for _ in 0..27 { sea.advance() }

@@ -4,7 +4,7 @@ import ./rules/chart { Chart, months_per_current }
 import ./rules/family { Colony, Family }
 import ./rules/larder { Kind, Material }
 import ./rules/plan { Drop }
-import ./rules/sea { Refusal, Sea, canyon, whalefall }
+import ./rules/sea { Refusal, Sea, canyon, joining_distance, whalefall }
 import ./rules/species { Species }
 
 // The sizes of these lists have no common factor, so 143 towns go by before a name comes again.
@@ -55,6 +55,9 @@ pub fn explain(refusal: Refusal, kind: Kind) -> Text {
     :at_canyon => "The canyon needs no furnishing."
     :town_full => "That town has no room for more."
     :before_the_start => "The crossing starts in month 0."
+    :too_close => "A town has to be over {joining_distance} m from every other."
+    :not_the_players => "The whale and the wrecks stay as they are."
+    :no_change => "That's how the plan is already."
   }
 }
 

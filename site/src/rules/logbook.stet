@@ -9,7 +9,13 @@ const farthest = 1_000_000
 
 pub type Place = Point where -farthest <= it.x <= farthest and -farthest <= it.y <= farthest
 
-pub type Change = | drop(kind: Kind, at: Place)
+// Pieces and towns go by the numbers that they had just before the change.
+pub type Change =
+  | drop(kind: Kind, at: Place)
+  | take_back(piece: Int)
+  | change_month(piece: Int, month: Int)
+  | move_piece(piece: Int, to: Place)
+  | move_town(town: Int, to: Place)
 
 Change is Json
 

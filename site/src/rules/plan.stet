@@ -2,7 +2,7 @@
 import ./chart { Chart }
 import ./larder { Kind }
 import ./point { Point }
-import ./sea { Refusal, Sea }
+import ./sea { Refusal, Sea, joining_distance }
 
 // `at` is the middle of the piece's town, and not the spot that was clicked. So whichever piece
 // lands first starts the town in the same place, and the town lasts for as long as it has any.
@@ -73,4 +73,48 @@ pub fn Plan.add(edit self, kind: Kind, place: Point, month: Int) -> Drop {
   drop = Drop { month, kind, at: @home_for(kind, place) }
   self = lay_out(@start, schedule(@drops, drop))
   drop
+}
+
+// A piece's number is its position in `drops`. Only a damaged save asks for one that isn't there.
+fn Plan.drop(self, piece: Int) -> Drop { @drops.get(piece) else fail Refusal.not_the_players }
+
+fn Plan.others(self, piece: Int) -> List<Drop> { @drops[..piece] + @drops[piece + 1..] }
+
+pub fn Plan.take_back(edit self, piece: Int) {
+  _ = @drop(piece)
+  self = lay_out(@start, @others(piece))
+}
+
+pub fn Plan.change_month(edit self, piece: Int, month: Int) {
+  drop = @drop(piece)
+  if month < 0 { fail Refusal.before_the_start }
+  if month == drop.month { fail Refusal.no_change }
+  self = lay_out(@start, schedule(@others(piece), Drop { ..drop, month }))
+}
+
+// The piece is lifted first, so it isn't in its own way. It keeps its turn in its month.
+pub fn Plan.move_piece(edit self, piece: Int, place: Point) {
+  drop = @drop(piece)
+  at = lay_out(@start, @others(piece)).home_for(drop.kind, place)
+  if at == drop.at { fail Refusal.no_change }
+  var drops = copy @drops
+  drops[piece].at = at
+  self = lay_out(@start, drops)
+}
+
+// The canyon, the whale and the wrecks come first among the towns.
+pub fn Plan.is_movable(self, town: Int) -> Bool { @start.towns.size <= town < @layout.towns.size }
+
+pub fn Plan.move_town(edit self, town: Int, place: Point) {
+  if not @is_movable(town) { fail Refusal.not_the_players }
+  from = @layout.towns[town]
+  if place == from { fail Refusal.no_change }
+  if @layout.towns.any(other => other != from and other.is_within(joining_distance, place)) {
+    fail Refusal.too_close
+  }
+
+  if not @layout.chart.has_floor(place) { fail Refusal.off_chart }
+  if @layout.chart.is_brine(place) { fail Refusal.in_brine }
+  drops = @drops.map(drop => if drop.at == from { Drop { ..drop, at: place } } else { drop })
+  self = lay_out(@start, drops)
 }

@@ -23,6 +23,9 @@ pub type Refusal =
   | town_full
   // Only a plan gives the rest.
   | before_the_start
+  | too_close
+  | not_the_players
+  | no_change
 
 pub type Landing = founds | joins(town: Size) | refused(Refusal)
 

@@ -4,7 +4,7 @@ import ./chapters { Chapter }
 import ./family { keeps_the_record }
 import ./forecast { Forecast }
 import ./larder { Kind }
-import ./logbook { Logbook, Step }
+import ./logbook { Change, Logbook, Step }
 import ./month { is_next_month }
 import ./plan { Drop, Plan, land, land_due }
 import ./point { Point }
@@ -36,6 +36,10 @@ pub fn replay(logbook: Logbook) -> Voyage {
 fn take_step(edit plan: Plan, step: Step) {
   match step.change {
     :drop(kind, at) => _ = plan.add(kind, at, step.month)
+    :take_back(piece) => plan.take_back(piece)
+    :change_month(piece, month) => plan.change_month(piece, month)
+    :move_piece(piece, to) => plan.move_piece(piece, to)
+    :move_town(town, to) => plan.move_town(town, to)
   }
 }
 
@@ -69,6 +73,15 @@ pub fn Voyage.lay(edit self, kind: Kind, at: Point) -> Size {
   @steps.push(Step { month: @sea.month(), change: :drop(kind, at) })
   @undone_steps.clear()
   @plan.town_at(drop.at)
+}
+
+// What the change would make of the month on show, or of the end if that's then sooner.
+pub fn Voyage.revised(self, change: Change) -> Voyage {
+  step = Step { month: @sea.month(), change }
+  var plan = copy @plan
+  take_step(edit plan, step)
+  sea = sea_in(plan, step.month)
+  Voyage { chapter: @chapter, plan, sea, steps: @steps + [step], undone_steps: [] }
 }
 
 // Time stops once the crossing is won or lost.

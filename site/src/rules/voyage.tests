@@ -1,4 +1,5 @@
 import json
+import ./games { solved }
 import ./sea { Refusal }
 
 const halfway = Point(450, 300)
@@ -38,6 +39,32 @@ test "going back keeps the later pieces in the plan, and they land again in thei
   expect earliest.sea.month() == 0 and earliest.sea.laid == [:rib] and earliest.plan == voyage.plan
   earliest.advance_to(15)
   expect earliest == voyage
+}
+
+// The ticket's case 3.
+test "a revision that ends the crossing sooner shows the end, and Undo returns to its month" {
+  before = solved(:brine_lake).in_month(60)
+  after = before.revised(:change_month(8, 26))
+  expect after.sea.month() == 33 and after.sea.outcome() == :lost(:crabs)
+  expect after.undone().map(state) == state(before) and after.undone()?.redone() == after
+}
+
+test "a drop for the month of the win never lands, but one for the month before does" {
+  var voyage = solved(:first_fall).in_month(42)
+  _ = voyage.lay(:rib, halfway)
+  voyage.advance_to(43)
+  expect voyage.sea.outcome() == :won and voyage.sea.laid.size == 7
+  late = voyage.revised(:change_month(6, 43))
+  expect late.sea.outcome() == :won and late.sea.laid.size == 6 and late.plan.drops.size == 7
+  expect late.revised(:change_month(6, Int.max_value())).sea == late.sea
+}
+
+test "every step can be undone after a reload, however many there are" {
+  var voyage = solved(:first_fall)
+  for month in 1..=150 { voyage = voyage.revised(:change_month(5, month)) }
+  voyage = replay(json.decode<Logbook>(json.encode(voyage.logbook())))
+  for _ in 0..150 { voyage = voyage.undone() else panic("a step was forgotten") }
+  expect state(voyage) == state(solved(:first_fall))
 }
 
 test "a forged logbook gets no extra cargo, and can't run for ever" {
