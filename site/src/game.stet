@@ -4,8 +4,10 @@ import widgets/dialog
 import widgets/toasts
 import ./rules/chapters { Chapter }
 import ./rules/larder { Kind }
+import ./rules/logbook { Change }
 import ./rules/point { Point }
 import ./rules/progress { Progress }
+import ./rules/sea { Refusal }
 import ./rules/voyage { Voyage, replay }
 import ./sound
 import ./words
@@ -42,13 +44,17 @@ pub fn hold(kind: Kind) { @held = kind }
 
 pub fn drop_piece(place: Point) {
   if @is_over { return }
-  _ = @voyage.lay(@held, place) catch refusal {
-    toasts.show(words.explain(refusal, @held), kind: :warning, duration: 3s)
-    return
-  }
-
+  _ = @voyage.lay(@held, place) catch refusal { return say_why(refusal) }
   sound.thud()
   save()
+}
+
+pub fn revise(change: Change) {
+  jump_to(@voyage.revised(change) catch refusal { return say_why(refusal) })
+}
+
+fn say_why(refusal: Refusal) {
+  toasts.show(words.explain(refusal, @held), kind: :warning, duration: 3s)
 }
 
 fn save() {

@@ -68,6 +68,9 @@ pub fn tally(tab: BrowserTab) -> Text { tab.texts(css(".tally")).join("") }
 
 pub fn fates(tab: BrowserTab) -> List<Text> { tab.texts(css(".outlook p")) }
 
+// The towns and pieces in the plan's panel.
+pub fn listed(tab: BrowserTab) -> List<Text> { tab.texts(css(".plan h3, .plan li > span")) }
+
 pub fn go_to(tab: BrowserTab, wanted: Int) { tab.type("Timeline", "{wanted}") }
 
 pub fn step(tab: BrowserTab, months: Int) {

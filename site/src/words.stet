@@ -43,6 +43,10 @@ pub fn pieces(drops: [Drop]) -> Text {
   counts.filter(it => it.1 > 0).map(((name, count)) => count.with_noun(name, "{name}s")).join(", ")
 }
 
+pub fn piece_name(drop: Drop, town: Size) -> Text {
+  "the {drop.kind.name} at {town_name(town)} in month {drop.month}"
+}
+
 pub fn schedule(drop: Drop, last_month: Int) -> Text {
   if drop.is_too_late(last_month) { "month {drop.month}, too late" } else { "month {drop.month}" }
 }

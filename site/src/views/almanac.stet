@@ -3,23 +3,40 @@ import icons { Icon }
 import widgets/tabs
 import ../game
 import ./family_tree { FamilyTree }
+import ./plan_list { PlanList }
 import ./town_table { TownTable }
 
 table Topic | title: Str {
   family    | "Colonies"
   towns     | "Towns"
+  plan      | "Plan"
 }
 
 pub var is_open = false
+var topic = Topic.family
+pub live shows_plan = @is_open and @topic == :plan
 
-pub fn toggle() {
-  @is_open = not @is_open
+fn close() {
+  @is_open = false
   game.trace_ancestry(none)
 }
 
-pub view Almanac() {
-  var topic = Topic.family
+fn open(wanted: Topic) {
+  @is_open = true
+  @topic = wanted
+}
 
+pub fn toggle() {
+  if @is_open and not @shows_plan { close() } else { open(:family) }
+}
+
+pub fn toggle_plan() {
+  if @shows_plan { return close() }
+  open(:plan)
+  Window.focus("plan")
+}
+
+pub view Almanac() {
   <aside class="almanac" aria-label="Almanac">
     <header>
       <tabs.Tabs
@@ -31,7 +48,7 @@ pub view Almanac() {
       >
         view label(tab) { {tab.title} }
       </tabs.Tabs>
-      <button class="ghost icon" aria-label="Close the panel" on.click={toggle()}>
+      <button class="ghost icon" aria-label="Close the panel" on.click={close()}>
         <Icon name={icons.x}/>
       </button>
     </header>
@@ -39,6 +56,7 @@ pub view Almanac() {
       match @topic {
         :family => <FamilyTree key={game.voyage.chapter}/>
         :towns => <TownTable/>
+        :plan => <PlanList/>
       }
     </tabs.Panel>
   </aside>

@@ -4,7 +4,7 @@ import ../game
 import ../rules/larder { Kind }
 import ./almanac
 
-pub type Order = hold(Kind) | play | step | rewind | undo | redo | family_tree
+pub type Order = hold(Kind) | play | step | rewind | undo | redo | revise | family_tree
 
 pub const commands: List<Command<Order>> = [
   Command { id: :hold(:rib), label: "Take a rib", keys: "1" },
@@ -16,6 +16,7 @@ pub const commands: List<Command<Order>> = [
   Command { id: :rewind, label: "Rewind", keys: "r" },
   Command { id: :undo, label: "Undo", keys: "mod+z" },
   Command { id: :redo, label: "Redo", keys: "mod+shift+z" },
+  Command { id: :revise, label: "Revise the plan", keys: "e" },
   Command { id: :family_tree, label: "Family tree", keys: "f" },
 ]
 
@@ -36,6 +37,7 @@ pub fn press(event: KeyEvent) {
     :rewind => game.rewind()
     :undo => game.undo()
     :redo => game.redo()
+    :revise => almanac.toggle_plan()
     :family_tree => almanac.toggle()
   }
 }

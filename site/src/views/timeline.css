@@ -25,3 +25,9 @@ input::-moz-range-thumb { width: 16px; height: 16px; background: var(--canyon); 
 .finish { min-width: 4.4rem; margin: 0; font-size: 0.8rem; line-height: 1.2; color: #ffb0a4; font-variant-numeric: tabular-nums }
 .finish small { display: block; color: var(--muted-foreground) }
 .safe { color: var(--canyon) }
+
+@media (max-width: 44rem) {
+  .timeline { gap: 0.4rem }
+  .revise { padding-inline: 0.45rem; font-size: 0.8rem }
+  .revise :global(svg) { display: none }
+}

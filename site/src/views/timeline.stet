@@ -1,12 +1,17 @@
 // The months from the start to the end of the crossing, with what the plan makes happen in them.
+import icons { Icon }
 import ../game
 import ../rules/species { Species }
 import ../words
+import ./almanac
 
 live is_winning = Species.all.all(species => game.forecast.fate(species) is :arrives(_))
 
 pub view Timeline() {
   <div class="timeline">
+    <button class="revise" aria-pressed={almanac.shows_plan} on.click={almanac.toggle_plan()}>
+      <Icon name={icons.pencil}/>"Revise"
+    </button>
     <div class="months">
       <input
         type="range"
