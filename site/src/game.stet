@@ -2,6 +2,7 @@
 import storage
 import widgets/dialog
 import widgets/toasts
+import ./draft { Draft, Subject }
 import ./rules/chapters { Chapter }
 import ./rules/larder { Kind }
 import ./rules/logbook { Change }
@@ -40,10 +41,25 @@ pub var traced: Size? = none
 
 pub fn trace_ancestry(colony: Size?) { @traced = colony }
 
-pub fn hold(kind: Kind) { @held = kind }
+// A draft names a piece or a town by its number, so any other move drops it.
+pub var draft: Draft? = none
+
+pub fn start_draft(subject: Subject) {
+  pause()
+  if @draft?.subject != subject { @draft = Draft { subject } }
+}
+
+pub fn cancel_draft() { @draft = none }
+
+pub fn propose(change: Change?) { @draft = @draft.map(it => Draft { ..it, change }) }
+
+pub fn hold(kind: Kind) {
+  @held = kind
+  @draft = none
+}
 
 pub fn drop_piece(place: Point) {
-  if @is_over { return }
+  if @is_over or @draft is not none { return }
   _ = @voyage.lay(@held, place) catch refusal { return say_why(refusal) }
   sound.thud()
   save()
@@ -67,6 +83,7 @@ fn save() {
 fn show(take other: Voyage) {
   @voyage = other
   @traced = none
+  @draft = none
   @phase = 0.0
   @is_playing = false
 }
@@ -107,11 +124,17 @@ pub action ask_to_start_over() {
 }
 
 pub fn pause() { @is_playing = false }
-pub fn toggle_play() { @is_playing = not @is_playing and not @is_over }
+
+pub fn toggle_play() {
+  @is_playing = not @is_playing and not @is_over
+  @draft = none
+}
+
 pub fn toggle_pace() { @is_fast = not @is_fast }
 
 pub fn step() {
   @is_playing = false
+  @draft = none
   @phase = 0.0
   pass_month()
 }

@@ -55,6 +55,8 @@ pub fn Forecast.is_lost_before(self, month: Int) -> Bool {
   })
 }
 
+pub fn Forecast.is_winning(self) -> Bool { Species.all.all(species => @end.has_arrived(species)) }
+
 // The month in which the crossing is won or lost.
 pub fn Forecast.last_month(self) -> Int {
   var last_arrival = 0

@@ -37,7 +37,7 @@ pub fn toggle_plan() {
 }
 
 pub view Almanac() {
-  <aside class="almanac" aria-label="Almanac">
+  <aside class="almanac" class.revising={game.draft is not none} aria-label="Almanac">
     <header>
       <tabs.Tabs
         id="almanac"

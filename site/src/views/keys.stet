@@ -3,6 +3,7 @@ import widgets/shortcuts { Command }
 import ../game
 import ../rules/larder { Kind }
 import ./almanac
+import ./reviser
 
 pub type Order = hold(Kind) | play | step | rewind | undo | redo | revise | family_tree
 
@@ -23,6 +24,7 @@ pub const commands: List<Command<Order>> = [
 var listener = shortcuts.Listener()
 
 pub fn press(event: KeyEvent) {
+  if event.key == "Escape" { return reviser.cancel() }
   order = @listener.press(event, commands) else return
 
   // A key that's held a moment too long mustn't take back a whole game.

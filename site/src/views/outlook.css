@@ -7,6 +7,9 @@
   list-style: none;
 }
 
+/* The revision's bar has the same dashes. */
+.trial { outline: 1px dashed var(--ivory); outline-offset: 2px; border-radius: 0.4rem }
+
 li {
   display: grid;
   grid-template-columns: auto minmax(0, 1fr);

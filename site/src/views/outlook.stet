@@ -1,23 +1,27 @@
-// A card for each species, with what will become of it if the player drops nothing more.
+// A card for each species, with what will become of it if the player changes nothing more. While a
+// revision waits to be confirmed, they show what would come of that.
 import browser
 import ../advice
 import ../game
 import ../paint/creatures { paint_creature }
 import ../rules/species { Species }
+import ./reviser
 
 // A card turns urgent when its species has this many months left.
 const months_of_warning = 8
 
+live forecast = reviser.forecast else game.forecast
+
 pub view Outlook() {
-  <ul class="outlook" aria-label="Outlook">
+  <ul class="outlook" class.trial={reviser.forecast is not none} aria-label="Outlook">
     for species in Species.all { <Card species={species}/> }
   </ul>
 }
 
 view Card(species: Species) {
-  live fate = game.forecast.fate(species)
+  live fate = @forecast.fate(species)
   live is_urgent = @fate == :extinct
-    or (@fate is :dies_out(month) and month - game.sea.month() <= months_of_warning)
+    or (@fate is :dies_out(month) and month - @forecast.start.month() <= months_of_warning)
 
   <li class="species-{species.name}" class.safe={@fate is :arrives(_)} class.urgent={@is_urgent}>
     <canvas
@@ -28,7 +32,7 @@ view Card(species: Species) {
     ></canvas>
     <strong>{species.label}</strong>
     <small>"need {advice.needs(species)}"</small>
-    <p>{advice.outlook(game.forecast, species)}</p>
+    <p>{advice.outlook(@forecast, species)}</p>
   </li>
 }
 

@@ -1,8 +1,8 @@
 // Every piece in the plan, town by town from west to east, with the buttons that revise it.
-
 import ../game
 import ../rules/plan { Drop }
 import ../words
+import ./reviser { button_id }
 
 pub view PlanList() {
   places = Set.of(game.plan.drops.map(drop => drop.at).sorted_by(at => at.x))
@@ -30,6 +30,14 @@ view Row(piece: Size, drop: Drop, town: Size) {
 
   <li class.planned={piece >= game.sea.laid.size} class.late={drop.is_too_late(game.last_month)}>
     <span>"{drop.kind.label} " <small>{words.schedule(drop, game.last_month)}</small></span>
+    <button
+      class="ghost small"
+      id={button_id(:month(piece))}
+      aria-label="Reschedule {name}"
+      on.click={game.start_draft(:month(piece))}
+    >
+      "Reschedule"
+    </button>
     <button
       class="ghost small"
       id="take-back-{piece}"

@@ -13,6 +13,7 @@ import ../rules/chapters { story }
 import ../viewport
 import ../words
 import ./ending { Ending }
+import ./reviser { Reviser }
 
 live preview = viewport.aim.map(place => advice.preview(game.voyage, game.held, place))
 
@@ -67,7 +68,7 @@ fn paint_frame(pen: Pen, time: F64, lift: F64) {
   now = F64(game.sea.month()) + game.phase
   frame = Frame { time, now, lift, pixel: 1.0 / viewport.lens.scale() }
   viewport.lens.prepare(pen)
-  paint_coming_journeys(pen, @preview?.forecast else game.forecast, time)
+  paint_coming_journeys(pen, @preview?.forecast else reviser.forecast else game.forecast, time)
   paint_scene(pen, game.plan, game.sea, game.forecast, frame)
   paint_tags(pen, game.plan, game.sea, game.last_month, frame.pixel)
   if game.traced is some(colony) { paint_ancestry(pen, game.sea.family, colony) }
@@ -102,11 +103,12 @@ pub view Stage() {
       on.wheel.prevent={viewport.turn_wheel(event)}
     ></canvas>
     <div class="guidance">
-      <Ending/>
-      if game.plan.drops.is_empty() and not game.is_over {
-        <p class="story">{story(game.voyage.chapter)}</p>
-      }
-      if not game.is_over {
+      if game.draft is some(draft) {
+        <Reviser key={draft.subject} subject={draft.subject}/>
+      } else if game.is_over {
+        <Ending/>
+      } else {
+        if game.plan.drops.is_empty() { <p class="story">{story(game.voyage.chapter)}</p> }
         <p class="next-step" role="status">{advice.next_step(game.forecast)}</p>
       }
     </div>

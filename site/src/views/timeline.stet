@@ -5,7 +5,7 @@ import ../rules/species { Species }
 import ../words
 import ./almanac
 
-live is_winning = Species.all.all(species => game.forecast.fate(species) is :arrives(_))
+live is_winning = game.forecast.is_winning()
 
 pub view Timeline() {
   <div class="timeline">

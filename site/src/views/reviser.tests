@@ -1,0 +1,96 @@
+import test_tabs { BrowserTab, css }
+import ../helpers { cargo, fates, go_to, lay, listed, month, open_game, open_plan, tally }
+import ../rules/games { solved }
+
+with test_tabs
+
+const last_rock = "Reschedule the rock at Marrowgate in month 25"
+
+fn arrivals(months: [Int]) -> List<Text> { months.map(wait => "Will arrive in {wait} months") }
+fn status(tab: BrowserTab) -> Text { tab.texts(css(".reviser p")).join("") }
+
+// The ticket's case 2.
+test "the cards show a new month before it's confirmed, and Cancel leaves the plan as it was" {
+  set_time_limit(120s)
+  tab = open_plan(solved(:brine_lake))
+  tab.click("Revise")
+  tab.click(last_rock)
+  expect tab.value("New month") == "25" and tab.is_disabled("Confirm")
+  tab.type("New month", "19")
+  tab.click(last_rock)
+  expect fates(tab) == arrivals([52, 61, 63]) and tab.count(css(".outlook.trial")) == 1
+  expect status(tab) == "The crossing would be won in month 63, as the cards now show."
+  tab.click("A month earlier")
+  expect fates(tab)
+    == ["Will arrive in 52 months", "Would arrive in 60 months", "Will die out in 55 months"]
+  tab.press("escape")
+  expect fates(tab) == arrivals([55, 67, 66]) and tab.count(css(".outlook.trial")) == 0
+  expect tab.is_focused(last_rock)
+
+  tab.press("enter")
+  for (typed, why) in [
+    ("-1", "The crossing starts in month 0."),
+    ("2.5", "Give it a whole month, from 0 on."),
+  ] {
+    tab.type("New month", typed)
+    expect status(tab) == why and tab.is_disabled("Confirm")
+  }
+
+  tab.type("New month", "19")
+  tab.press("enter")
+  expect fates(tab) == arrivals([52, 61, 63])
+  expect tab.is_focused("Reschedule the rock at Marrowgate in month 19")
+}
+
+// The ticket's case 3.
+test "a new month that loses sooner shows the loss, which Undo and Redo go back and forth over" {
+  set_time_limit(120s)
+  tab = open_plan(solved(:brine_lake))
+  go_to(tab, 60)
+  tab.click("Revise")
+  tab.click(last_rock)
+  tab.click("A month later")
+  expect month(tab) == "Month 60" and fates(tab)[1] == "Died out"
+  tab.click("Confirm")
+  expect month(tab) == "Month 33" and tab.is_visible("The crabs have died out")
+  tab.click("Undo")
+  expect month(tab) == "Month 60" and tab.count(css(".ending")) == 0
+  expect listed(tab).has("Rock month 25") and tab.value("Timeline") == "60"
+  tab.click("Redo")
+  expect month(tab) == "Month 33" and tab.is_visible("The crabs have died out")
+}
+
+// The ticket's case 7.
+test "a piece that's too late stays out of the cargo, but costs no star" {
+  set_time_limit(120s)
+  tab = open_plan(solved(:first_fall))
+  go_to(tab, 42)
+  lay(tab, ["rib"], 450, 300)
+  go_to(tab, 43)
+  expect tab.name_of(css(".ending .stars")) == "2 of 3 stars"
+  expect tab.has_text(css(".ending"), "You used 7 pieces")
+  tab.click("Revise")
+  tab.click("Reschedule the rib at Marrowgate in month 42")
+  tab.click("A month later")
+  expect status(tab).starts_with("That's too late for it to land.")
+  tab.click("Confirm")
+  expect listed(tab).has("Rib month 43, too late") and tab.count("Too late: 1 rib") == 1
+  expect tally(tab) == "7 pieces · par 6" and cargo(tab) == "Rib ×3, Skull ×0, Log ×1, Rock ×0"
+  expect tab.name_of(css(".ending .stars")) == "3 of 3 stars"
+  expect tab.has_text(css(".ending"), "You used 6 pieces")
+  tab.click(css("#crossing"))
+  expect tab.count(css("#cross-first_fall .earned")) == 3
+}
+
+test "a draft is dropped when another tab changes the plan, so it can't reach the wrong piece" {
+  set_time_limit(120s)
+  tab = open_plan(solved(:first_fall))
+  other = open_game()
+  for it in [tab, other] { it.click("Revise") }
+  tab.click("Reschedule the rock at Lantern Quay in month 0")
+  tab.type("New month", "5")
+  other.click("Take back the skull at Marrowgate in month 0")
+  expect tab.count(css(".reviser")) == 0 and listed(tab) == listed(other)
+  tab.click("Undo")
+  expect tally(other) == "6 pieces · par 6" and not other.is_disabled("Redo")
+}
