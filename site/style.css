@@ -38,13 +38,21 @@ body { background: var(--abyss) }
 .dock {
   grid-area: dock;
   display: grid;
-  grid-template-columns: minmax(0, min(28rem, 42%)) minmax(0, 50rem);
+  grid-template: "timeline timeline" "cargo outlook" / minmax(0, min(28rem, 42%)) minmax(0, 50rem);
   justify-content: center;
   gap: 0.3rem 1.5rem;
   padding: 0.3rem 1rem 0.6rem;
   background: var(--panel);
   border-top: 1px solid var(--edge);
 }
+
+.timeline { grid-area: timeline }
+.cargo { grid-area: cargo }
+.outlook { grid-area: outlook }
+
+/* A revision's bar takes their room, so that the seafloor keeps its size. */
+.reviser { grid-area: timeline / cargo / cargo / cargo }
+.revising > :is(.timeline, .cargo) { visibility: hidden }
 
 .toasts { --toasts-inset: auto 1rem 14rem auto }
 
@@ -56,6 +64,6 @@ dialog.roomy > header { display: flex; align-items: center; justify-content: spa
 dialog.roomy h2 { font-size: 1.5rem }
 
 @media (max-width: 44rem) {
-  .dock { grid-template-columns: minmax(0, 1fr); gap: 0.2rem; padding: 0.5rem }
+  .dock { grid-template: "timeline" "cargo" "outlook" / minmax(0, 1fr); gap: 0.2rem; padding: 0.5rem }
   .toasts { --toasts-inset: auto 1rem 18rem auto }
 }

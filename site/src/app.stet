@@ -6,6 +6,7 @@ import ./views/almanac
 import ./views/cargo { Cargo }
 import ./views/keys
 import ./views/outlook { Outlook }
+import ./views/reviser { Reviser }
 import ./views/stage { Stage }
 import ./views/timeline { Timeline }
 import ./views/top_bar { TopBar }
@@ -18,7 +19,12 @@ view Page() {
     <TopBar/>
     <Stage/>
     if almanac.is_open { <almanac.Almanac/> }
-    <footer class="dock"><Timeline/><Cargo/><Outlook/></footer>
+    <footer class="dock" class.revising={game.draft is not none}>
+      <Timeline/>
+      <Cargo/>
+      if game.draft is some(draft) { <Reviser key={draft.subject} subject={draft.subject}/> }
+      <Outlook/>
+    </footer>
     <dialog.ConfirmDialog/>
     <toasts.ToastList/>
     <tooltips.Tooltips/>

@@ -58,8 +58,17 @@ pub fn hold(kind: Kind) {
   @draft = none
 }
 
-pub fn drop_piece(place: Point) {
-  if @is_over or @draft is not none { return }
+// A click on the seafloor drops a piece, unless there's a draft.
+pub fn choose_place(place: Point) {
+  subject = @draft?.subject else return drop_piece(place)
+  change = subject.moved_to(place) else return
+  propose(none)
+  _ = @voyage.revised(change) catch refusal { return say_why(refusal) }
+  propose(change)
+}
+
+fn drop_piece(place: Point) {
+  if @is_over { return }
   _ = @voyage.lay(@held, place) catch refusal { return say_why(refusal) }
   sound.thud()
   save()

@@ -22,7 +22,7 @@ fn is_in_frame(pixel: Spot) -> Bool { 0.0 <= pixel.x <= @frame.x and 0.0 <= pixe
 live is_narrow = @frame.x < 600.0
 live floor_size = Spot(F64(game.sea.chart.width), F64(game.sea.chart.height))
 pub live lens = Camera { frame: @frame, floor: @floor_size, zoom: @framing }
-live can_aim = game.draft is none and not game.is_over
+live can_aim = if game.draft is some(draft) { draft.subject is not :month(_) } else { not game.is_over }
 pub live aim = if not @can_aim { none } else { @cursor.map(pixel => @lens.place_under(pixel)) }
 
 // Whatever is aimed at is in sight, give or take the rounding to whole meters.
@@ -71,7 +71,7 @@ pub fn move_pointer(event: PointerEvent) {
 
 pub fn lift_pointer(event: PointerEvent) {
   is_tap = @pointers.lift(event)
-  if is_tap { game.drop_piece(@lens.place_under(Spot(event.x, event.y))) }
+  if is_tap { game.choose_place(@lens.place_under(Spot(event.x, event.y))) }
 
   // The next piece's ghost would hide the one that's sinking, so it waits for the pointer to move.
   @pointed_at = none
@@ -87,16 +87,24 @@ pub fn press_key(event: KeyEvent) {
     "ArrowRight" => nudge_cursor(stride, 0)
     "ArrowUp" => nudge_cursor(0, -stride)
     "ArrowDown" => nudge_cursor(0, stride)
-    "Enter" if not event.repeat => game.drop_piece(@aim else return)
+    "Enter" if not event.repeat => game.choose_place(@aim else return)
     else => return
   }
 
   event.prevent_default()
 }
 
+// The arrows start from whatever is being moved, if that's in sight.
+fn first_cursor() -> Spot {
+  middle = Spot(@frame.x / 2.0, @frame.y / 2.0)
+  pieces = (game.draft else return middle).subject.pieces(game.plan)
+  pixel = @lens.pixel_of(game.plan.drops[pieces[0]].at)
+  if is_in_frame(pixel) { pixel } else { middle }
+}
+
 // At the edge of the frame, the seafloor moves instead.
 fn nudge_cursor(x: F64, y: F64) {
-  wanted = (@cursor else Spot(@frame.x / 2.0, @frame.y / 2.0)).plus(x, y)
+  wanted = (@cursor else first_cursor()).plus(x, y)
   kept = Spot(wanted.x.clamp(0, @frame.x), wanted.y.clamp(0, @frame.y))
   follow(Motion { x: kept.x, y: kept.y, dx: kept.x - wanted.x, dy: kept.y - wanted.y })
   @pointed_at = kept

@@ -3,7 +3,7 @@ import math { tau }
 import ./rules/chart { Chart, months_per_current }
 import ./rules/family { Colony, Family }
 import ./rules/larder { Kind, Material }
-import ./rules/plan { Drop }
+import ./rules/plan { Drop, Plan }
 import ./rules/sea { Refusal, Sea, canyon, joining_distance, whalefall }
 import ./rules/species { Species }
 
@@ -43,8 +43,9 @@ pub fn pieces(drops: [Drop]) -> Text {
   counts.filter(it => it.1 > 0).map(((name, count)) => count.with_noun(name, "{name}s")).join(", ")
 }
 
-pub fn piece_name(drop: Drop, town: Size) -> Text {
-  "the {drop.kind.name} at {town_name(town)} in month {drop.month}"
+pub fn piece_name(plan: Plan, piece: Size) -> Text {
+  drop = plan.drops[piece]
+  "the {drop.kind.name} at {town_name(plan.town_at(drop.at))} in month {drop.month}"
 }
 
 pub fn schedule(drop: Drop, last_month: Int) -> Text {

@@ -1,12 +1,13 @@
 // One frame of everything that moves.
 import browser
+import ../draft { Subject, Trial }
 import ../rules/forecast { Forecast }
 import ../rules/larder { Kind }
 import ../rules/plan { Plan }
 import ../rules/point { Point }
 import ../rules/sea { Sea, canyon, whalefall }
 import ../words
-import ./brush { Pen, Spot, black, line, placed, white }
+import ./brush { Pen, Spot, black, glow, line, placed, white }
 import ./pieces { material_tint, paint_piece }
 import ./plans { paint_rings }
 import ./routes { paint_brood, paint_thread, paint_welcome }
@@ -113,14 +114,31 @@ pub fn paint_ghost(pen: Pen, layout: Sea, sea: Sea, kind: Kind, aim: Point) {
   at = match layout.landing(kind, aim) {
     :founds => Spot.of(aim)
     :joins(town) => plot(layout, town, sea.larder.pieces_in(town).size)
-    :refused(_) => {
-      line(pen, "M{aim.x - 8} {aim.y - 8}l16 16m0 -16l-16 16", 2.5, white.css(0.6))
-      return
+    :refused(_) => return paint_aim(pen, aim, is_refused: true)
+  }
+
+  paint_aim(pen, aim, is_refused: false)
+  paint_faint(pen, kind, at, 0.5)
+}
+
+fn paint_aim(pen: Pen, aim: Point, is_refused: Bool) {
+  if is_refused {
+    line(pen, "M{aim.x - 8} {aim.y - 8}l16 16m0 -16l-16 16", 2.5, white.css(0.6))
+  } else {
+    line(pen, "M{aim.x - 6} {aim.y}h12m-6 -6v12", 1.2, white.css(0.8))
+  }
+}
+
+// The pieces that are being revised are lit, and have ghosts where a move would put them.
+pub fn paint_draft(pen: Pen, plan: Plan, subject: Subject, trial: Trial?, aim: Point?) {
+  for piece in subject.pieces(plan) {
+    glow(pen, plot_of(plan, piece).plus(0, -14), 70, white, 0.3)
+    if subject is not :month(_) and trial is some(:possible(moved, _)) {
+      paint_faint(pen, plan.drops[piece].kind, plot_of(moved.plan, piece), 0.7)
     }
   }
 
-  line(pen, "M{aim.x - 6} {aim.y}h12m-6 -6v12", 1.2, white.css(0.8))
-  paint_faint(pen, kind, at, 0.5)
+  if aim is some(place) { paint_aim(pen, place, is_refused: trial is some(:refused(_))) }
 }
 
 fn paint_faint(pen: Pen, kind: Kind, at: Spot, opacity: F64) {

@@ -15,6 +15,6 @@ header { display: flex; align-items: center; justify-content: space-between; mar
 @media (max-width: 56rem) {
   .almanac { grid-area: stage; justify-self: end; z-index: 2 }
 
-  /* Here it would cover the revision's bar, and the floor. */
+  /* Here it would cover the floor that's being revised. */
   .revising { display: none }
 }

@@ -8,7 +8,7 @@
 }
 
 /* The revision's bar has the same dashes. */
-.trial { outline: 1px dashed var(--ivory); outline-offset: 2px; border-radius: 0.4rem }
+.trial { outline: 1px dashed var(--ivory); outline-offset: -1px; border-radius: 0.4rem }
 
 li {
   display: grid;

@@ -5,9 +5,10 @@ header { min-height: 2rem; border-bottom: 1px solid var(--edge) }
 h3 { margin: 0; font: italic 1.1rem var(--font-heading); color: var(--ivory) }
 
 ul { margin: 0; padding: 0; list-style: none }
-li { margin: 0; padding: 0.1rem 0 }
+li { margin: 0; padding: 0 }
 li > span { flex: 1; line-height: 1.2 }
-button { padding-inline: 0.45rem }
+button { min-height: 2.1rem; padding-inline: 0.45rem }
+button[aria-current="true"] { background: var(--edge) }
 
 small { color: var(--muted-foreground); font-variant-numeric: tabular-nums }
 .planned small { color: var(--canyon) }

@@ -1,4 +1,5 @@
 // Every piece in the plan, town by town from west to east, with the buttons that revise it.
+import ../draft { Subject }
 import ../game
 import ../rules/plan { Drop }
 import ../words
@@ -14,10 +15,17 @@ pub view PlanList() {
     for at in places key game.plan.town_at(at) {
       town = game.plan.town_at(at)
       <section>
-        <header><h3>{words.town_name(town)}</h3></header>
+        <header>
+          <h3>{words.town_name(town)}</h3>
+          if game.plan.is_movable(town) {
+            <Starter subject={:town(town)} aria-label="Move town {words.town_name(town)}">
+              "Move town"
+            </Starter>
+          }
+        </header>
         <ul>
           for piece, drop in game.plan.drops key piece {
-            if drop.at == at { <Row piece={piece} drop={drop} town={town}/> }
+            if drop.at == at { <Row piece={piece} drop={drop}/> }
           }
         </ul>
       </section>
@@ -25,19 +33,13 @@ pub view PlanList() {
   </div>
 }
 
-view Row(piece: Size, drop: Drop, town: Size) {
-  name = words.piece_name(drop, town)
+view Row(piece: Size, drop: Drop) {
+  name = words.piece_name(game.plan, piece)
 
   <li class.planned={piece >= game.sea.laid.size} class.late={drop.is_too_late(game.last_month)}>
     <span>"{drop.kind.label} " <small>{words.schedule(drop, game.last_month)}</small></span>
-    <button
-      class="ghost small"
-      id={button_id(:month(piece))}
-      aria-label="Reschedule {name}"
-      on.click={game.start_draft(:month(piece))}
-    >
-      "Reschedule"
-    </button>
+    <Starter subject={:month(piece)} aria-label="Reschedule {name}">"Reschedule"</Starter>
+    <Starter subject={:piece(piece)} aria-label="Move {name}">"Move"</Starter>
     <button
       class="ghost small"
       id="take-back-{piece}"
@@ -47,6 +49,21 @@ view Row(piece: Size, drop: Drop, town: Size) {
       "Take back"
     </button>
   </li>
+}
+
+view Starter(subject: Subject, children: view(), ...button) {
+  <button
+    class="ghost small"
+    id={button_id(subject)}
+    aria-current={game.draft?.subject == subject}
+    on.click={
+      game.start_draft(subject)
+      if subject is not :month(_) { Window.focus("sea") }
+    }
+    ...
+  >
+    children()
+  </button>
 }
 
 // The next piece may get this one's button, so a key that's held mustn't stay on it.

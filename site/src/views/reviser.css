@@ -1,19 +1,26 @@
 .reviser {
   display: flex;
   flex-wrap: wrap;
+  align-content: space-evenly;
   justify-content: center;
-  gap: 0.3rem 0.8rem;
-  width: min(30rem, 100%);
-  padding: 0.5rem 0.6rem;
-  background: #06111cf0;
+  gap: 0.1rem 0.5rem;
+  margin: 0;
+  padding: 0.2rem 0.3rem;
+  text-align: center;
+  background: var(--raised);
   border: 1px dashed var(--ivory);
-  border-radius: 0.9rem;
-  pointer-events: auto;
+  border-radius: 0.6rem;
 }
 
-h2, p { flex-basis: 100%; margin: 0; line-height: 1.25 }
+h2, p { flex-basis: 100%; margin: 0; line-height: 1.2 }
 h2 { font-size: 1rem }
-p { min-height: 2.5em; font-size: 0.8rem }
+p { min-height: 2.4em; font-size: 0.8rem }
 
-.row { flex-wrap: nowrap; gap: 0.3rem }
-input { width: 4.5rem; text-align: center }
+.row { flex-wrap: nowrap; gap: 0.2rem }
+input { width: 4rem; padding-inline: 0.3rem; text-align: center }
+
+@media (max-width: 44rem), (max-height: 32rem) {
+  h2 { font-size: 0.85rem }
+  p { font-size: 0.75rem }
+  button { padding-inline: 0.4rem }
+}

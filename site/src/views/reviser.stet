@@ -1,11 +1,18 @@
-// The bar in which a revision is chosen and confirmed.
+// The bar beside the cards, in which a revision is chosen and confirmed.
 import icons { Icon }
 import ../advice
 import ../draft { Subject, Trial, try_out }
 import ../game
+import ../viewport
 import ../words
 
-pub live trial: Trial? = game.draft?.change.map(change => try_out(game.voyage, change))
+// Until a place has been chosen, a move is tried wherever the player is aiming.
+live proposal = match (game.draft, viewport.aim) {
+  (some(draft), some(aim)) if draft.change is none => draft.subject.moved_to(aim)
+  (draft, _) => draft?.change
+}
+
+pub live trial: Trial? = @proposal.map(change => try_out(game.voyage, change))
 
 // The forecast that the cards and the dotted lines show in place of the plan's.
 pub live forecast = if @trial is some(:possible(_, ahead)) { ahead } else { none }
@@ -14,6 +21,8 @@ pub live forecast = if @trial is some(:possible(_, ahead)) { ahead } else { none
 pub fn button_id(subject: Subject) -> HtmlName {
   match subject {
     :month(piece) => "month-{piece}"
+    :piece(piece) => "move-{piece}"
+    :town(town) => "move-town-{town}"
   }
 }
 
@@ -23,31 +32,53 @@ pub fn cancel() {
   Window.focus(button_id(subject))
 }
 
-fn confirm() {
+pub fn confirm(subject: Subject) {
   change = game.draft?.change else return
   game.revise(change)
-  if game.draft is not none { return }
 
-  // A piece that's given a month goes last in it.
-  :change_month(_, month) = change else return
-  Window.focus("month-{game.plan.drops.count(drop => drop.month <= month) - 1}")
+  // A piece that's given a month goes last in it, and so gets another number.
+  if change is :change_month(_, month) {
+    Window.focus("month-{game.plan.drops.count(drop => drop.month <= month) - 1}")
+  } else {
+    Window.focus(button_id(subject))
+  }
 }
 
 pub view Reviser(subject: Subject) {
-  <form class="reviser" aria-label="Revision" on.submit={confirm()}>
+  <form class="reviser" aria-label="Revision" on.submit={confirm(subject)}>
     match subject {
       :month(piece) => <MonthField piece={piece}/>
+      :piece(piece) => <MoveNote name={words.piece_name(game.plan, piece)}/>
+      :town(town) => <MoveNote name={words.town_name(town)}/>
     }
     <div class="row">
-      <button class="primary" id="confirm" disabled={@forecast is none}>"Confirm"</button>
+      <button class="primary" disabled={game.draft?.change is none or @forecast is none}>
+        "Confirm"
+      </button>
       <button type="button" on.click={cancel()}>"Cancel"</button>
     </div>
   </form>
 }
 
+view MoveNote(name: Str) {
+  <h2>
+    if game.draft?.change is none { "Choose a place for {name}" } else { "Move {name} here?" }
+  </h2>
+  <p role="status">
+    match @trial {
+      none => "The cards will show what comes of it."
+      some(:refused(why)) => "{words.explain(why, game.held)}"
+      some(:possible(_, ahead)) => "{advice.prospect(ahead)}"
+    }
+  </p>
+}
+
 view MonthField(piece: Size) {
   live drop = game.plan.drops[piece]
   var month: Int? = game.plan.drops[piece].month
+
+  // A phone's keyboard would cover the cards.
+  var is_touched = Window.matches_media("(pointer: coarse)")
 
   task propose {
     restart on @month
@@ -55,7 +86,7 @@ view MonthField(piece: Size) {
     game.propose(@month.map(it => :change_month(piece, it)))
   }
 
-  <h2>"Reschedule {words.piece_name(@drop, game.plan.town_at(@drop.at))}"</h2>
+  <h2>"Reschedule {words.piece_name(game.plan, piece)}"</h2>
   <p role="status">
     match @trial {
       none => "Give it a whole month, from 0 on."
@@ -75,7 +106,7 @@ view MonthField(piece: Size) {
     >
       <Icon name={icons.minus}/>
     </button>
-    <input type="number" aria-label="New month" autofocus value={edit @month}/>
+    <input type="number" aria-label="New month" autofocus={not @is_touched} value={edit @month}/>
     <button
       type="button"
       class="icon"

@@ -1,12 +1,20 @@
-import test_tabs { BrowserTab, css }
+import test_tabs { BrowserTab, css, wait }
 import ../helpers { cargo, fates, go_to, lay, listed, month, open_game, open_plan, tally }
 import ../rules/games { solved }
+import ../rules/point { Point }
 
 with test_tabs
 
 const last_rock = "Reschedule the rock at Marrowgate in month 25"
 
 fn arrivals(months: [Int]) -> List<Text> { months.map(wait => "Will arrive in {wait} months") }
+
+fn click_at(tab: BrowserTab, x: F64, y: F64) {
+  helpers.aim(tab, x, y)
+  tab.pointer_down()
+  tab.pointer_up()
+}
+
 fn status(tab: BrowserTab) -> Text { tab.texts(css(".reviser p")).join("") }
 
 // The ticket's case 2.
@@ -93,4 +101,72 @@ test "a draft is dropped when another tab changes the plan, so it can't reach th
   expect tab.count(css(".reviser")) == 0 and listed(tab) == listed(other)
   tab.click("Undo")
   expect tally(other) == "6 pieces · par 6" and not other.is_disabled("Redo")
+}
+
+// The ticket's case 4.
+test "a town moves with all of its pieces, and one Undo puts it back after a reload" {
+  set_time_limit(120s)
+  tab = open_plan(solved(:first_fall))
+  tab.click("Revise")
+  wait(500ms)
+  tab.click("Move town Lantern Quay")
+  helpers.aim(tab, 700, 300)
+  expect fates(tab) == arrivals([32, 38, 44]) and tab.is_disabled("Confirm")
+  click_at(tab, 700, 300)
+  click_at(tab, 560, 300)
+  expect tab.has_text(css(".toast"), "A town has to be over 110 m from every other.")
+  expect fates(tab) == arrivals([32, 39, 43]) and tab.is_disabled("Confirm")
+
+  // Once a place is chosen, the cards stay with it while the pointer goes to Confirm.
+  click_at(tab, 700, 300)
+  helpers.aim(tab, 700, 200)
+  expect fates(tab) == arrivals([32, 38, 44])
+  tab.click("Confirm")
+  expect tab.count(css(".plan section")) == 2 and tally(tab) == "6 pieces · par 6"
+  tab.reload()
+  expect fates(tab) == arrivals([32, 38, 44])
+  tab.click("Undo")
+  expect fates(tab) == arrivals([32, 39, 43]) and tally(tab) == "6 pieces · par 6"
+}
+
+test "after a loss, the keyboard can move a piece to another town, and it keeps its month" {
+  set_time_limit(120s)
+  astray = solved(:first_fall).revised(:change_month(5, 3)).revised(:move_piece(5, Point(730, 450)))
+  tab = open_plan(astray.in_month(99))
+  expect tab.is_visible("The crabs have died out")
+  tab.press("e")
+  wait(500ms)
+  tab.press_in("Move the rock at Splinterwick in month 3", "enter")
+  tab.press("down")
+  tab.press("enter")
+  expect status(tab).starts_with("The crossing would be lost") and not tab.is_disabled("Confirm")
+  for _ in 0..4 { tab.press("up") }
+  expect status(tab) == "The crossing would be won in month 43, as the cards now show."
+  for _ in 0..2 { tab.press("enter") }
+  expect tab.is_focused("Move the rock at Lantern Quay in month 3")
+  expect tab.count(css(".plan section")) == 2 and tab.count(css(".ending")) == 0
+}
+
+test "on a phone, a tap shows what a move would do, and nothing moves until Confirm" {
+  set_time_limit(120s)
+  tab = open_plan(solved(:first_fall))
+  tab.resize(360, 720)
+  wait(500ms)
+  tab.tap("Revise")
+  expect not tab.overflows_horizontally(css(".almanac"))
+  tab.tap("Move the log at Marrowgate in month 0")
+
+  // This is beside the whale.
+  tab.finger_down(helpers.sea_canvas, 110, tab.bounding_box(helpers.sea_canvas).height / 2.0 + 22.0)
+  tab.finger_up()
+  expect fates(tab)[2].starts_with("Will die out")
+  tab.tap("Cancel")
+  expect fates(tab) == arrivals([32, 39, 43]) and not listed(tab).has("Whalefall")
+
+  tab.tap("Move the log at Marrowgate in month 0")
+  tab.finger_down(helpers.sea_canvas, 110, tab.bounding_box(helpers.sea_canvas).height / 2.0 + 22.0)
+  tab.finger_up()
+  tab.tap("Confirm")
+  expect listed(tab)[..2] == ["Whalefall", "Log month 0"]
+  expect tab.count("Move town Whalefall") == 0 and tab.count("Move town Marrowgate") == 1
 }

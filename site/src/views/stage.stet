@@ -8,14 +8,16 @@ import ../paint/camera { Camera, max_zoom }
 import ../paint/floor
 import ../paint/plans { paint_coming_journeys }
 import ../paint/routes { paint_ancestry }
-import ../paint/scene { Frame, paint_ghost, paint_scene, paint_tags }
+import ../paint/scene { Frame, paint_draft, paint_ghost, paint_scene, paint_tags }
 import ../rules/chapters { story }
 import ../viewport
 import ../words
 import ./ending { Ending }
-import ./reviser { Reviser }
+import ./reviser 
 
-live preview = viewport.aim.map(place => advice.preview(game.voyage, game.held, place))
+// Where a click would drop a piece.
+live target = if game.draft is none { viewport.aim } else { none }
+live preview = @target.map(place => advice.preview(game.voyage, game.held, place))
 
 // The floor has thousands of strokes, which is too many to paint in each frame of a drag. So a
 // snapshot of it follows the view, and it's painted sharply once that has been still for this long.
@@ -72,11 +74,26 @@ fn paint_frame(pen: Pen, time: F64, lift: F64) {
   paint_scene(pen, game.plan, game.sea, game.forecast, frame)
   paint_tags(pen, game.plan, game.sea, game.last_month, frame.pixel)
   if game.traced is some(colony) { paint_ancestry(pen, game.sea.family, colony) }
-  if viewport.aim is some(aim) { paint_ghost(pen, game.plan.layout, game.sea, game.held, aim) }
+  if game.draft is some(draft) { paint_draft(pen, game.plan, draft.subject, reviser.trial, viewport.aim) }
+  if @target is some(aim) { paint_ghost(pen, game.plan.layout, game.sea, game.held, aim) }
 }
 
 fn measure(canvas: HTMLCanvasElement) {
   viewport.resize(Spot(F64(max(canvas.client_width, 1)), F64(max(canvas.client_height, 1))))
+}
+
+// In a move, one Enter chooses the place and the next confirms it, unless an arrow aims elsewhere.
+fn press_key(event: KeyEvent) {
+  if game.draft is some(draft) and draft.subject is not :month(_) and draft.change is not none {
+    if event.key == "Enter" and not event.repeat {
+      event.prevent_default()
+      return reviser.confirm(draft.subject)
+    }
+
+    if event.key.starts_with("Arrow") { game.propose(none) }
+  }
+
+  viewport.press_key(event)
 }
 
 pub view Stage() {
@@ -92,7 +109,7 @@ pub view Stage() {
       role="application"
       tabindex="0"
       aria-label="The seafloor. The arrow keys aim, and Enter drops a piece."
-      on.keydown={viewport.press_key(event)}
+      on.keydown={press_key(event)}
       on.blur={viewport.stop_aiming()}
       on.mount={await animate(element)}
       on.pointerdown={viewport.press_pointer(event)}
@@ -103,14 +120,8 @@ pub view Stage() {
       on.wheel.prevent={viewport.turn_wheel(event)}
     ></canvas>
     <div class="guidance">
-      if game.draft is some(draft) {
-        <Reviser key={draft.subject} subject={draft.subject}/>
-      } else if game.is_over {
-        <Ending/>
-      } else {
-        if game.plan.drops.is_empty() { <p class="story">{story(game.voyage.chapter)}</p> }
-        <p class="next-step" role="status">{advice.next_step(game.forecast)}</p>
-      }
+      // These would hide the floor that a piece may be moved to.
+      if game.draft is none { <Guidance/> }
     </div>
     <p class="current">{words.current(game.sea.chart, game.sea.month())}</p>
     <Caption/>
@@ -120,6 +131,13 @@ pub view Stage() {
       on.zoom={viewport.zoom_by(value)}
     />
   </div>
+}
+
+view Guidance() {
+  <Ending/>
+  if game.is_over { return }
+  if game.plan.drops.is_empty() { <p class="story">{story(game.voyage.chapter)}</p> }
+  <p class="next-step" role="status">{advice.next_step(game.forecast)}</p>
 }
 
 // The caption follows the pointer, but stays inside the frame.

@@ -1,4 +1,4 @@
-.timeline { grid-column: 1 / -1; display: flex; align-items: center; gap: 0.7rem }
+.timeline { display: flex; align-items: center; gap: 0.7rem }
 
 .months { position: relative; flex: 1; min-width: 0; height: 48px; direction: ltr }
 
@@ -30,4 +30,11 @@ input::-moz-range-thumb { width: 16px; height: 16px; background: var(--canyon); 
   .timeline { gap: 0.4rem }
   .revise { padding-inline: 0.45rem; font-size: 0.8rem }
   .revise :global(svg) { display: none }
+}
+
+/* A phone on its side has little height to spare. */
+@media (max-height: 32rem) {
+  .months { height: 38px; margin-block: -3px }
+  input { height: 34px }
+  .fate { margin-top: -8px }
 }
