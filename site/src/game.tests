@@ -190,3 +190,12 @@ test "another crossing brings its own floor" {
   brine = helpers.color(tab, 600, 200, layer: css("#floor"))
   expect mud.r < mud.g and brine.r > brine.g
 }
+
+test "an island is paler than the brine around it and the mud beyond" {
+  set_time_limit(120s)
+  tab = helpers.open_plan(Voyage(:turning_tide))
+  [island, brine, mud] = [(760.0, 430.0), (760.0, 660.0), (150.0, 650.0)].map(
+    ((x, y)) => helpers.color(tab, x, y, layer: css("#floor"), chapter: :turning_tide)
+  ) else panic("there are three")
+  expect brine.g < mud.g < Int(island.g) - 30 and island.g > island.r
+}

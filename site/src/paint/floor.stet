@@ -2,10 +2,11 @@
 import browser
 import math { pi, tau }
 import ../rules/chart { Chart }
-import ./brush { Pen, Spot, Tint, black, disc, glow, haze, line, mix, noise, outline, oval, shape }
+import ./brush { Pen, Spot, Tint, black, disc, glow, haze, line, mix, noise, outline, oval, shape, white }
 
 const mud = Tint(8, 22, 36)
 const silt = Tint(62, 112, 140)
+const sand = Tint(74, 98, 108)
 const salt = Tint(160, 135, 240)
 pub const canyon_light = Tint(90, 245, 190)
 
@@ -22,6 +23,8 @@ pub fn paint_floor(pen: Pen, chart: Chart) {
   pen.clip()
   paint_mud(pen, size)
   paint_brine(pen, chart)
+  for seed, island in chart.islands() { paint_island(pen, island.map(Spot.of), seed) }
+  for place in chart.brine_labels { paint_brine_label(pen, Spot.of(place)) }
   paint_canyon(pen, Spot.of(chart.canyon), size)
   pen.restore()
   fade_edges(pen, size)
@@ -108,6 +111,36 @@ fn paint_brine(pen: Pen, chart: Chart) {
 
   pen.restore()
   line(pen, shores, 1.5, salt.css(0.55))
+}
+
+fn paint_brine_label(pen: Pen, at: Spot) {
+  pen.font = "italic 30px 'Iowan Old Style', Palatino, Georgia, serif"
+  pen.text_align = :center
+  pen.fill_style = salt.css(0.85)
+  pen.fill_text("~ brine ~", at.x, at.y + 8.0)
+}
+
+// An island is paler than the brine, and stands above it on a bank. Its top is just the firm ground.
+fn paint_island(pen: Pen, shore: [Spot], seed: Int) {
+  for depth in reverse 1..=5 {
+    bank = outline(shore.map(spot => spot.plus(0, F64(depth) * 3.0)))
+    shape(pen, bank, sand.toward(black, 0.45 + F64(depth) * 0.08).css())
+  }
+
+  top = outline(shore)
+  middle = Spot(shore.sum(it => it.x) / F64(shore.size), shore.sum(it => it.y) / F64(shore.size))
+  shape(pen, top, sand.toward(mud, 0.45).css())
+  pen.save()
+  pen.clip(Path2D(top))
+  haze(pen, middle.plus(-10, -14), 130, sand, 0.9, squash: 0.75)
+  for i in 0..60 {
+    at = middle.toward(shore[i * 7 % shore.size], noise(i, seed).sqrt())
+    paint_pebble(pen, at, mix(1.2, 6, noise(i, 9).powi(4)))
+    if i % 10 == 0 { paint_ripples(pen, at.plus(-30, 0), i) }
+  }
+
+  pen.restore()
+  line(pen, top, 2, sand.toward(white, 0.3).css())
 }
 
 // The canyon is a flight of terraces, each nearer to the light at its bottom.

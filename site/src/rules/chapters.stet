@@ -67,6 +67,7 @@ const brine_lake = Chart {
     ]),
     shore([(110, 540), (230, 500), (320, 600), (220, 690), (80, 650)]),
   ],
+  brine_labels: [Point(720, 250), Point(195, 598)],
 }
 
 const timber_ship = Chart {
@@ -79,6 +80,7 @@ const timber_ship = Chart {
   shores: [
     shore([(560, 440), (740, 370), (930, 440), (1010, 620), (860, 800), (600, 760), (500, 600)]),
   ],
+  brine_labels: [Point(750, 570)],
   wreckage: [
     (:log, Point(700, 210)), (:log, Point(700, 210)), (:log, Point(700, 210)),
     (:rock, Point(1080, 300)),
@@ -102,6 +104,7 @@ const turning_tide = Chart {
     shore([(980, 200), (1090, 150), (1190, 220), (1150, 330), (1010, 320)]),
     shore([(480, 610), (560, 570), (630, 630), (570, 700), (490, 680)]),
   ],
+  brine_labels: [Point(470, 450), Point(770, 210), Point(1040, 540)],
 }
 
 const abyss = Chart {
@@ -117,6 +120,7 @@ const abyss = Chart {
       (1060, 600), (1200, 460), (1430, 500), (1570, 720), (1500, 1080), (1080, 1080), (980, 800),
     ]),
   ],
+  brine_labels: [Point(630, 190), Point(1280, 720)],
   wreckage: [(:skull, Point(640, 720)), (:rock, Point(1050, 360)), (:log, Point(1460, 170))],
 }
 

@@ -24,6 +24,17 @@ test "no crossing wins itself" {
   }
 }
 
+test "every pool has a label, and every label is in brine" {
+  for chart in Chapter.all.map(chapter => chapter.chart()) {
+    expect chart.brine_labels.all(place => chart.is_brine(place))
+    for pool in chart.shores.filter(it => not chart.islands().has(it)) {
+      expect chart.brine_labels.any(place => Chart { ..chart, shores: [pool] }.is_brine(place))
+    }
+  }
+}
+
+expect Chapter.all.map(chapter => chapter.chart().islands().size) == [0, 0, 0, 4, 0, 0]
+
 // The proof of reach_misses_nothing needs this, and so does the drawing of the rings.
 test "larvae outswim every current" {
   for current in Chapter.all.flat_map(chapter => chapter.chart().currents) {

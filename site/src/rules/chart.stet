@@ -16,6 +16,7 @@ pub data Chart {
   cargo: List<(Kind, Int)>,
   currents: List<Point> = [Point(0, 0)],
   shores: List<List<Point>> = [],  // The outlines of brine pools. One inside another is an island.
+  brine_labels: List<Point> = [],
   wreckage: List<(Kind, Point)> = [],  // Pieces that are there from the start.
 }
 
@@ -33,6 +34,11 @@ pub fn Chart.has_floor(self, place: Point) -> Bool {
 
 pub fn Chart.is_brine(self, place: Point) -> Bool {
   @shores.count(shore => surrounds(shore, place)) % 2 == 1
+}
+
+// The shores that lie inside a pool.
+pub fn Chart.islands(self) -> List<List<Point>> {
+  @shores.filter(inner => @shores.any(outer => outer != inner and surrounds(outer, inner[0])))
 }
 
 // A ray that runs east from a place inside an outline crosses it an odd number of times.

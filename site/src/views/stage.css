@@ -15,15 +15,15 @@ canvas { position: absolute; inset: 0; width: 100%; height: 100%; touch-action: 
 
 p { margin: 0 }
 
-.story { font: italic 1.2rem var(--font-heading); color: var(--ivory); text-shadow: 0 0 8px #000, 0 0 3px #000 }
-
-.next-step, .caption {
+.story, .next-step, .caption {
   padding: 0.3rem 0.9rem;
-  font-size: 0.875rem;
   background: #06111cd9;
   border: 1px solid var(--edge);
   border-radius: 1rem;
 }
+
+.story { font: italic 1.2rem var(--font-heading); color: var(--ivory); background: var(--panel) }
+.next-step, .caption { font-size: 0.875rem }
 
 .caption {
   position: absolute;
