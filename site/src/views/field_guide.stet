@@ -41,13 +41,30 @@ pub view FieldGuide(on.close) {
       </Note>
       <Note title="Reach the canyon">
         "Get all three species to the green light. Par earns three stars, and up to {leeway} pieces "
-        "over it earns two. Undo and Rewind cost nothing."
+        "over it earns two. Only the pieces that land are counted."
+      </Note>
+      <Note title="Plan ahead">
+        "The timeline runs to the month when you'll win or lose. Triangles are drops, dots are "
+        "arrivals, and a cross is a dying out. Go to any month and drop a piece. Seen from earlier "
+        "it's faint, and feeds nobody until it lands."
+      </Note>
+      <Note title="Revise the plan">
+        "Press Revise to take back any piece, give it another month, or move it or its town. The "
+        "cards show what would come of it before you confirm. Undo and Redo cost nothing."
+      </Note>
+      <Note title="Too late">
+        "A piece that's due in the month when the crossing ends, or later, never lands. It stays out "
+        "of the cargo until you take it back. A card that says Would imagines that time went on."
       </Note>
     </div>
     <SpeciesTable/>
     <details>
       <summary>"Keyboard"</summary>
-      <p>"On the seafloor, the arrows aim, Shift makes them finer, and Enter drops a piece."</p>
+      <p>
+        "On the seafloor, the arrows aim, Shift makes them finer, and Enter drops a piece. In a move, "
+        "Enter chooses the place, Enter again confirms, and Escape cancels. On the timeline, the "
+        "arrows, Home and End choose the month."
+      </p>
       <shortcuts.Sheet commands={keys.commands}/>
     </details>
   </dialog.Dialog>

@@ -33,6 +33,7 @@ test "the field guide stops time, and gives each species' figures" {
     "Crabs 2 a month 6 months 45 m a month 350 m 8 months",
     "Clams 1 a month 7 months 40 m a month 270 m 7 months",
   ]
+  expect tab.is_visible("Plan ahead") and tab.is_visible("Revise the plan")
   tab.press("escape")
   expect month(tab) == "Month 1"
 }
