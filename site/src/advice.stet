@@ -65,7 +65,12 @@ fn trouble(species: Species, shortage: Shortage) -> Text {
 // How a revised plan would end. `month` is the new one that a piece has been given, if any.
 pub fn prospect(forecast: Forecast, month: Int? = none) -> Text {
   last_month = forecast.last_month()
-  warning = if month is some(due) and due >= last_month { "That's too late for it to land. " } else { "" }
+  warning = if month is some(due) and due >= last_month {
+    "That's too late for it to land. "
+  } else {
+    ""
+  }
+
   ending = if forecast.is_winning() { "won" } else { "lost" }
   "{warning}The crossing would be {ending} in month {last_month}, as the cards now show."
 }

@@ -22,7 +22,13 @@ fn is_in_frame(pixel: Spot) -> Bool { 0.0 <= pixel.x <= @frame.x and 0.0 <= pixe
 live is_narrow = @frame.x < 600.0
 live floor_size = Spot(F64(game.sea.chart.width), F64(game.sea.chart.height))
 pub live lens = Camera { frame: @frame, floor: @floor_size, zoom: @framing }
-live can_aim = if game.draft is some(draft) { draft.subject is not :month(_) } else { not game.is_over }
+
+live can_aim = if game.draft is some(draft) {
+  draft.subject is not :month(_)
+} else {
+  not game.is_over
+}
+
 pub live aim = if not @can_aim { none } else { @cursor.map(pixel => @lens.place_under(pixel)) }
 
 // Whatever is aimed at is in sight, give or take the rounding to whole meters.

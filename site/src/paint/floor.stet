@@ -2,7 +2,9 @@
 import browser
 import math { pi, tau }
 import ../rules/chart { Chart }
-import ./brush { Pen, Spot, Tint, black, disc, glow, haze, line, mix, noise, outline, oval, shape, white }
+import ./brush {
+  Pen, Spot, Tint, black, disc, glow, haze, line, mix, noise, outline, oval, shape, white,
+}
 
 const mud = Tint(8, 22, 36)
 const silt = Tint(62, 112, 140)
@@ -120,7 +122,8 @@ fn paint_brine_label(pen: Pen, at: Spot) {
   pen.fill_text("~ brine ~", at.x, at.y + 8.0)
 }
 
-// An island is paler than the brine, and stands above it on a bank. Its top is just the firm ground.
+// An island is paler than the brine, and stands above it on a bank. Its top is just the firm
+// ground.
 fn paint_island(pen: Pen, shore: [Spot], seed: Int) {
   for depth in reverse 1..=5 {
     bank = outline(shore.map(spot => spot.plus(0, F64(depth) * 3.0)))

@@ -75,19 +75,30 @@ fn paint_sign(pen: Pen, layout: Sea, sea: Sea, town: Size, pixel: F64) {
   )
 }
 
-// Each piece that hasn't landed has its month at its foot. A tag that would cover another is raised.
+// Each piece that hasn't landed has its month at its foot. A tag that would cover another is
+// raised.
 pub fn paint_tags(pen: Pen, plan: Plan, sea: Sea, last_month: Int, pixel: F64) {
   pen.font = "11px system-ui, sans-serif"
   var tags = List<Tag>()
   for piece in sea.laid.size..plan.drops.size {
     text = words.schedule(plan.drops[piece], last_month)
     foot = plot_of(plan, piece)
-    var tag = Tag { x: foot.x / pixel, y: foot.y / pixel + 10.0, width: pen.measure_text(text).width }
+    var tag = Tag {
+      x: foot.x / pixel,
+      y: foot.y / pixel + 10.0,
+      width: pen.measure_text(text).width,
+    }
+
     while tags.any(other => other.overlaps(tag)) { tag.y -= 4.0 }
     tags.push(tag)
     placed(pen, Spot(tag.x * pixel, tag.y * pixel), pixel, () => {
       line(pen, "M{-tag.width / 2.0} -4h{tag.width}", 13, black.css(0.7))
-      write(pen, text, 0, if plan.drops[piece].is_too_late(last_month) { "#ffb0a4" } else { "#ebf6ff" })
+      write(
+        pen,
+        text,
+        0,
+        if plan.drops[piece].is_too_late(last_month) { "#ffb0a4" } else { "#ebf6ff" },
+      )
     })
   }
 }
@@ -138,7 +149,9 @@ pub fn paint_draft(pen: Pen, plan: Plan, subject: Subject, trial: Trial?, aim: P
     }
   }
 
-  if aim is some(place) { paint_aim(pen, place, is_refused: trial is some(:refused(_))) }
+  if aim is some(place) {
+    paint_aim(pen, place, is_refused: trial is some(:refused(_)))
+  }
 }
 
 fn paint_faint(pen: Pen, kind: Kind, at: Spot, opacity: F64) {

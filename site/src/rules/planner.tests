@@ -186,7 +186,9 @@ fn check_pieces(voyage: Voyage, model: Model) {
 // What a card says Will of happens in the crossing, and the rest would if time went on.
 fn check_cards(forecast: Forecast, model: Model) {
   end = model.by_hand(9999)
-  expect forecast.last_month() == end.month()
+  expect forecast.last_month() == end.month() and forecast.is_winning() == (end.outcome() == :won)
+  expect forecast.planned.laid == in_order(model.pieces).map(it => it.kind)
+  expect forecast.planned.towns == model.towns(model.pieces)
   expect model.pieces.count(it => it.month < end.month()) == end.laid.size
   for species in Species.all {
     match forecast.fate(species) {

@@ -113,7 +113,7 @@ spec fn is_apart(sea: Sea, place: Point) -> Bool {
   every at in sea.towns { squared_gap(at, place) > joining_distance * joining_distance }
 }
 
-spec fn is_firm(sea: Sea, place: Point) -> Bool {
+pub spec fn is_firm(sea: Sea, place: Point) -> Bool {
   sea.chart.has_floor(place) and not sea.chart.is_brine(place)
 }
 
@@ -352,9 +352,10 @@ pub fn Sea.has_arrived(self, species: Species) -> Bool { @family.lives_in(specie
 pub type Outcome = under_way | won | lost(Species)
 
 pub fn Sea.outcome(self) -> Outcome {
-  claim (result == :won) == every species: Species { is_across(self, species) }
-  claim (result is :lost(_)) == any species: Species { is_extinct(self, species) }
-  claim if result is :lost(gone) { is_extinct(self, gone) }
+  claim (result == :won) == every species: Species { is_across(@family, species) }
+  claim (result is :lost(_)) == any species: Species { is_extinct(@family, species) }
+  claim if result is :lost(gone) { is_extinct(@family, gone) }
+  claim (result == :under_way) == is_under_way(@family)
 
   if Species.all.first_where(species => not @family.survives(species)) is some(species) {
     return :lost(species)
@@ -363,14 +364,21 @@ pub fn Sea.outcome(self) -> Outcome {
   if Species.all.all(species => @has_arrived(species)) { :won } else { :under_way }
 }
 
-spec fn is_across(sea: Sea, species: Species) -> Bool {
-  any colony in sea.family.colonies {
-    colony.species == species and colony.town == canyon and colony.last_alive == sea.month()
+pub spec fn is_under_way(family: Family) -> Bool {
+  opaque
+
+  (any species: Species { not is_across(family, species) })
+    and every species: Species { not is_extinct(family, species) }
+}
+
+spec fn is_across(family: Family, species: Species) -> Bool {
+  any colony in family.colonies {
+    colony.species == species and colony.town == canyon and colony.last_alive == family.month
   }
 }
 
-spec fn is_extinct(sea: Sea, species: Species) -> Bool {
-  (every colony in sea.family.colonies {
-    colony.species != species or colony.last_alive < sea.month()
-  }) and every brood in sea.family.adrift { brood.species != species }
+spec fn is_extinct(family: Family, species: Species) -> Bool {
+  (every colony in family.colonies {
+    colony.species != species or colony.last_alive < family.month
+  }) and every brood in family.adrift { brood.species != species }
 }

@@ -1,14 +1,15 @@
 // A crossing: its plan, the changes that made it, and the sea in the month on show. Replaying the
 // changes gives the same plan, which is how a game is undone and restored.
+import ./by_hand { after_month, later_drops_wait, sea_by_hand }
 import ./chapters { Chapter }
 import ./family { keeps_the_record }
 import ./forecast { Forecast }
 import ./larder { Kind }
 import ./logbook { Change, Logbook, Step }
 import ./month { is_next_month }
-import ./plan { Drop, Plan, land, land_due }
+import ./plan { Drop, Plan, is_added, is_home, land, land_due, without }
 import ./point { Point }
-import ./sea { Sea, gains_one_piece }
+import ./sea { Sea, gains_one_piece, is_under_way }
 
 pub type Voyage {
   pub readonly chapter: Chapter,
@@ -16,6 +17,13 @@ pub type Voyage {
   pub readonly sea: Sea,
   pub readonly steps: List<Step>,
   pub readonly undone_steps: List<Step>,
+}
+  // However the player got here, the sea is what dropping the plan's pieces by hand would have
+  // made.
+  claim is_by_hand(@sea, @plan.start, @plan.drops)
+
+spec fn is_by_hand(sea: Sea, start: Sea, drops: [Drop]) -> Bool {
+  identical(sea_by_hand(start, drops, sea.month()), some(sea))
 }
 
 pub fn Voyage.new(chapter: Chapter) -> Voyage { replay(Logbook { chapter }) }
@@ -34,6 +42,8 @@ pub fn replay(logbook: Logbook) -> Voyage {
 }
 
 fn take_step(edit plan: Plan, step: Step) {
+  claim if succeeds { spares_the_rest(plan.drops, old plan, step.change) }
+
   match step.change {
     :drop(kind, at) => _ = plan.add(kind, at, step.month)
     :take_back(piece) => plan.take_back(piece)
@@ -43,17 +53,44 @@ fn take_step(edit plan: Plan, step: Step) {
   }
 }
 
+// A change never loses, moves or delays a piece that it isn't about.
+spec fn spares_the_rest(later: [Drop], plan: Plan, change: Change) -> Bool {
+  match change {
+    :drop(_, _) => any drop: Drop { is_added(later, plan.drops, drop) }
+    :take_back(piece) => later == without(plan.drops, piece)
+    :change_month(piece, month) =>
+      is_added(later, without(plan.drops, piece), Drop { ..plan.drops[piece], month })
+    :move_piece(piece, _) => later.size == plan.drops.size and every number, was in plan.drops {
+      later[number] == if number == piece { Drop { ..was, at: later[number].at } } else { was }
+    }
+    :move_town(town, to) => later.size == plan.drops.size and every number, was in plan.drops {
+      later[number] == if was.at == plan.layout.towns[town] { Drop { ..was, at: to } } else { was }
+    }
+  }
+}
+
 // What the plan makes of the sea by this month, or by the end of the crossing if that's sooner.
 fn sea_in(plan: Plan, month: Int) -> Sea {
+  claim is_by_hand(result, plan.start, plan.drops) and stops_at(result, max(month, 0))
+
   var sea = copy plan.start
-  land_due(edit sea, plan.drops)
-  while sea.month() < month and sea.outcome() == :under_way { run_month(edit sea, plan.drops) }
+  land_in_time(edit sea, plan.drops)
+  while sea.month() < month and sea.outcome() == :under_way {
+    invariant is_by_hand(sea, plan.start, plan.drops) and sea.month() <= max(month, 0)
+
+    sea.advance()
+    land_in_time(edit sea, plan.drops)
+  }
+
   sea
 }
 
+spec fn stops_at(sea: Sea, month: Int) -> Bool {
+  sea.month() == month or (sea.month() < month and not is_under_way(sea.family))
+}
+
 // A drop for the month that ends the crossing is too late.
-fn run_month(edit sea: Sea, drops: [Drop]) {
-  sea.advance()
+fn land_in_time(edit sea: Sea, drops: [Drop]) {
   if sea.outcome() == :under_way { land_due(edit sea, drops) }
 }
 
@@ -67,8 +104,27 @@ pub fn Voyage.forecast(self) -> Forecast { Forecast(@sea, @plan.drops[@sea.laid.
 pub fn Voyage.lay(edit self, kind: Kind, at: Point) -> Size {
   claim fails == ((old @plan.layout).landing(kind, at) is :refused(_))
   claim if fails { identical(self, old self) }
+  claim if succeeds {
+    drop = Drop { month: @sea.month(), kind, at: @plan.layout.towns[result] }
+    is_home(old @plan.layout, kind, at, drop.at)
+      and is_added(@plan.drops, old @plan.drops, drop)
+      and if is_under_way(old @sea.family) {
+        any town in 0..@sea.towns.size { gains_one_piece(@sea, old @sea, kind, drop.at, town) }
+      } else {
+        identical(@sea, old @sea)
+      }
+  }
+
+  claim if succeeds {
+    @steps == old @steps + [Step { month: @sea.month(), change: :drop(kind, at) }]
+      and @undone_steps.is_empty()
+  }
 
   drop = @plan.add(kind, at, @sea.month())
+  proof if @sea.month() > 0 {
+    later_drops_wait(@plan.start, @plan.drops, old @plan.drops, @sea.month() - 1)
+  }
+
   if @sea.outcome() == :under_way { land(edit @sea, drop) }
   @steps.push(Step { month: @sea.month(), change: :drop(kind, at) })
   @undone_steps.clear()
@@ -77,6 +133,10 @@ pub fn Voyage.lay(edit self, kind: Kind, at: Point) -> Size {
 
 // What the change would make of the month on show, or of the end if that's then sooner.
 pub fn Voyage.revised(self, change: Change) -> Voyage {
+  claim if succeeds {
+    spares_the_rest(result.plan.drops, @plan, change) and stops_at(result.sea, @sea.month())
+  }
+
   step = Step { month: @sea.month(), change }
   var plan = copy @plan
   take_step(edit plan, step)
@@ -92,11 +152,42 @@ pub fn Voyage.advance_to(edit self, month: Int) {
   claim @sea.month() <= max(month, old @sea.month())
   claim if (old @sea).outcome() != :under_way { identical(self, old self) }
 
-  while @sea.month() < month and @sea.outcome() == :under_way { run_month(edit @sea, @plan.drops) }
+  // No piece that was down gains food, and no town moves.
+  claim @sea.towns.starts_with(old @sea.towns) and every i, piece in old @sea.larder.pieces {
+    now = @sea.larder.pieces[i]
+    now.food <= piece.food and now.kind == piece.kind and now.town == piece.town
+  }
+
+  // The page asks for one month at a time, so all that Sea.advance claims holds for it. Then the
+  // month's pieces land.
+  claim if month == old @sea.month() + 1 and (old @sea).outcome() == :under_way {
+    is_month_later(@sea, old @sea)
+      and after_month(old @sea) is some(moved_on)
+      and is_next_month(moved_on, old @sea)
+  }
+
+  while @sea.month() < month and @sea.outcome() == :under_way {
+    invariant is_by_hand(@sea, @plan.start, @plan.drops)
+    invariant if @sea.month() == old @sea.month() { identical(self, old self) }
+    invariant if @sea.month() == old @sea.month() + 1 { is_month_later(@sea, old @sea) }
+
+    @sea.advance()
+    land_in_time(edit @sea, @plan.drops)
+  }
+}
+
+spec fn is_month_later(sea: Sea, before: Sea) -> Bool {
+  moved_on = after_month(before) else return false
+  identical(sea.family, moved_on.family) and sea.larder.pieces.starts_with(moved_on.larder.pieces)
 }
 
 // The same plan, with another month on show.
-pub fn Voyage.in_month(self, month: Int) -> Voyage { Voyage { ..self, sea: sea_in(@plan, month) } }
+pub fn Voyage.in_month(self, month: Int) -> Voyage {
+  claim identical(result, Voyage { ..self, sea: result.sea })
+    and stops_at(result.sea, max(month, 0))
+
+  Voyage { ..self, sea: sea_in(@plan, month) }
+}
 
 // The voyage as it stood just before its latest change.
 pub fn Voyage.undone(self) -> Voyage? {

@@ -13,7 +13,7 @@ import ../rules/chapters { story }
 import ../viewport
 import ../words
 import ./ending { Ending }
-import ./reviser 
+import ./reviser
 
 // Where a click would drop a piece.
 live target = if game.draft is none { viewport.aim } else { none }
@@ -74,7 +74,10 @@ fn paint_frame(pen: Pen, time: F64, lift: F64) {
   paint_scene(pen, game.plan, game.sea, game.forecast, frame)
   paint_tags(pen, game.plan, game.sea, game.last_month, frame.pixel)
   if game.traced is some(colony) { paint_ancestry(pen, game.sea.family, colony) }
-  if game.draft is some(draft) { paint_draft(pen, game.plan, draft.subject, reviser.trial, viewport.aim) }
+  if game.draft is some(draft) {
+    paint_draft(pen, game.plan, draft.subject, reviser.trial, viewport.aim)
+  }
+
   if @target is some(aim) { paint_ghost(pen, game.plan.layout, game.sea, game.held, aim) }
 }
 

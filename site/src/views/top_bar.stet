@@ -27,7 +27,11 @@ pub view TopBar() {
     </p>
     <TimeControls/>
     <div class="extras">
-      <Tool label="Family tree" aria-pressed={almanac.is_open and not almanac.shows_plan} on.click={almanac.toggle()}>
+      <Tool
+        label="Family tree"
+        aria-pressed={almanac.is_open and not almanac.shows_plan}
+        on.click={almanac.toggle()}
+      >
         <Icon name={icons.network}/>
       </Tool>
       <Tool label="Sound" aria-pressed={sound.is_on} on.click={sound.toggle()}>

@@ -1,0 +1,50 @@
+// The sea that a player would get by dropping a plan's pieces by hand, as the claims of a voyage
+// put it. None of this runs, and it's kept apart from the code that it judges. Each answer is none
+// if it couldn't be done, as when a piece would be refused.
+import ./month { is_next_month }
+import ./plan { Drop }
+import ./sea { Sea, is_under_way }
+
+// In each month the sea moves on, and then that month's pieces are dropped, unless it's all over.
+pub spec fn sea_by_hand(start: Sea, drops: [Drop], month: Int) -> Sea? {
+  sea = if month <= 0 { start } else { try next_month(try sea_by_hand(start, drops, month - 1)) }
+  if is_under_way(sea.family) { after_drops(sea, due_in(drops, month)) } else { sea }
+}
+
+pub spec fn due_in(drops: [Drop], month: Int) -> [Drop] {
+  drops.filter(drop => drop.month == month)
+}
+
+spec fn next_month(sea: Sea) -> Sea? {
+  if is_under_way(sea.family) { after_month(sea) } else { none }
+}
+
+pub spec fn after_drops(sea: Sea, drops: [Drop]) -> Sea? {
+  claim if result is some(later) { identical(later.family, sea.family) }
+
+  last = drops.last() else return sea
+  after_drop(try after_drops(sea, drops[..drops.size - 1]), last)
+}
+
+pub fn after_drop(sea: Sea, drop: Drop) -> Sea? {
+  var later = copy sea
+  _ = later.lay(drop.kind, drop.at) catch _ { return none }
+  later
+}
+
+pub fn after_month(sea: Sea) -> Sea? {
+  claim if result is some(later) { is_next_month(later, sea) }
+
+  var later = copy sea
+  later.advance()
+  later
+}
+
+// A piece does nothing before its month.
+pub proof fn later_drops_wait(start: Sea, drops: [Drop], others: [Drop], month: Int) {
+  require month >= 0
+    and every earlier in 0..=month { due_in(drops, earlier) == due_in(others, earlier) }
+  claim identical(sea_by_hand(start, drops, month), sea_by_hand(start, others, month))
+
+  if month > 0 { later_drops_wait(start, drops, others, month - 1) }
+}
