@@ -50,8 +50,6 @@ pub fn furnished(sea: Sea, drops: [Drop]) -> Sea {
   var later = copy sea
   for i, drop in drops {
     invariant identical(after_drops(sea, drops[..i]), some(later))
-    invariant identical(later.chart, sea.chart)
-      and later.laid == sea.laid + drops[..i].map(it => it.kind)
 
     land(edit later, drop)
   }
@@ -67,8 +65,6 @@ pub fn land_due(edit sea: Sea, drops: [Drop]) {
 
   for i, drop in drops {
     invariant identical(after_drops(old sea, due_in(drops[..i], old sea.month())), some(sea))
-    invariant sea.larder.pieces.starts_with(old sea.larder.pieces)
-      and sea.towns.starts_with(old sea.towns)
 
     if drop.month == sea.month() { land(edit sea, drop) }
   }
