@@ -95,8 +95,13 @@ pub fn preview(voyage: Voyage, kind: Kind, place: Point) -> Preview {
     "No larvae will settle here yet"
   }
 
-  is_joining = trial.plan.layout.towns.size == voyage.plan.layout.towns.size
-  heading = if is_joining { "Add to {town_name(town)}" } else { "Start a town" }
+  // The drop may make a planned town older, and so rename it. This is the name that's on its sign.
+  heading = if voyage.plan.layout.landing(kind, place) is :joins(joined) {
+    "Add to {town_name(joined)}"
+  } else {
+    "Start a town"
+  }
+
   Preview { heading, detail, forecast }
 }
 

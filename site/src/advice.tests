@@ -201,6 +201,12 @@ test "a preview allows for a town that's only planned, and for what's to land in
     == ("Add to Marrowgate", "Will be settled by crabs and clams")
 }
 
+test "a preview calls a planned town by the name on its sign" {
+  var voyage = Voyage(:first_fall).in_month(10)
+  for x in [450, 730] { _ = voyage.lay(:log, Point(x, 300)) }
+  expect preview(voyage.in_month(0), :rock, Point(730, 300)).heading == "Add to Lantern Quay"
+}
+
 fn cards(voyage: Voyage) -> List<Text> {
   Species.all.map(species => outlook(voyage.forecast(), species))
 }

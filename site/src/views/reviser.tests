@@ -90,6 +90,14 @@ test "a piece that's too late stays out of the cargo, but costs no star" {
   expect tab.count(css("#cross-first_fall .earned")) == 3
 }
 
+test "clicking about at random in a plan breaks nothing" {
+  set_time_limit(120s)
+  tab = open_plan(solved(:brine_lake).in_month(20))
+  tab.click("Revise")
+  tab.click(last_rock)
+  tab.run_random_steps(40)
+}
+
 test "a draft is dropped when another tab changes the plan, so it can't reach the wrong piece" {
   set_time_limit(120s)
   tab = open_plan(solved(:first_fall))

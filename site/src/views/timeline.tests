@@ -56,6 +56,8 @@ test "going to a month pauses, and going to the end earns the stars" {
   wait(1s)
   expect month(tab) == "Month 39" and tab.value("Timeline") == "39"
   tab.press_in("Timeline", "end")
+  tab.press("r")
+  expect month(tab) == "Month 37"
   tab.press_in("Timeline", "home")
   expect month(tab) == "Month 0" and tally(tab) == "6 pieces · par 6"
   tab.click(css("#crossing"))
