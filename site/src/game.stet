@@ -150,7 +150,9 @@ pub fn step() {
 
 fn pass_month() {
   first_newcomer = @sea.family.colonies.size
+  laid_before = @sea.laid.size
   @voyage.advance_to(@sea.month() + 1)
+  if @sea.laid.size > laid_before { sound.thud() }
   for number in first_newcomer..@sea.family.colonies.size {
     sound.chime(@sea.family.colonies[number].species, @sea.family.ancestry(number).size)
   }
