@@ -14,11 +14,19 @@ Then open the address that it prints. The page is written in Stet, whose pages a
 - Worms need bone, clams need wood, and crabs need a rock and either food.
 - Rings show how far larvae can drift, and dotted lines show the journeys to come. Larvae from a
   shared town go further, so it pays to keep the species together.
-- Press Play. You can drop pieces while time runs, and Undo and Rewind cost nothing.
+- Press Play, or go to any month on the timeline. A piece that you drop belongs to that month.
+- Press Revise to take back any piece, give it another month, or move it or its town. That costs
+  nothing, and neither do Undo and Redo.
 - Fewer pieces earn more stars. The family tree traces any colony back to the whale.
 
 Drag to look around, and scroll or pinch to zoom. The **?** button has the figures and the keys.
 Each crossing is saved in the browser.
+
+## A question for the owner
+
+- **Should a town keep its name through a revision?** Names go in the order in which towns are
+  started, as they would by hand. So taking back a town, or changing which is started first, renames
+  others. Fixed names would be easier to follow, but would differ from the same game played by hand.
 
 ## Planning
 
@@ -47,6 +55,15 @@ And these are the rules:
 - **Undo** reverses the latest drop or revision, and returns to the month when it was made. **Redo**
   makes it again, until a new change is made. Both last through a reload, with the plan and the month.
 
+Where the ticket was open:
+- **A drop doesn't pause,** though a revision does. The month of a win or a loss takes no new drop.
+- **A piece that's moved keeps its turn in its month,** and is never in its own way. So a town's only
+  piece can be nudged, and takes the town with it. A change that would change nothing is refused.
+- **The older town is the one whose first piece lands first.**
+- **A revision that isn't confirmed is dropped** by any other move, in this tab or another.
+- **Undo goes all the way back** to the start, or to when the floor was last cleared. Each drop in a
+  save from before there were plans is one step.
+
 ## Where the brief was open
 
 - **The three founders have no parent,** since a tree has to start somewhere. No other colony lacks one.
@@ -68,17 +85,17 @@ And these are the rules:
 ## The rules, and how they're kept
 
 The rules are in site/src/rules, which knows nothing of the page, and month.stet there says what a
-month has to do. The claims on a month and on a drop reach up to `Voyage.advance_to` and
-`Voyage.lay`, which the page calls. A proof covers every call that returns, on any chart. It isn't
-proved that nothing panics, or that the forecast ends. Indexes, overflow and the size of a saved
-move's coordinates are checked at run time.
+month has to do, and by_hand.stet what a plan has to. The claims reach up to `Voyage.advance_to`,
+`lay`, `in_month` and `revised`, which the page calls. A proof covers every call that returns, on
+any chart. It isn't proved that nothing panics, or that the forecast ends. Indexes, overflow and the
+size of a saved move's coordinates are checked at run time.
 
 **Food is counted in whole portions, and never grows back.**
 - Proved: every portion that was laid down is still in its piece or has been eaten, and no month
   adds food to a piece. Every piece came with the whale or a wreck, or from the cargo, which is
   never overdrawn. Adding up what a crossing carries is only tested.
-- Proved: a drop adds just one whole piece. It changes no other piece, town, colony or larvae, and a
-  refused drop changes nothing.
+- Proved: a drop adds just one whole piece. It changes no other piece, town, colony or larvae in
+  that month, and a refused drop changes nothing.
 - Proved: a piece joins the nearest town within 110 meters, or starts one on firm floor if there's
   none. It's only refused if none is left, if that town is full or is the canyon, or if a new town
   would be in brine or off the plain. Where those lie is only tested.
@@ -106,47 +123,63 @@ move's coordinates are checked at run time.
 - Proved, for all but the three founders. The parent is of the same species and comes earlier in
   the record, so nobody is their own ancestor.
 - Proved: the family tree is never rewritten. No month or drop removes a colony, changes its
-  species, parent, town or birth, shortens its life, or revives it. Undo and Rewind are outside
-  this, since they build the sea afresh.
+  species, parent, town or birth, shortens its life, or revives it. Going back and revising are
+  outside this, since they build the sea afresh.
 
 **The goal is to pass every species to the canyon.**
 - Proved: a crossing is won just when all three live in the canyon, and is lost just when one has no
   living colony and no larvae. Asking for another month then changes nothing.
 - Only tested: that the page takes no more pieces then, and the cause that it gives for a loss.
 
+**The sea is what dropping the plan by hand would make.**
+- Proved: after any drop, revision, month, jump, Undo, Redo or reload, the sea is the one that comes
+  of dropping each planned piece on its town in its month, in order, until the crossing ends. A jump
+  or a revision shows the month that it should, or the end if that's sooner.
+- Proved: what has left the cargo is just what's in the plan, once each, and all of it could be
+  dropped by hand. That each piece then finds its own town is checked on every landing.
+- Proved: a change does just what it says. Every piece that it isn't about keeps its month, its town
+  and its turn, and a refused change leaves the plan alone.
+- Proved: a drop or a moved piece goes by the rules for a drop, with every other planned piece down.
+  A town can be moved just when the player started it, and the place is new, firm and over 110
+  meters from every other town.
+- Only tested, against a model on all six crossings: that Undo, Redo and a reload bring back the
+  right plan and month, where the timeline ends, which drops are called too late, and that the
+  forecast behind the cards comes true. Opening an old save is tested on one example.
+
 **The advice only asks for what the player can supply.**
 - Proved: the cargo has each piece that it names, and a town that it sends one to has room. If it
   says that something has run out, that's so, and it only gives up once the cargo is empty. Once a
-  piece is down, it calls the chain complete just when every species arrives in the forecast.
-- Only tested: the count of what's left, the wording, which species and town it picks, and that the
-  ring has somewhere to drop a piece. When a species' own pieces have run out, it can't tell whether
-  the others would help, and says that they may.
+  piece is planned, it calls the chain complete just when every species arrives in the forecast.
+- Only tested: that it's given the whole plan, the count of what's left, the wording, which species
+  and town it picks, and that the ring has somewhere to drop a piece. When a species' own pieces
+  have run out, it can't tell whether the others would help, and says that they may.
 
 **The best score is kept, and so is a game.**
 - Proved: recording a game only changes that crossing's best score for a better win, and leaves the
-  other crossings alone.
+  other crossings alone. That the score is the pieces that landed is only tested.
 - Proved: no control starts a crossing over until the player has said yes in a dialog.
 - Only tested: the browser's storage, with one tab and with two. If two tabs save within a few
   milliseconds of each other, one's latest move can be lost.
 
-The rest is only tested: that each crossing can be won with three stars, that Undo and Rewind give
-back exactly what there was, that the rings match the larvae's reach, and the controls. So is that
-the forecast comes true for as long as the crossing lasts, which is tried from moments throughout
-generated games on all six. Tests read back the page's figures and sample the canvas's pixels, in
-Chromium. The look was checked by eye, and nobody has listened to the sound.
+The rest is only tested: that each crossing can be won with three stars, that the rings match the
+larvae's reach, and the controls. So is that the forecast comes true for as long as the crossing
+lasts, which is tried from moments throughout generated games on all six. Tests read back the page's
+figures and sample the canvas's pixels, in Chromium. The look was checked by eye, and nobody has
+listened to the sound.
 
 ## The code
 
 | In site/src | |
 |-|-|
-| rules/ | Food, larvae, the family tree, the month's work, the crossings, the forecast and the choice of advice |
-| game.stet, viewport.stet | The game's state, and where the player is looking |
+| rules/ | Food, larvae, the family tree, the month's work, the crossings, the plan, the save, the forecast and the choice of advice |
+| game.stet, draft.stet, viewport.stet | The game's state, a revision that's not yet confirmed, and where the player is looking |
 | words.stet, advice.stet | What the page says |
 | paint/ | The canvas |
 | views/ | The page around it |
 
 It uses Stet's look, icons, dialog, toasts, tabs, tooltips, shortcuts, data_table, tree_view and
-gestures, and zoomable's rules and buttons. Two parts were left. `Zoomable` itself enlarges markup
+gestures, and zoomable's rules and buttons. Three parts were left. `Zoomable` itself enlarges markup
 and takes the double click and the arrow keys, while this canvas is repainted at each scale and
-needs those to drop and aim. extra/undo keeps copies in memory, while the list of moves also gives
-Rewind, and lasts through a reload.
+needs those to drop and aim. extra/undo keeps copies in memory, while the list of changes lasts
+through a reload and is shared between tabs. widgets/range_slider has two thumbs, so the timeline is
+the browser's own slider. The plan's panel is a list of buttons under each town, and not a table.
