@@ -22,11 +22,26 @@ Then open the address that it prints. The page is written in Stet, whose pages a
 Drag to look around, and scroll or pinch to zoom. The **?** button has the figures and the keys.
 Each crossing is saved in the browser.
 
-## A question for the owner
+## Open Water's current
 
-- **Should a town keep its name through a revision?** Names go in the order in which towns are
-  started, as they would by hand. So taking back a town, or changing which is started first, renames
-  others. Fixed names would be easier to follow, but would differ from the same game played by hand.
+These must always hold:
+- Open Water's current turns every twelve months and at no other time, and always to another
+  direction.
+- Luck plays no part in the other five crossings.
+
+And these are the rules:
+- **In month 0, and every twelve months after,** it takes one of the eight compass directions at
+  random, but never the one that it had the year before. It runs at 7 meters a month, or on a
+  diagonal at 5 each way.
+- **Each new game has its own luck.** Starting over, trying again and playing again all begin one.
+- **A game that was saved before the current wandered** keeps its old currents, southeast and
+  northeast by turns, until it's started over. That goes for one with nothing dropped, too.
+
+Where the ticket was open:
+- **A game's luck is drawn once, when it begins, and is saved with it.** The cards have to come
+  true, and a month has to be the same however it's reached. So going back, revising, Undo, Redo, a
+  reload and a second tab all meet the same currents. The cards, rings and dotted lines allow for
+  those that are still to come, and the timeline lets the player look ahead at them.
 
 ## Planning
 
@@ -46,6 +61,7 @@ And these are the rules:
   out of the cargo, counts in the tally, and takes one of its town's seven places.
 - **A piece joins a town within 110 meters, even a planned one.** A town stays put while it has any
   piece, and goes with its last.
+- **Towns are named in the order in which they start,** even though a revision can then rename them.
 - **Any of the player's pieces can be taken back, given another month or moved,** even after a win
   or a loss. A town that they started can be moved to firm floor over 110 meters from every other.
   The cards show what would come of a move or a new month before it's confirmed. A revision pauses,
