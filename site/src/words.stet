@@ -1,6 +1,7 @@
 // What the page says about the sea.
 import math { tau }
-import ./rules/chart { Chart, months_per_current }
+import ./rules/chart { Chart }
+import ./rules/currents { months_per_current }
 import ./rules/family { Colony, Family }
 import ./rules/larder { Kind, Material }
 import ./rules/plan { Drop, Plan }
@@ -106,7 +107,7 @@ pub fn current(chart: Chart, month: Size) -> Text {
   if flow.x == 0 and flow.y == 0 { return "Still water" }
   eighths = (F64(flow.y).atan2(F64(flow.x)) / tau * 8.0).round().to_int_clamped()
   heading = "Current runs {compass[eighths.floor_mod(8)]}"
-  if chart.currents.size == 1 { return heading }
+  if chart.currents.is_steady() { return heading }
   wait = months_per_current - month % months_per_current
   "{heading}, and turns in {wait.with_noun("month", "months")}"
 }

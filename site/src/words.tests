@@ -1,4 +1,5 @@
 import ./rules/chapters { Chapter }
+import ./rules/currents { Luck }
 import ./rules/games
 import ./rules/point { Point }
 
@@ -20,6 +21,15 @@ expect current(Chapter.first_fall.chart(), 3) == "Still water"
 expect current(Chapter.timber_ship.chart(), 3) == "Current runs northwest"
 expect current(Chapter.turning_tide.chart(), 11) == "Current runs north, and turns in 1 month"
 expect current(Chapter.turning_tide.chart(), 12) == "Current runs south, and turns in 12 months"
+
+test "a wandering current is named for the way that it runs" (luck: Luck, month: u8) {
+  chart = Chart { ..Chapter.open_water.chart(), currents: :wandering(luck) }
+  flow = chart.current_in(month)
+  north_or_south = if flow.y < 0 { "north" } else if flow.y > 0 { "south" } else { "" }
+  east_or_west = if flow.x < 0 { "west" } else if flow.x > 0 { "east" } else { "" }
+  wait = if month % 12 == 11 { "1 month" } else { "{12 - month % 12} months" }
+  expect current(chart, month) == "Current runs {north_or_south}{east_or_west}, and turns in {wait}"
+}
 
 test "a loss is put down to what became of the last of the species" (chapter: Chapter, seed: u32) {
   history = games.play(chapter, seed)

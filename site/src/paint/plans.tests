@@ -1,4 +1,4 @@
-import ../rules/chapters { Chapter }
+import ../rules/games
 import ../rules/point { Point }
 
 fn nearest_point(spot: Spot) -> Point {
@@ -6,7 +6,7 @@ fn nearest_point(spot: Spot) -> Point {
 }
 
 test "in every current, larvae can reach just inside their ring and not just outside it" {
-  for current in Chapter.all.flat_map(chapter => chapter.chart().currents) {
+  for current in games.all_currents() {
     for species in Species.all {
       for neighbors in 0..=2 {
         brood = Brood { species, parent: 0, set_out: 0, from: Point(500, 400), current, neighbors }

@@ -76,7 +76,7 @@ const timber_ship = Chart {
   whale: Point(170, 480),
   canyon: Point(1300, 430),
   cargo: [(:rib, 5), (:skull, 2), (:log, 4), (:rock, 3)],
-  currents: [Point(-8, -5)],
+  currents: :in_turn([Point(-8, -5)]),
   shores: [
     shore([(560, 440), (740, 370), (930, 440), (1010, 620), (860, 800), (600, 760), (500, 600)]),
   ],
@@ -93,7 +93,7 @@ const turning_tide = Chart {
   whale: Point(160, 400),
   canyon: Point(1400, 400),
   cargo: [(:rib, 5), (:skull, 3), (:log, 5), (:rock, 3)],
-  currents: [Point(4, -18), Point(4, 18)],
+  currents: :in_turn([Point(4, -18), Point(4, 18)]),
   shores: [
     shore([
       (330, -200), (250, 130), (340, 400), (270, 650), (360, 960), (1240, 960), (1310, 640),
@@ -113,7 +113,7 @@ const abyss = Chart {
   whale: Point(170, 260),
   canyon: Point(1800, 620),
   cargo: [(:rib, 7), (:skull, 2), (:log, 7), (:rock, 5)],
-  currents: [Point(8, 6), Point(-10, 0), Point(0, -12)],
+  currents: :in_turn([Point(8, 6), Point(-10, 0), Point(0, -12)]),
   shores: [
     shore([(430, -150), (380, 160), (520, 370), (760, 400), (880, 200), (850, -150)]),
     shore([
@@ -130,5 +130,5 @@ const open_water = Chart {
   whale: Point(190, 400),
   canyon: Point(1500, 400),
   cargo: [(:rib, 30), (:skull, 15), (:log, 25), (:rock, 15)],
-  currents: [Point(6, 4), Point(6, -4)],
+  currents: :in_turn([Point(6, 4), Point(6, -4)]),
 }

@@ -1,4 +1,4 @@
-import ./games { solution }
+import ./games { all_currents, solution }
 import ./sea { Sea }
 import ./species { Species }
 
@@ -37,7 +37,7 @@ expect Chapter.all.map(chapter => chapter.chart().islands().size) == [0, 0, 0, 4
 
 // The proof of reach_misses_nothing needs this, and so does the drawing of the rings.
 test "larvae outswim every current" {
-  for current in Chapter.all.flat_map(chapter => chapter.chart().currents) {
+  for current in all_currents() {
     expect Species.all.all(species => current.is_within(species.speed, Point(0, 0)))
   }
 }

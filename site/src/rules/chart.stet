@@ -1,9 +1,7 @@
 // A stretch of seafloor as the player finds it, and the cargo that they bring.
+import ./currents { Currents }
 import ./larder { Kind }
 import ./point { Point }
-
-// Where there are several currents, each runs for this many months, and then the next takes over.
-pub const months_per_current = 12
 
 // The plain ends in a cliff this many meters west of the canyon's head.
 const cliff_margin = 50
@@ -14,7 +12,7 @@ pub data Chart {
   whale: Point,
   canyon: Point,  // The head of the canyon.
   cargo: List<(Kind, Int)>,
-  currents: List<Point> = [Point(0, 0)],
+  currents: Currents = :in_turn([Point(0, 0)]),
   shores: List<List<Point>> = [],  // The outlines of brine pools. One inside another is an island.
   brine_labels: List<Point> = [],
   wreckage: List<(Kind, Point)> = [],  // Pieces that are there from the start.
@@ -24,9 +22,7 @@ pub fn Chart.supply(self, kind: Kind) -> Int {
   @cargo.sum(((carried, count)) => if carried == kind { count } else { 0 })
 }
 
-pub fn Chart.current_in(self, month: Size) -> Point {
-  @currents[month / months_per_current % @currents.size]
-}
+pub fn Chart.current_in(self, month: Size) -> Point { @currents.in_month(month) }
 
 pub fn Chart.has_floor(self, place: Point) -> Bool {
   0 <= place.x <= @canyon.x - cliff_margin and 0 <= place.y <= @height

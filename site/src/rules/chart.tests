@@ -17,7 +17,7 @@ test "an island in a pool is firm ground, and a pool's corners are rounded off" 
 }
 
 test "the currents take turns, a year at a time" {
-  chart = Chart { ..plain, currents: [Point(1, 0), Point(2, 0)] }
+  chart = Chart { ..plain, currents: :in_turn([Point(1, 0), Point(2, 0)]) }
   months: List<Size> = [0, 11, 12, 23, 24]
   expect months.map(month => chart.current_in(month).x) == [1, 1, 2, 2, 1]
 }

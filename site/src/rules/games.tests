@@ -2,6 +2,7 @@
 // it.
 import random { Rng }
 import ./chapters { Chapter }
+import ./currents { compass_points }
 import ./larder { Kind }
 import ./point { Point }
 import ./sea { Sea, whalefall }
@@ -53,6 +54,13 @@ pub fn solution(chapter: Chapter) -> List<(Int, Point, List<Kind>)> {
       (24, Point(520, 360), [:rock]),
     ]
   }
+}
+
+// Every current that larvae can set out in.
+pub fn all_currents() -> List<Point> {
+  charted =
+    Chapter.all.flat_map(chapter => List.filled_by(120, month => chapter.chart().current_in(month)))
+  Set.of(charted + compass_points).keys()
 }
 
 // The solution as a plan, seen from month 0.

@@ -87,7 +87,7 @@ test "the older of two towns as near gets the first brood, and the other gets th
 
 // After two months the larvae are at the town downstream, but it takes five to get to the other.
 test "larvae pass by a town that they get to first, for one that's nearer their parent" {
-  var sea = Sea(Chart { ..plain, whale: Point(200, 300), currents: [Point(25, 0)] })
+  var sea = Sea(Chart { ..plain, whale: Point(200, 300), currents: :in_turn([Point(25, 0)]) })
   _ = sea.lay(:rib, Point(360, 300))
   upstream = sea.lay(:rib, Point(50, 300))
   run(edit sea, 9)
@@ -123,7 +123,7 @@ test "crabs that finish the bone make up their meal with wood" {
 type Step { kind: Kind, column: u8, row: u8, months: u8 }
 
 test "in any game, all who live have eaten, and larvae that can settle do" (steps: List<Step>) {
-  var sea = Sea(Chart { ..plain, currents: [Point(10, 5), Point(-15, 0)] })
+  var sea = Sea(Chart { ..plain, currents: :in_turn([Point(10, 5), Point(-15, 0)]) })
   for step in steps {
     place = Point(Int(step.column) % 12 * 60, Int(step.row) % 10 * 60)
     if sea.landing(step.kind, place) is not :refused(_) { _ = sea.lay(step.kind, place) }
