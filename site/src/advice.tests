@@ -1,5 +1,6 @@
 import ./rules/chapters { Chapter }
 import ./rules/chart { Chart }
+import ./rules/currents { Luck }
 import ./rules/games
 import ./rules/plan { Drop }
 import ./rules/sea { Sea }
@@ -120,9 +121,13 @@ test "the advice doesn't count on a rock that's too late, or ask for it again" {
     == "No rock is left for the crabs. The rest of the cargo may help, or you can undo some pieces."
 }
 
-test "in any game, the player can drop whatever the advice asks for" (chapter: Chapter, seed: u32) {
+test "in any game, the player can drop whatever the advice asks for" (
+  chapter: Chapter,
+  seed: u32,
+  luck: Luck?,
+) {
   set_time_limit(120s)
-  history = games.play(chapter, seed)
+  history = games.play(chapter, seed, luck)
   for i, sea in history {
     if i % 8 == 0 or sea.laid != history[i - 1].laid { check_advice(sea) }
   }
@@ -228,9 +233,13 @@ test "a card counts down to the last month" {
   expect outlook(Forecast(sea), :worms) == "Died out"
 }
 
-test "a card says Will of just what happens before time stops" (chapter: Chapter, seed: u32) {
+test "a card says Will of just what happens before time stops" (
+  chapter: Chapter,
+  seed: u32,
+  luck: Luck?,
+) {
   set_time_limit(120s)
-  history = games.play(chapter, seed)
+  history = games.play(chapter, seed, luck)
   for now in [history[Int(seed) % history.size], history[history.size - 1]] {
     var end = copy now
     while end.outcome() == :under_way { end.advance() }

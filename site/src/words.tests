@@ -23,7 +23,7 @@ expect current(Chapter.turning_tide.chart(), 11) == "Current runs north, and tur
 expect current(Chapter.turning_tide.chart(), 12) == "Current runs south, and turns in 12 months"
 
 test "a wandering current is named for the way that it runs" (luck: Luck, month: u8) {
-  chart = Chart { ..Chapter.open_water.chart(), currents: :wandering(luck) }
+  chart = Chapter.open_water.chart(luck)
   flow = chart.current_in(month)
   north_or_south = if flow.y < 0 { "north" } else if flow.y > 0 { "south" } else { "" }
   east_or_west = if flow.x < 0 { "west" } else if flow.x > 0 { "east" } else { "" }
@@ -31,8 +31,12 @@ test "a wandering current is named for the way that it runs" (luck: Luck, month:
   expect current(chart, month) == "Current runs {north_or_south}{east_or_west}, and turns in {wait}"
 }
 
-test "a loss is put down to what became of the last of the species" (chapter: Chapter, seed: u32) {
-  history = games.play(chapter, seed)
+test "a loss is put down to what became of the last of the species" (
+  chapter: Chapter,
+  seed: u32,
+  luck: Luck?,
+) {
+  history = games.play(chapter, seed, luck)
   (before, end) = (history[history.size - 2], history[history.size - 1])
   :lost(species) = end.outcome() else return
   had_home = List

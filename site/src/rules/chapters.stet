@@ -1,6 +1,7 @@
 // The crossings that can be played.
 import json { Json }
 import ./chart { Chart, shore }
+import ./currents { Luck }
 import ./point { Point }
 
 // A crossing that uses no more than `par` pieces earns every star.
@@ -35,14 +36,17 @@ pub table story(chapter: Chapter) -> Str {
   :open_water   => "A wide plain and a full hold. Build whatever you like."
 }
 
-pub fn Chapter.chart(self) -> Chart {
+pub fn Chapter.is_left_to_chance(self) -> Bool { self == :open_water }
+
+// A game of Open Water that has no luck was begun before its current wandered.
+pub fn Chapter.chart(self, luck: Luck? = none) -> Chart {
   match self {
     :first_fall => first_fall
     :brine_lake => brine_lake
     :timber_ship => timber_ship
     :turning_tide => turning_tide
     :abyss => abyss
-    :open_water => open_water
+    :open_water => Chart { ..open_water, currents: :wandering(luck else return open_water) }
   }
 }
 
@@ -130,5 +134,5 @@ const open_water = Chart {
   whale: Point(190, 400),
   canyon: Point(1500, 400),
   cargo: [(:rib, 30), (:skull, 15), (:log, 25), (:rock, 15)],
-  currents: :in_turn([Point(6, 4), Point(6, -4)]),
+  currents: :in_turn([Point(6, 4), Point(6, -4)]),  // Only a game with no luck has these.
 }

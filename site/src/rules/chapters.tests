@@ -1,6 +1,10 @@
+import random
 import ./games { all_currents, solution }
+import ./larder { Kind }
+import ./logbook { Change }
 import ./sea { Sea }
 import ./species { Species }
+import ./voyage { Voyage }
 
 test "every crossing can be won with all of its stars" {
   for chapter in Chapter.all {
@@ -14,6 +18,42 @@ test "every crossing can be won with all of its stars" {
     expect (chapter, sea.outcome()) == (chapter, :won)
     expect chapter.stars(sea.laid.size) == max_stars
   }
+}
+
+// How many towns the three species would get to, each counted by itself.
+fn headway(voyage: Voyage) -> Int {
+  Set.of(voyage.forecast().end.family.colonies.map(it => (it.species, it.town))).size
+}
+
+// Starts from an even chain, and keeps each small revision that does no harm, as a player might.
+fn tinker(luck: Luck) -> Voyage {
+  var dice = random.new(luck)
+  var voyage = Voyage(:open_water, luck)
+  for x in [450, 710, 970, 1230] {
+    for kind in [Kind.skull, Kind.log, Kind.rock] { _ = voyage.lay(kind, Point(x, 400)) }
+  }
+
+  for _ in 0..2000 {
+    if voyage.forecast().is_winning() { break }
+    piece = dice.below(voyage.plan.drops.size)
+    at = voyage.plan.drops[piece].at
+    change: Change = if dice.chance(0.5) {
+      :change_month(piece, dice.below(at.x / 20))
+    } else {
+      :move_town(voyage.plan.town_at(at), Point(at.x + dice.between(-30, 30), at.y))
+    }
+
+    revised = voyage.revised(change) catch _ { continue }
+    if headway(revised) >= headway(voyage) { voyage = revised }
+  }
+
+  voyage
+}
+
+test "Open Water can be won with all of its stars, in each of a hundred games" {
+  set_time_limit(120s)
+  end = tinker(Luck(each(0..100))).in_month(999).sea
+  expect end.outcome() == :won and Chapter.open_water.stars(end.laid.size) == max_stars
 }
 
 test "no crossing wins itself" {

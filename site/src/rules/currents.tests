@@ -35,3 +35,8 @@ test "no two of these games have the same currents, and none goes round in a cyc
     for period in 1..=24 { expect game[period..] != game[..game.size - period] }
   }
 }
+
+// West, northwest, north, southeast, northeast and west. If these change, so do people's saved
+// games.
+expect years(2027, 6)
+  == [Point(-7, 0), Point(-5, -5), Point(0, -7), Point(5, 5), Point(5, -5), Point(-7, 0)]

@@ -1,5 +1,5 @@
-// Nothing in the sea is left to chance, so it can be run ahead to see what will happen if the
-// player changes nothing.
+// Nothing in the sea is left to chance once a game has its luck, so it can be run ahead to see what
+// will happen if the player changes nothing.
 import ./brood { Brood }
 import ./family { Colony }
 import ./larder { Larder }

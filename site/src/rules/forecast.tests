@@ -1,5 +1,6 @@
 import ./chapters { Chapter }
 import ./chart { Chart }
+import ./currents { Luck }
 import ./games
 import ./larder { Kind }
 
@@ -84,9 +85,10 @@ test "what's forecast comes true, in the very month" (
 test "a forecast comes true from any moment of a game, on every crossing" (
   chapter: Chapter,
   seed: u32,
+  luck: Luck?,
 ) {
   set_time_limit(120s)
-  history = games.play(chapter, seed)
+  history = games.play(chapter, seed, luck)
   for moment in Int(seed % 8)..history.size by 8 { check_forecast(history[moment]) }
 }
 

@@ -2,7 +2,7 @@
 // it.
 import random { Rng }
 import ./chapters { Chapter }
-import ./currents { compass_points }
+import ./currents { Luck, compass_points }
 import ./larder { Kind }
 import ./point { Point }
 import ./sea { Sea, whalefall }
@@ -76,10 +76,10 @@ pub fn solved(chapter: Chapter) -> Voyage {
 
 // The sea at the start, and after each piece and each month, until the crossing is won or lost.
 // The seed decides how careless the player is.
-pub fn play(chapter: Chapter, seed: Int) -> List<Sea> {
+pub fn play(chapter: Chapter, seed: Int, luck: Luck? = none) -> List<Sea> {
   var dice = random.new(seed)
   carelessness = dice.float().powi(2) / 2.0
-  var sea = Sea(chapter.chart())
+  var sea = Sea(chapter.chart(luck))
   var history: List<Sea> = [sea]
   while sea.outcome() == :under_way {
     for (month, place, kinds) in solution(chapter) {

@@ -1,6 +1,7 @@
-// A crossing as it's saved: the changes that made its plan, and the month on show.
+// A crossing as it's saved: its luck, the changes that made its plan, and the month on show.
 import json { Json }
 import ./chapters { Chapter }
+import ./currents { Luck }
 import ./larder { Kind }
 import ./point { Point }
 
@@ -25,6 +26,7 @@ Step is Json
 
 pub data Logbook {
   chapter: Chapter = :first_fall,
+  luck: Luck? = none,
   steps: List<Step> = [],
   undone_steps: List<Step> = [],  // Redo makes the last of these next.
   month: Int = 0,

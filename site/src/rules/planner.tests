@@ -3,6 +3,7 @@
 import json
 import random { Rng }
 import ./chapters { Chapter }
+import ./currents { Luck }
 import ./forecast { Forecast }
 import ./games
 import ./larder { Kind }
@@ -212,9 +213,18 @@ test "however a solution is revised, the sea, the cargo and the cards match drop
   seed: u32,
 ) {
   set_time_limit(120s)
+  revise_at_random(chapter, none, seed)
+}
+
+test "the same goes for Open Water, whatever its luck" (luck: Luck, seed: u32) {
+  set_time_limit(120s)
+  revise_at_random(:open_water, luck, seed)
+}
+
+fn revise_at_random(chapter: Chapter, luck: Luck?, seed: Int) {
   var dice = random.new(seed)
-  var voyage = Voyage(chapter)
-  var model = Model { bare: Sea(chapter.chart()) }
+  var voyage = Voyage(chapter, luck)
+  var model = Model { bare: Sea(chapter.chart(luck)) }
   for (month, place, kinds) in games.solution(chapter) {
     voyage.advance_to(month)
     model.show(model.pieces, month)

@@ -1,4 +1,5 @@
 import ./chapters { Chapter }
+import ./currents { Luck }
 import ./games
 
 const plain = Chart {
@@ -135,8 +136,8 @@ test "in any game, all who live have eaten, and larvae that can settle do" (step
   }
 }
 
-test "the same goes for whole games on every crossing" (chapter: Chapter, seed: u32) {
-  history = games.play(chapter, seed)
+test "the same goes for whole games on every crossing" (chapter: Chapter, seed: u32, luck: Luck?) {
+  history = games.play(chapter, seed, luck)
   for i in 1..history.size {
     if history[i].month() > history[i - 1].month() { check_month(history[i - 1], history[i]) }
   }

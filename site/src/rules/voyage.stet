@@ -2,6 +2,7 @@
 // changes gives the same plan, which is how a game is undone and restored.
 import ./by_hand { after_month, later_drops_wait, sea_by_hand }
 import ./chapters { Chapter }
+import ./currents { Luck }
 import ./family { keeps_the_record }
 import ./forecast { Forecast }
 import ./larder { Kind }
@@ -13,6 +14,7 @@ import ./sea { Sea, gains_one_piece, is_under_way }
 
 pub type Voyage {
   pub readonly chapter: Chapter,
+  pub readonly luck: Luck?,
   pub readonly plan: Plan,
   pub readonly sea: Sea,
   pub readonly steps: List<Step>,
@@ -26,11 +28,13 @@ spec fn is_by_hand(sea: Sea, start: Sea, drops: [Drop]) -> Bool {
   identical(sea_by_hand(start, drops, sea.month()), some(sea))
 }
 
-pub fn Voyage.new(chapter: Chapter) -> Voyage { replay(Logbook { chapter }) }
+pub fn Voyage.new(chapter: Chapter, luck: Luck? = none) -> Voyage {
+  replay(Logbook { chapter, luck: if chapter.is_left_to_chance() { luck } else { none } })
+}
 
 // Every step goes through the rules again, and one that they refuse is left out.
 pub fn replay(logbook: Logbook) -> Voyage {
-  var plan = Plan(logbook.chapter.chart())
+  var plan = Plan(logbook.chapter.chart(logbook.luck))
   var steps = List<Step>()
   for step in logbook.steps {
     take_step(edit plan, step) catch _ { continue }
@@ -38,7 +42,14 @@ pub fn replay(logbook: Logbook) -> Voyage {
   }
 
   sea = sea_in(plan, logbook.month)
-  Voyage { chapter: logbook.chapter, plan, sea, steps, undone_steps: logbook.undone_steps }
+  Voyage {
+    chapter: logbook.chapter,
+    luck: logbook.luck,
+    plan,
+    sea,
+    steps,
+    undone_steps: logbook.undone_steps,
+  }
 }
 
 fn take_step(edit plan: Plan, step: Step) {
@@ -95,7 +106,13 @@ fn land_in_time(edit sea: Sea, drops: [Drop]) {
 }
 
 pub fn Voyage.logbook(self) -> Logbook {
-  Logbook { chapter: @chapter, steps: @steps, undone_steps: @undone_steps, month: @sea.month() }
+  Logbook {
+    chapter: @chapter,
+    luck: @luck,
+    steps: @steps,
+    undone_steps: @undone_steps,
+    month: @sea.month(),
+  }
 }
 
 pub fn Voyage.forecast(self) -> Forecast { Forecast(@sea, @plan.drops[@sea.laid.size..]) }
@@ -141,7 +158,7 @@ pub fn Voyage.revised(self, change: Change) -> Voyage {
   var plan = copy @plan
   take_step(edit plan, step)
   sea = sea_in(plan, step.month)
-  Voyage { chapter: @chapter, plan, sea, steps: @steps + [step], undone_steps: [] }
+  Voyage { chapter: @chapter, luck: @luck, plan, sea, steps: @steps + [step], undone_steps: [] }
 }
 
 // Time stops once the crossing is won or lost.

@@ -75,8 +75,12 @@ test "a forged logbook gets no extra cargo, and can't run for ever" {
 
 type Turn { months: u8, kind: Kind, x: u8, y: u8 }
 
-test "any voyage is restored exactly from its logbook" (chapter: Chapter, turns: List<Turn>) {
-  var voyage = Voyage(chapter)
+test "any voyage is restored exactly from its logbook" (
+  chapter: Chapter,
+  luck: Luck?,
+  turns: List<Turn>,
+) {
+  var voyage = Voyage(chapter, luck)
   for turn in turns {
     voyage.advance_to(voyage.sea.month() + turn.months % 4)
     _ = voyage.lay(turn.kind, Point(Int(turn.x) * 4, Int(turn.y) * 2)) catch _ { continue }
@@ -87,10 +91,11 @@ test "any voyage is restored exactly from its logbook" (chapter: Chapter, turns:
 
 test "Undo and Rewind give back exactly what there was" (
   chapter: Chapter,
+  luck: Luck?,
   turns: List<Turn>,
   back: u8,
 ) {
-  var voyage = Voyage(chapter)
+  var voyage = Voyage(chapter, luck)
   var before_last_piece: Voyage? = none
   var at_end_of_month = List<Voyage>()
   for turn in turns {
@@ -110,4 +115,34 @@ test "Undo and Rewind give back exactly what there was" (
   expect voyage.in_month(month).sea == at_end_of_month[month].sea
   expect voyage.in_month(month).plan == voyage.plan
   expect voyage.undone().map(state) == before_last_piece.map(state)
+}
+
+test "luck plays no part in the other five crossings, and isn't saved for them" (luck: Luck) {
+  for chapter in Chapter.all.filter(it => it != :open_water) {
+    expect Voyage(chapter, luck) == Voyage(chapter) and chapter.chart(luck) == chapter.chart()
+  }
+}
+
+// The ticket's case 3.
+test "worms cross 300 meters of Open Water as fast as the first current lets them" {
+  var tried = Set<Point>()
+  for luck in 0..60 {
+    var voyage = Voyage(:open_water, Luck(luck))
+    current = voyage.sea.chart.current_in(0)
+    tried.add(current)
+    town = voyage.lay(:skull, Point(490, 400))
+    voyage.advance_to(13)
+    worms = voyage.sea.family.colonies.filter(it => it.town == town and it.species == :worms)
+    month = if current == Point(7, 0) { 10 } else if current.x < 0 { 12 } else { 11 }
+    expect worms.map(it => (it.origin?.from, it.origin?.set_out, it.born))
+      == [(some(Point(190, 400)), some(5), month)]
+  }
+
+  expect tried.size == 8
+}
+
+// The ticket's case 4.
+test "with nothing dropped, Open Water is lost in month 28, whatever the currents" (luck: Luck) {
+  end = Voyage(:open_water, luck).in_month(99).sea
+  expect end.outcome() is :lost(_) and end.month() == 28
 }
