@@ -4,6 +4,7 @@ import widgets/dialog
 import widgets/toasts
 import ./draft { Draft, Subject }
 import ./rules/chapters { Chapter }
+import ./rules/currents { Luck }
 import ./rules/larder { Kind }
 import ./rules/logbook { Change }
 import ./rules/point { Point }
@@ -20,7 +21,7 @@ pub const months_to_rewind = 6
 live saved = storage.slot("progress", Progress {}, on.outside_change: follow_other_tab())
 pub live progress = @saved.value
 
-pub var voyage = replay(@progress.record(@progress.current).logbook)
+pub var voyage = take_up(@progress.current)
 pub live sea = @voyage.sea
 pub live plan = @voyage.plan
 pub live forecast = @voyage.forecast()
@@ -105,13 +106,20 @@ fn jump_to(take other: Voyage) {
 // A tab that fell behind would save its old game over the newer one. If the save has been cleared
 // or damaged there's nothing to follow, and this tab's game is all that's left.
 fn follow_other_tab() {
-  latest = @progress.records.first_where(it => it.logbook.chapter == @voyage.chapter) else return
-  if latest.logbook != @voyage.logbook() { show(replay(latest.logbook)) }
+  latest = @progress.logbook(@voyage.chapter) else return
+  if latest != @voyage.logbook() { show(replay(latest)) }
 }
 
+// This is the only place where luck is drawn, so nothing that's done in a game can change it.
+fn new_game(chapter: Chapter) -> Voyage { Voyage(chapter, Luck(Random.below(Luck.max_value()))) }
+
 // Each crossing is taken up where it was left.
-pub fn open(chapter: Chapter) { jump_to(replay(@progress.record(chapter).logbook)) }
-pub fn start_over() { jump_to(Voyage(@voyage.chapter)) }
+fn take_up(chapter: Chapter) -> Voyage {
+  replay(@progress.logbook(chapter) else return new_game(chapter))
+}
+
+pub fn open(chapter: Chapter) { jump_to(take_up(chapter)) }
+pub fn start_over() { jump_to(new_game(@voyage.chapter)) }
 pub fn undo() { jump_to(@voyage.undone() else return) }
 pub fn redo() { jump_to(@voyage.redone() else return) }
 pub fn go_to(month: Int) { jump_to(@voyage.in_month(month)) }

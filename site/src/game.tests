@@ -1,3 +1,4 @@
+import json
 import random
 import test_tabs { BrowserTab, css, wait }
 import ./helpers
@@ -198,4 +199,168 @@ test "an island is paler than the brine around it and the mud beyond" {
     ((x, y)) => helpers.color(tab, x, y, layer: css("#floor"), chapter: :turning_tide)
   ) else panic("there are three")
   expect brine.g < mud.g < Int(island.g) - 30 and island.g > island.r
+}
+
+const directions: List<Text> = [
+  "north", "northeast", "east", "southeast", "south", "southwest", "west", "northwest",
+]
+
+// The direction that the floor names, in a month when the current has just turned.
+fn new_direction(tab: BrowserTab) -> Text {
+  line = helpers.current(tab)
+  directions.first_where(it => line == "Current runs {it}, and turns in 12 months")
+    else panic("the floor says {line}")
+}
+
+// Goes to each of the first three years, which no crossing is lost before, and then to month 0.
+fn first_directions(tab: BrowserTab) -> List<Text> {
+  var seen = List<Text>()
+  for month in [24, 12, 0] {
+    helpers.go_to(tab, month)
+    seen.insert(0, new_direction(tab))
+  }
+
+  seen
+}
+
+fn choose(tab: BrowserTab, chapter: Chapter) {
+  tab.click(css("#crossing"))
+  tab.click(css("#cross-{chapter.name}"))
+}
+
+fn clear_floor(tab: BrowserTab, button: Str = "Start over") {
+  tab.click(button)
+  tab.click("Clear the floor")
+}
+
+// The ticket's case 1.
+test "Open Water's current holds for twelve months, and then takes another direction" {
+  set_time_limit(120s)
+  tab = helpers.open_game()
+  choose(tab, :open_water)
+  expect tab.texts(css(".story")) == ["A wide plain, a full hold, and a current that wanders."]
+  first = new_direction(tab)
+  helpers.step(tab, 11)
+  expect helpers.current(tab) == "Current runs {first}, and turns in 1 month"
+  helpers.step(tab, 1)
+  second = new_direction(tab)
+  helpers.go_to(tab, 24)
+  expect first != second and second != new_direction(tab)
+}
+
+// The ticket's case 2.
+test "all eight directions come up when Open Water is started over 200 times" {
+  set_time_limit(10m)
+  tab = helpers.open_game()
+  choose(tab, :open_water)
+  var seen = Set<Text>()
+  for _ in 0..200 {
+    clear_floor(tab)
+    seen.add(new_direction(tab))
+  }
+
+  expect seen.size == 8
+}
+
+// The game wrote this before Open Water's current wandered.
+const save_without_luck = `
+  {"current":"open_water","records":[{"logbook":{"stet_version":2,"chapter":"open_water","steps":[
+    {"month":0,"change":{"drop":["skull",{"x":450,"y":400}]}},
+    {"month":0,"change":{"drop":["log",{"x":450,"y":400}]}},
+    {"month":0,"change":{"drop":["rock",{"x":450,"y":400}]}},
+    {"month":0,"change":{"drop":["skull",{"x":710,"y":400}]}},
+    {"month":0,"change":{"drop":["log",{"x":710,"y":400}]}},
+    {"month":0,"change":{"drop":["rock",{"x":710,"y":400}]}},
+    {"month":0,"change":{"drop":["skull",{"x":970,"y":400}]}},
+    {"month":0,"change":{"drop":["log",{"x":970,"y":400}]}},
+    {"month":0,"change":{"drop":["rock",{"x":970,"y":400}]}},
+    {"month":0,"change":{"drop":["skull",{"x":1230,"y":400}]}},
+    {"month":0,"change":{"drop":["log",{"x":1230,"y":400}]}},
+    {"month":0,"change":{"drop":["rock",{"x":1230,"y":400}]}}
+  ],"undone_steps":[],"month":0},"best":12}]}
+  `
+
+// The ticket's case 5.
+test "a game from before the current wandered keeps its currents until it's played again" {
+  set_time_limit(120s)
+  tab = helpers.open_game()
+  tab.store(:local, "progress", save_without_luck)
+  tab.reload()
+  expect new_direction(tab) == "southeast"
+  expect helpers.fates(tab) == [50, 60, 65].map(months => "Will arrive in {months} months")
+  tab.click("Undo")
+  tab.click("Redo")
+  helpers.go_to(tab, 12)
+  tab.reload()
+  expect new_direction(tab) == "northeast"
+  tab.click("Triple speed")
+  tab.click("Play")
+  wait(15s)
+  expect helpers.month(tab) == "Month 65" and tab.has_text(css(".ending"), "Everyone is across")
+  expect tab.texts(css(".ending p"))[0].starts_with("18 colonies ate")
+  expect saved_luck(tab) is none
+
+  clear_floor(tab, "Play again")
+  expect saved_luck(tab) is not none and helpers.tally(tab) == "0 pieces · par 12"
+  tab.click(css("#crossing"))
+  expect tab.count(css("#cross-open_water .earned")) == 3
+}
+
+fn saved_luck(tab: BrowserTab) -> Luck? {
+  text = tab.stored(:local, "progress") else panic("nothing is saved")
+  (json.decode<Progress>(text).logbook(:open_water) else panic("it hasn't been opened")).luck
+}
+
+// The ticket's case 6.
+test "the other crossings' currents are the same however often they're started over" {
+  set_time_limit(120s)
+  tab = helpers.open_game()
+  choose(tab, :turning_tide)
+  for _ in 0..3 {
+    expect first_directions(tab) == ["north", "south", "north"]
+    clear_floor(tab)
+  }
+
+  choose(tab, :abyss)
+  for _ in 0..3 {
+    expect first_directions(tab) == ["southeast", "west", "north"]
+    clear_floor(tab)
+  }
+}
+
+test "a game keeps its luck through Undo, Redo, a reload and a visit to another crossing" {
+  set_time_limit(120s)
+  tab = helpers.open_game()
+  choose(tab, :open_water)
+  luck = saved_luck(tab)
+  expect luck is not none
+  currents = first_directions(tab)
+  helpers.lay(tab, ["skull", "log"], 490, 400, chapter: :open_water)
+  cards = helpers.fates(tab)
+  tab.click("Undo")
+  tab.reload()
+  tab.click("Redo")
+  choose(tab, :abyss)
+  choose(tab, :open_water)
+  tab.click("Start over")
+  tab.press("escape")
+  expect first_directions(tab) == currents and helpers.fates(tab) == cards
+  expect saved_luck(tab) == luck
+}
+
+// Nothing is dropped, so only the luck tells one game from the next.
+test "two tabs share a game's luck, and trying again in one gives both new luck" {
+  set_time_limit(120s)
+  (one, other) = (helpers.open_game(), helpers.open_game())
+  choose(one, :open_water)
+  luck = saved_luck(one)
+  choose(other, :open_water)
+  expect saved_luck(other) == luck and first_directions(other) == first_directions(one)
+  helpers.go_to(one, 28)
+  clear_floor(one, "Try again")
+  second_luck = saved_luck(one)
+  clear_floor(other)
+  third_luck = saved_luck(other)
+  expect Set.of([luck, second_luck, third_luck, none]).size == 4
+  expect first_directions(one) == first_directions(other) and saved_luck(one) == third_luck
 }

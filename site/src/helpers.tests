@@ -66,6 +66,8 @@ pub fn month(tab: BrowserTab) -> Text { tab.texts(css(".month")).join("") }
 
 pub fn tally(tab: BrowserTab) -> Text { tab.texts(css(".tally")).join("") }
 
+pub fn current(tab: BrowserTab) -> Text { tab.texts(css(".current")).join("") }
+
 pub fn fates(tab: BrowserTab) -> List<Text> { tab.texts(css(".outlook p")) }
 
 // The towns and pieces in the plan's panel.

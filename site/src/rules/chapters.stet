@@ -33,7 +33,7 @@ pub table story(chapter: Chapter) -> Str {
   :timber_ship  => "The current is against you, but an old wreck has wood to spare."
   :turning_tide => "Only the islands are firm ground, and the current between them turns every year."
   :abyss        => "The longest crossing, with few skulls. Hold back the quick, so that all travel together."
-  :open_water   => "A wide plain and a full hold. Build whatever you like."
+  :open_water   => "A wide plain, a full hold, and a current that wanders."
 }
 
 pub fn Chapter.is_left_to_chance(self) -> Bool { self == :open_water }

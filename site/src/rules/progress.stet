@@ -10,9 +10,14 @@ Record is Json
 pub data Progress { current: Chapter = :first_fall, records: List<Record> = [] }
 Progress is Json { is_saved = true }
 
-pub fn Progress.record(self, chapter: Chapter) -> Record {
+fn Progress.record(self, chapter: Chapter) -> Record {
   @records.first_where(record => record.logbook.chapter == chapter)
     else Record { logbook: Logbook { chapter } }
+}
+
+// This is none until the crossing has been opened.
+pub fn Progress.logbook(self, chapter: Chapter) -> Logbook? {
+  @records.first_where(record => record.logbook.chapter == chapter)?.logbook
 }
 
 pub fn Progress.stars(self, chapter: Chapter) -> Int {
