@@ -6,6 +6,7 @@ import widgets/dialog
 import widgets/shortcuts
 import ../rules/brood { lifespan_per_neighbor, range_per_neighbor }
 import ../rules/chapters { leeway }
+import ../rules/currents { months_per_current }
 import ../rules/sea { joining_distance }
 import ../rules/species { Species, spawning_interval }
 import ./keys
@@ -37,7 +38,9 @@ pub view FieldGuide(on.close) {
       </Note>
       <Note title="Read the water">
         "Dotted lines are journeys that will happen if you do nothing more, unless a species dies "
-        "out first. A ring is how far the end of a chain can reach, and it shrinks against a current."
+        "out first. A ring is how far the end of a chain can reach, and it shrinks against a current. "
+        "Open Water's current wanders, and turns at random every {months_per_current} months. Each "
+        "new game has its own luck, and going back doesn't change it."
       </Note>
       <Note title="Reach the canyon">
         "Get all three species to the green light. Par earns three stars, and up to {leeway} pieces "

@@ -34,6 +34,7 @@ test "the field guide stops time, and gives each species' figures" {
     "Clams 1 a month 7 months 40 m a month 270 m 7 months",
   ]
   expect tab.is_visible("Plan ahead") and tab.is_visible("Revise the plan")
+  expect tab.has_text(css(".notes"), "wanders, and turns at random every 12 months")
   tab.press("escape")
   expect month(tab) == "Month 1"
 }
