@@ -84,9 +84,8 @@ fn say_why(refusal: Refusal) {
 }
 
 fn save() {
-  logbook = @voyage.logbook()
-  score: Int? = if @sea.outcome() == :won { @sea.laid.size } else { none }
-  @saved.change(it => it.keep(logbook, score))
+  played = @voyage
+  @saved.change(it => it.keep(played))
 }
 
 // Any jump in time leaves the sea paused, so that the player can take stock.

@@ -3,7 +3,7 @@
 import json
 import test_tabs { BrowserTab, TestColor, css, open_tab, wait }
 import ./rules/chapters { Chapter }
-import ./rules/progress { Progress }
+import ./rules/progress { Progress, Record }
 import ./rules/voyage { Voyage }
 
 pub const sea_canvas = css("#sea")
@@ -18,8 +18,7 @@ pub fn open_game() -> BrowserTab {
 
 // Opens the page on a save of this voyage, with no stars.
 pub fn open_plan(voyage: Voyage) -> BrowserTab {
-  var progress = Progress {}
-  progress.keep(voyage.logbook(), none)
+  progress = Progress { current: voyage.chapter, records: [Record { logbook: voyage.logbook() }] }
   tab = open_game()
   tab.store(:local, "progress", json.encode(progress))
   tab.reload()

@@ -20,7 +20,9 @@ spec fn next_month(sea: Sea) -> Sea? {
 }
 
 pub spec fn after_drops(sea: Sea, drops: [Drop]) -> Sea? {
-  claim if result is some(later) { identical(later.family, sea.family) }
+  claim if result is some(later) {
+    identical(later.family, sea.family) and later.laid.size == sea.laid.size + drops.size
+  }
 
   last = drops.last() else return sea
   after_drop(try after_drops(sea, drops[..drops.size - 1]), last)
@@ -33,7 +35,7 @@ pub fn after_drop(sea: Sea, drop: Drop) -> Sea? {
 }
 
 pub fn after_month(sea: Sea) -> Sea? {
-  claim if result is some(later) { is_next_month(later, sea) }
+  claim if result is some(later) { is_next_month(later, sea) and later.laid == sea.laid }
 
   var later = copy sea
   later.advance()
@@ -47,4 +49,15 @@ pub proof fn later_drops_wait(start: Sea, drops: [Drop], others: [Drop], month: 
   claim identical(sea_by_hand(start, drops, month), sea_by_hand(start, others, month))
 
   if month > 0 { later_drops_wait(start, drops, others, month - 1) }
+}
+
+// The pieces that are down are those of the earlier months, and this month's unless it's all over.
+pub proof fn due_drops_land(start: Sea, drops: [Drop], month: Int) {
+  require month >= 0 and start.laid.is_empty() and every drop in drops { drop.month >= 0 }
+  claim if sea_by_hand(start, drops, month) is some(sea) {
+    just_landed = if is_under_way(sea.family) { due_in(drops, month).size } else { 0 }
+    sea.laid.size == drops.count(drop => drop.month < month) + just_landed
+  }
+
+  if month > 0 { due_drops_land(start, drops, month - 1) }
 }

@@ -2,6 +2,7 @@
 import json { Json }
 import ./chapters { Chapter }
 import ./logbook { Logbook }
+import ./voyage { Voyage }
 
 // `best` is the fewest pieces that this crossing has been won with.
 pub data Record { logbook: Logbook, best: Int? = none }
@@ -24,25 +25,31 @@ pub fn Progress.stars(self, chapter: Chapter) -> Int {
   chapter.stars(@record(chapter).best else return 0)
 }
 
-// If the month on show is a win, `score` is how many pieces landed.
-pub fn Progress.keep(edit self, logbook: Logbook, score: Int?) {
-  claim @current == logbook.chapter and @record(logbook.chapter).logbook == logbook
+// Saves a game, and scores it if the month on show is a win.
+pub fn Progress.keep(edit self, voyage: Voyage) {
+  spec chapter = voyage.chapter
+  claim @current == chapter and @logbook(chapter) == voyage.logbook()
   claim every other: Chapter {
-    other == logbook.chapter or @record(other) == (old self).record(other)
+    if other != chapter {
+      @record(other) == (old self).record(other) and @logbook(other) == (old self).logbook(other)
+    }
   }
 
-  // Only a win changes the best score, and only for the better.
-  spec best_before = (old self).record(logbook.chapter).best
-  spec is_better = score is some(used) and not (best_before is some(pieces) and pieces <= used)
+  // Only a win changes the best score, and only for the better. A win scores the plan's pieces
+  // that were due before its month, since the rest never land.
+  spec landed = voyage.plan.drops.count(drop => drop.month < voyage.sea.month())
+  spec best_before = (old self).record(chapter).best
+  spec is_better =
+    voyage.sea.outcome() == :won and not (best_before is some(pieces) and pieces <= landed)
   claim if is_better {
-    @record(logbook.chapter).best == score
+    @record(chapter).best == landed
   } else {
-    @record(logbook.chapter).best == best_before
+    @record(chapter).best == best_before
   }
 
-  var best = @record(logbook.chapter).best
-  if score is some(used) { best = min(used, best else used) }
-  @records.retain(record => record.logbook.chapter != logbook.chapter)
-  @records.push(Record { logbook, best })
-  @current = logbook.chapter
+  var best = @record(voyage.chapter).best
+  if voyage.score() is some(used) { best = min(used, best else used) }
+  @records.retain(record => record.logbook.chapter != voyage.chapter)
+  @records.push(Record { logbook: voyage.logbook(), best })
+  @current = voyage.chapter
 }

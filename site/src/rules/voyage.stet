@@ -1,6 +1,6 @@
 // A crossing: its plan, the changes that made it, and the sea in the month on show. Replaying the
 // changes gives the same plan, which is how a game is undone and restored.
-import ./by_hand { after_month, later_drops_wait, sea_by_hand }
+import ./by_hand { after_month, due_drops_land, later_drops_wait, sea_by_hand }
 import ./chapters { Chapter }
 import ./currents { Luck }
 import ./family { keeps_the_record }
@@ -113,6 +113,15 @@ pub fn Voyage.logbook(self) -> Logbook {
     undone_steps: @undone_steps,
     month: @sea.month(),
   }
+}
+
+// How many pieces have landed, if the month on show is a win.
+pub fn Voyage.score(self) -> Int? {
+  claim (result is none) == (@sea.outcome() != :won)
+  claim if result is some(used) { used == @plan.drops.count(drop => drop.month < @sea.month()) }
+
+  proof due_drops_land(@plan.start, @plan.drops, @sea.month())
+  if @sea.outcome() == :won { @sea.laid.size } else { none }
 }
 
 pub fn Voyage.forecast(self) -> Forecast { Forecast(@sea, @plan.drops[@sea.laid.size..]) }
