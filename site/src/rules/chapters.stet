@@ -50,6 +50,23 @@ pub fn Chapter.chart(self, luck: Luck? = none) -> Chart {
   }
 }
 
+// This goes for a game with no luck too.
+pub proof fn open_water_turns_yearly(luck: Luck?, month: Size) {
+  require month > 0
+
+  spec chart = Chapter.open_water.chart(luck)
+  claim (chart.current_in(month) != chart.current_in(month - 1)) == (month % 12 == 0)
+}
+
+pub proof fn luck_only_moves_open_water(chapter: Chapter, luck: Luck) {
+  claim chapter.chart(luck)
+    == if chapter == :open_water {
+      Chart { ..chapter.chart(), currents: :wandering(luck) }
+    } else {
+      chapter.chart()
+    }
+}
+
 const first_fall = Chart {
   width: 1200,
   height: 560,

@@ -17,6 +17,8 @@ pub const compass_points: List<Point> = [
 ]
 
 pub fn Currents.in_month(self, month: Size) -> Point {
+  claim if self is :wandering(_) { (result.x.abs(), result.y.abs()) is (7, 0) | (0, 7) | (5, 5) }
+
   year = month / months_per_current
   match self {
     :in_turn(round) => round[year % round.size]
@@ -29,12 +31,17 @@ pub fn Currents.is_steady(self) -> Bool { self is :in_turn([_]) }
 // Each year it turns by anything short of a full circle, so the seven other points are all as
 // likely. A save holds only the luck, so a change here would change games that are under way.
 fn heading(luck: Luck, year: Size) -> Int {
+  claim 0 <= result < compass_points.size
+
   points = compass_points.size
   if year == 0 { return roll(luck, year, points) }
   (heading(luck, year - 1) + 1 + roll(luck, year, points - 1)) % points
 }
 
 fn roll(luck: Luck, year: Size, sides: Int) -> Int {
+  require sides >= 1
+  claim 0 <= result < sides
+
   var dice = random.stream(luck, year)
   dice.below(sides)
 }

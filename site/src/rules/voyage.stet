@@ -23,17 +23,31 @@ pub type Voyage {
   // However the player got here, the sea is what dropping the plan's pieces by hand would have
   // made.
   claim is_by_hand(@sea, @plan.start, @plan.drops)
+  // Its currents follow from the crossing and its luck alone.
+  claim @sea.chart.currents == @chapter.chart(@luck).currents
+    and @plan.start.chart.currents == @sea.chart.currents
 
 spec fn is_by_hand(sea: Sea, start: Sea, drops: [Drop]) -> Bool {
   identical(sea_by_hand(start, drops, sea.month()), some(sea))
 }
 
+// No move brings other currents.
+spec fn is_same_game(later: Voyage, earlier: Voyage) -> Bool {
+  later.chapter == earlier.chapter
+    and later.luck == earlier.luck
+    and later.sea.chart.currents == earlier.sea.chart.currents
+}
+
 pub fn Voyage.new(chapter: Chapter, luck: Luck? = none) -> Voyage {
+  claim result.chapter == chapter and if chapter == :open_water { result.luck == luck }
+
   replay(Logbook { chapter, luck: if chapter.is_left_to_chance() { luck } else { none } })
 }
 
 // Every step goes through the rules again, and one that they refuse is left out.
 pub fn replay(logbook: Logbook) -> Voyage {
+  claim result.chapter == logbook.chapter and result.luck == logbook.luck
+
   var plan = Plan(logbook.chapter.chart(logbook.luck))
   var steps = List<Step>()
   for step in logbook.steps {
@@ -106,6 +120,8 @@ fn land_in_time(edit sea: Sea, drops: [Drop]) {
 }
 
 pub fn Voyage.logbook(self) -> Logbook {
+  claim result.chapter == @chapter and result.luck == @luck
+
   Logbook {
     chapter: @chapter,
     luck: @luck,
@@ -130,6 +146,7 @@ pub fn Voyage.forecast(self) -> Forecast { Forecast(@sea, @plan.drops[@sea.laid.
 pub fn Voyage.lay(edit self, kind: Kind, at: Point) -> Size {
   claim fails == ((old @plan.layout).landing(kind, at) is :refused(_))
   claim if fails { identical(self, old self) }
+  claim is_same_game(self, old self)
   claim if succeeds {
     drop = Drop { month: @sea.month(), kind, at: @plan.layout.towns[result] }
     is_home(old @plan.layout, kind, at, drop.at)
@@ -162,6 +179,8 @@ pub fn Voyage.revised(self, change: Change) -> Voyage {
   claim if succeeds {
     spares_the_rest(result.plan.drops, @plan, change) and stops_at(result.sea, @sea.month())
   }
+
+  claim if succeeds { is_same_game(result, self) }
 
   step = Step { month: @sea.month(), change }
   var plan = copy @plan
@@ -217,6 +236,8 @@ pub fn Voyage.in_month(self, month: Int) -> Voyage {
 
 // The voyage as it stood just before its latest change.
 pub fn Voyage.undone(self) -> Voyage? {
+  claim if result is some(other) { is_same_game(other, self) }
+
   var logbook = @logbook()
   step = try logbook.steps.pop()
   logbook.undone_steps.push(step)
@@ -225,6 +246,8 @@ pub fn Voyage.undone(self) -> Voyage? {
 
 // The voyage as it stood just after the change that was last undone.
 pub fn Voyage.redone(self) -> Voyage? {
+  claim if result is some(other) { is_same_game(other, self) }
+
   var logbook = @logbook()
   step = try logbook.undone_steps.pop()
   logbook.steps.push(step)
