@@ -42,6 +42,8 @@ Where the ticket was open:
   true, and a month has to be the same however it's reached. So going back, revising, Undo, Redo, a
   reload and a second tab all meet the same currents. The cards, rings and dotted lines allow for
   those that are still to come, and the timeline lets the player look ahead at them.
+- **A build from before the current wandered drops the luck when it saves.** So after a rollback, or
+  a move in a tab that's still running that build, a game of Open Water has the old currents.
 
 ## Planning
 
@@ -132,8 +134,8 @@ size of a saved move's coordinates are checked at run time.
   a true count of their neighbors.
 - Proved: "in reach" leaves out no place that larvae could ever be, so long as they outswim the
   current. That they do on the six crossings is tested.
-- Only tested: the figures for range and lifespan, when the currents turn, that the older brood has
-  the first turn, and that a colony sends out one brood at a time.
+- Only tested: the figures for range and lifespan, when the other crossings' currents turn, that the
+  older brood has the first turn, and that a colony sends out one brood at a time.
 
 **Every colony has one recorded parent that was alive when its larvae set out.**
 - Proved, for all but the three founders. The parent is of the same species and comes earlier in
@@ -162,6 +164,16 @@ size of a saved move's coordinates are checked at run time.
   right plan and month, where the timeline ends, which drops are called too late, and that the
   forecast behind the cards comes true. Opening an old save is tested on one example.
 
+**Open Water's current wanders, and no other does.**
+- Proved: whatever the luck, and in an old game too, it changes in every twelfth month and in no
+  other. With luck it's always one of the eight, at 7 meters a month or 5 each way, so a change is
+  to another direction.
+- Proved: luck changes nothing in Open Water's chart but the current, and nothing at all in the
+  other five. No drop, revision, month, jump, Undo or Redo changes a game's currents.
+- Only tested: that the directions are equally likely, that the page draws new luck for each new
+  game, that it lasts through a reload and is shared between tabs, and the line on the floor. An old
+  game's currents are tested on one save.
+
 **The advice only asks for what the player can supply.**
 - Proved: the cargo has each piece that it names, and a town that it sends one to has room. If it
   says that something has run out, that's so, and it only gives up once the cargo is empty. Once a
@@ -172,22 +184,24 @@ size of a saved move's coordinates are checked at run time.
 
 **The best score is kept, and so is a game.**
 - Proved: recording a game only changes that crossing's best score for a better win, and leaves the
-  other crossings alone. That the score is the pieces that landed is only tested.
+  other crossings alone. The score is the number of pieces that landed, which are those of the plan
+  that were due before the month of the win. That the page records each game is only tested, and so
+  are the stars that a score earns.
 - Proved: no control starts a crossing over until the player has said yes in a dialog.
 - Only tested: the browser's storage, with one tab and with two. If two tabs save within a few
   milliseconds of each other, one's latest move can be lost.
 
-The rest is only tested: that each crossing can be won with three stars, that the rings match the
-larvae's reach, and the controls. So is that the forecast comes true for as long as the crossing
-lasts, which is tried from moments throughout generated games on all six. Tests read back the page's
-figures and sample the canvas's pixels, in Chromium. The look was checked by eye, and nobody has
-listened to the sound.
+The rest is only tested: that each crossing can be won with three stars (Open Water in a hundred
+games, and not for every luck), that the rings match the larvae's reach, and the controls. So is
+that the forecast comes true for as long as the crossing lasts, which is tried from moments
+throughout generated games on all six. Tests read back the page's figures and sample the canvas's
+pixels, in Chromium. The look was checked by eye, and nobody has listened to the sound.
 
 ## The code
 
 | In site/src | |
 |-|-|
-| rules/ | Food, larvae, the family tree, the month's work, the crossings, the plan, the save, the forecast and the choice of advice |
+| rules/ | Food, larvae, the family tree, the month's work, the crossings and their currents, the plan, the save, the forecast and the choice of advice |
 | game.stet, draft.stet, viewport.stet | The game's state, a revision that's not yet confirmed, and where the player is looking |
 | words.stet, advice.stet | What the page says |
 | paint/ | The canvas |
