@@ -2,7 +2,7 @@
 // put it. None of this runs, and it's kept apart from the code that it judges. Each answer is none
 // if it couldn't be done, as when a piece would be refused.
 import ./month { is_next_month }
-import ./plan { Drop }
+import ./plan { Drop, is_added }
 import ./sea { Sea, is_under_way }
 
 // In each month the sea moves on, and then that month's pieces are dropped, unless it's all over.
@@ -43,12 +43,31 @@ pub fn after_month(sea: Sea) -> Sea? {
 }
 
 // A piece does nothing before its month.
-pub proof fn later_drops_wait(start: Sea, drops: [Drop], others: [Drop], month: Int) {
+proof fn later_drops_wait(start: Sea, drops: [Drop], others: [Drop], month: Int) {
   require month >= 0
     and every earlier in 0..=month { due_in(drops, earlier) == due_in(others, earlier) }
   claim identical(sea_by_hand(start, drops, month), sea_by_hand(start, others, month))
 
   if month > 0 { later_drops_wait(start, drops, others, month - 1) }
+}
+
+// Adding a drop to the plan comes to the same as dropping it on the sea as it was in that month.
+pub proof fn added_drop_lands_last(
+  start: Sea,
+  drops: [Drop],
+  others: [Drop],
+  drop: Drop,
+  sea: Sea,
+) {
+  require drop.month >= 0 and is_added(drops, others, drop)
+  require identical(sea_by_hand(start, others, drop.month), some(sea))
+  claim identical(
+    sea_by_hand(start, drops, drop.month),
+    if is_under_way(sea.family) { after_drop(sea, drop) } else { some(sea) },
+  )
+
+  if drop.month > 0 { later_drops_wait(start, drops, others, drop.month - 1) }
+  prove due_in(drops, drop.month) == due_in(others, drop.month) + [drop]
 }
 
 // The pieces that are down are those of the earlier months, and this month's unless it's all over.

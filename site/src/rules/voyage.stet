@@ -1,6 +1,6 @@
 // A crossing: its plan, the changes that made it, and the sea in the month on show. Replaying the
 // changes gives the same plan, which is how a game is undone and restored.
-import ./by_hand { after_month, due_drops_land, later_drops_wait, sea_by_hand }
+import ./by_hand { added_drop_lands_last, after_month, due_drops_land, sea_by_hand }
 import ./chapters { Chapter }
 import ./currents { Luck }
 import ./family { keeps_the_record }
@@ -164,10 +164,7 @@ pub fn Voyage.lay(edit self, kind: Kind, at: Point) -> Size {
   }
 
   drop = @plan.add(kind, at, @sea.month())
-  proof if @sea.month() > 0 {
-    later_drops_wait(@plan.start, @plan.drops, old @plan.drops, @sea.month() - 1)
-  }
-
+  proof added_drop_lands_last(@plan.start, @plan.drops, old @plan.drops, drop, @sea)
   if @sea.outcome() == :under_way { land(edit @sea, drop) }
   @steps.push(Step { month: @sea.month(), change: :drop(kind, at) })
   @undone_steps.clear()
