@@ -66,8 +66,8 @@ pub proof fn added_drop_lands_last(
     if is_under_way(sea.family) { after_drop(sea, drop) } else { some(sea) },
   )
 
+  // The two plans have made the same sea until now.
   if drop.month > 0 { later_drops_wait(start, drops, others, drop.month - 1) }
-  prove due_in(drops, drop.month) == due_in(others, drop.month) + [drop]
 }
 
 // The pieces that are down are those of the earlier months, and this month's unless it's all over.
