@@ -102,11 +102,15 @@ Where the ticket was open:
 
 ## The rules, and how they're kept
 
-The rules are in site/src/rules, which knows nothing of the page, and month.stet there says what a
-month has to do, and by_hand.stet what a plan has to. The claims reach up to `Voyage.advance_to`,
-`lay`, `in_month` and `revised`, which the page calls. A proof covers every call that returns, on
-any chart. It isn't proved that nothing panics, or that the forecast ends. Indexes, overflow and the
-size of a saved move's coordinates are checked at run time.
+The rules are in site/src/rules, apart from the page. There, month.stet says what a month has to do,
+and by_hand.stet says what a plan has to do. "Proved" means that a rule holds in every game, and
+"only tested" that it held in the games that were tried. All of the proofs share these limits:
+- **They stop short of the page.** It's only tested that a click or a key makes the move that was
+  meant, and that the page shows what the rules worked out.
+- **They take the game's figures as given.** So it's only tested that each crossing starts with the
+  right floor and cargo, and that the distances, portions, ages and a town's seven places are right.
+- **They don't rule out a crash or a hang,** such as a forecast that never ends. Indexes, overflow
+  and the size of a saved move's coordinates are checked as the game runs.
 
 **Food is counted in whole portions, and never grows back.**
 - Proved: every portion that was laid down is still in its piece or has been eaten, and no month
@@ -116,26 +120,27 @@ size of a saved move's coordinates are checked at run time.
   that month, and a refused drop changes nothing.
 - Proved: a piece joins the nearest town within 110 meters, or starts one on firm floor if there's
   none. It's only refused if none is left, if that town is full or is the canyon, or if a new town
-  would be in brine or off the plain. Where those lie is only tested.
-- Proved: outside the canyon, a colony only lives through a month that leaves its town with less of
-  its food, and only dies if that's gone. In the canyon it lives on. A meal is a colony's whole
-  appetite, or else all that's left for it.
+  would be in brine or off the plain. Telling brine and the plain's edge from firm floor is only
+  tested.
+- Proved: outside the canyon, a colony lives through a month only if some of its food there is
+  eaten, and dies only if that food is all gone. In the canyon it lives on. A meal is a colony's
+  whole appetite, or else all that's left for it.
 - Only tested, against a model: that each living colony has one meal a month and no other food goes,
-  that the older eats first, and that crabs eat bone first. The totals on the page are tested too.
+  that the older eats first, and that crabs eat bone first.
 
 **Larvae settle on the nearest suitable site within their range and lifespan.**
 - Proved: each month's new colonies come from larvae that were adrift and had got that far, within
   their range and lifespan. The town suited them, and no suitable town in reach was nearer, or as
-  near and older. A town that another brood took earlier that month no longer counts.
-- Proved: larvae that have got to that town when their turn comes do settle. Otherwise they drift
-  on unchanged, and are only lost at the end of their lifespan, with no suitable town in reach.
+  near and older. A town that others of their species took earlier that month no longer counts.
+- Proved: larvae that have got to that town do settle. Otherwise they drift on, and are only lost
+  at the end of their lifespan, with no suitable town in reach.
 - Proved: a town never has two living colonies of one species, and no month moves a town.
 - Proved: a colony spawns in just the months when it's due. Its larvae get that month's current, and
   a true count of their neighbors.
 - Proved: "in reach" leaves out no place that larvae could ever be, so long as they outswim the
   current. That they do on the six crossings is tested.
-- Only tested: the figures for range and lifespan, when the other crossings' currents turn, that the
-  older brood has the first turn, and that a colony sends out one brood at a time.
+- Only tested: that older larvae get the first choice of towns, and that a colony sends out just one
+  cloud of larvae each time that it spawns.
 
 **Every colony has one recorded parent that was alive when its larvae set out.**
 - Proved, for all but the three founders. The parent is of the same species and comes earlier in
@@ -155,47 +160,53 @@ size of a saved move's coordinates are checked at run time.
   or a revision shows the month that it should, or the end if that's sooner.
 - Proved: what has left the cargo is just what's in the plan, once each, and all of it could be
   dropped by hand. That each piece then finds its own town is checked on every landing.
-- Proved: a change does just what it says. Every piece that it isn't about keeps its month, its town
-  and its turn, and a refused change leaves the plan alone.
-- Proved: a drop or a moved piece goes by the rules for a drop, with every other planned piece down.
-  A town can be moved just when the player started it, and the place is new, firm and over 110
-  meters from every other town.
+- Proved: taking a piece back, giving it another month or moving a town does just that. Whatever the
+  change, every other piece keeps its month, its town and its order of landing. A refused change
+  leaves the plan alone.
+- Proved: a piece is dropped or moved by the rules for a drop, as if every other planned piece had
+  landed. A town can be moved just when the player started it, and the place is new, firm and over
+  110 meters from every other town.
+- Only tested: the step that hands a revision to those rules. So it isn't proved that every allowed
+  revision is accepted, or that a moved piece is sent to the place that was chosen.
 - Only tested, against a model on all six crossings: that Undo, Redo and a reload bring back the
   right plan and month, where the timeline ends, which drops are called too late, and that the
   forecast behind the cards comes true. Opening an old save is tested on one example.
 
 **Open Water's current wanders, and no other does.**
-- Proved: whatever the luck, and in an old game too, it changes in every twelfth month and in no
-  other. With luck it's always one of the eight, at 7 meters a month or 5 each way, so a change is
-  to another direction.
-- Proved: luck changes nothing in Open Water's chart but the current, and nothing at all in the
-  other five. No drop, revision, month, jump, Undo or Redo changes a game's currents.
-- Only tested: that the directions are equally likely, that the page draws new luck for each new
-  game, that it lasts through a reload and is shared between tabs, and the line on the floor. An old
-  game's currents are tested on one save.
+- Proved: it turns every twelve months and at no other time, even in a game from an old save. In a
+  new game it always turns to another of the eight directions, and runs at 7 meters a month, or on
+  a diagonal at 5 each way.
+- Proved: luck changes nothing about Open Water but its current, and nothing at all about the other
+  five crossings. No drop, revision, month, jump, Undo or Redo changes a game's currents.
+- Only tested: that the directions are random and equally likely, that each new game gets new luck,
+  and that its luck lasts through a reload and is shared between tabs.
+- Only tested: which way the other crossings' currents run, and when they turn. That an old game
+  keeps its old currents is tested on one save.
 
 **The advice only asks for what the player can supply.**
 - Proved: the cargo has each piece that it names, and a town that it sends one to has room. If it
   says that something has run out, that's so, and it only gives up once the cargo is empty. Once a
   piece is planned, it calls the chain complete just when every species arrives in the forecast.
-- Only tested: that it's given the whole plan, the count of what's left, the wording, which species
-  and town it picks, and that the ring has somewhere to drop a piece. When a species' own pieces
-  have run out, it can't tell whether the others would help, and says that they may.
+- Only tested: that it allows for the whole plan, which species and town it picks, its wording, and
+  that the ring it points to has somewhere to drop a piece. When a species' own pieces have run
+  out, it can't tell whether the others would help, and says that they may.
 
 **The best score is kept, and so is a game.**
-- Proved: recording a game only changes that crossing's best score for a better win, and leaves the
-  other crossings alone. The score is the number of pieces that landed, which are those of the plan
-  that were due before the month of the win. That the page records each game is only tested, and so
-  are the stars that a score earns.
-- Proved: no control starts a crossing over until the player has said yes in a dialog.
-- Only tested: the browser's storage, with one tab and with two. If two tabs save within a few
-  milliseconds of each other, one's latest move can be lost.
+- Proved: a win's score is the number of pieces that landed, which are those that were due before
+  the month of the win. Saving a game changes its crossing's best score just when it's a better
+  win, and leaves the other crossings alone.
+- Proved: Start over, Try again and Play again wait for the player to say yes in a dialog.
+- Only tested: that nothing else clears a game, so that choosing a crossing or reloading takes it up
+  where it was left.
+- Only tested: that the page saves each game, the stars that a score earns, and the browser's
+  storage. If two tabs save within a few milliseconds of each other, even on different crossings,
+  one's latest move can be lost.
 
-The rest is only tested: that each crossing can be won with three stars (Open Water in a hundred
-games, and not for every luck), that the rings match the larvae's reach, and the controls. So is
-that the forecast comes true for as long as the crossing lasts, which is tried from moments
-throughout generated games on all six. Tests read back the page's figures and sample the canvas's
-pixels, in Chromium. The look was checked by eye, and nobody has listened to the sound.
+The rest is only tested. Each crossing can be won with three stars, though Open Water is tried in a
+hundred games and not for every luck. The rings match the larvae's reach. The forecast comes true
+for as long as the crossing lasts, in generated games on all six. Tests read back the page's figures
+and sample the canvas's pixels, in Chromium. The look was checked by eye, and nobody has listened to
+the sound.
 
 ## The code
 
