@@ -57,3 +57,84 @@ All of it was on the built page, in Chromium.
   second.
 - A tab that was frozen, or brought back with Back, while another played its crossing. It caught up.
 - Full storage, which the page reports. Shortcuts behind each dialog, and Enter held on a button.
+
+## 2027-01-08, of 385a803
+
+This is the same code, so all of the above still stands. This review looked at the family tree, the
+advice, other sizes of screen, gestures and the gaps that weren't tried. It found four small bugs,
+all in the page, and none in the rules, the scores or the saves.
+
+### Bugs
+
+**3. On a small phone on its side, the floor all but disappears.**
+- Input: open a new game on a touch screen that's 667 by 375, 640 by 360 or 568 by 320.
+- Right answer: enough floor to see the whale and aim a piece, since that's the whole game. The first
+  review left 740 by 360 to the owner as cramped. At 704 pixels wide or less it's far worse.
+- What it did: the floor was 62, 47 and 7 pixels high, and the page didn't scroll. At the first two
+  sizes the story line hid the whale and the canyon, and the advice was cut off or out of sight.
+  After a win at 667 by 375, the card showed only its heading, with no totals and no buttons.
+
+**4. The family tree loses the names of its later generations.**
+- Input: in a new game of Open Water, drop a skull, a rib, a log and a rock at each of (430, 400),
+  (670, 400), (910, 400), (1150, 400), (1150, 640), (910, 640), (670, 640) and (430, 640), one town
+  every 20 months from month 0. Then add a skull, a rib and a log to the first four, in months 160,
+  180, 200 and 220. Go to the end, and open the family tree.
+- Right answer: each row says which colony it is. The tree is what SPEC.md has the player leave
+  behind.
+- What it did: the tenth generation of worms read "M…" and the eleventh "L..". The twelfth and
+  thirteenth had no name at all, and their months wrapped onto two lines. Choosing such a row names
+  only its parent's town. A window 2,560 pixels wide was no better, and each of ten other lucks also
+  had rows with no name.
+
+**5. The advice says that a colony will starve when it never does.**
+- Input: in a new game of First Fall, drop a skull at (450, 300). Go to month 25, and drop a rock
+  there. Read the advice, and press Play.
+- Right answer: the advice doesn't say "will". The clams die out in month 28, which stops time, and
+  the crabs' card on the same screen says "Would die out in 5 months". This is bug 1's mistake in a
+  second place.
+- What it did: it said "Crabs will starve at Marrowgate before they spawn. Add food there." The
+  crossing was lost in month 28 with those crabs alive, and 6 bone left there. Adding a rib, as it
+  asked, still gave "Loses in month 28".
+
+**6. In a narrower window, Enter drops a piece under the panel.**
+- Input: in a window of 890 by 800, in a new game of First Fall, press 2, the right arrow five times,
+  F, and then Enter.
+- Right answer: nothing drops, as in a window 1,280 wide. The project's own test is named "Enter
+  drops nothing once the panel has covered the place that was aimed at".
+- What it did: a skull left the cargo and started a town at (802, 280), out of sight behind the
+  family tree. A window 500 wide did the same. Undo takes it back.
+
+### For the owner to decide
+
+- **One chain still wins Open Water for ever, with three stars.** The ticket's rules are kept, but
+  its complaint was that a chain that has won once always wins. This one won all 200 games of random
+  luck on the page, and in a model it wins under every possible run of currents. Should the current
+  matter more? For comparison, case 5's chain wins about three games in ten in that model.
+
+  | Town | Skull's month | Log's month | Rock's month |
+  |-|-|-|-|
+  | (446, 400) | 14 | 0 | 0 |
+  | (708, 400) | 12 | 14 | 34 |
+  | (970, 400) | 17 | 11 | 0 |
+  | (1245, 400) | 31 | 14 | 50 |
+
+  That also tries a gap that README.md names: by the model, no luck puts three stars out of reach.
+- **In a window 897 to 999 pixels wide, Revise zooms in on the whale.** That takes in half of a
+  1,920-pixel screen. On The Abyss the whole floor was on show, and after Revise the town to be moved
+  was off the screen. Should opening the panel keep the player's view?
+
+### What was tried
+
+The page was the built one, in Chromium. The model was written for this review.
+
+- 172 games on First Fall, The Brine Lake, The Abyss and Open Water. Every row of the family tree and
+  of the table of towns matched the model, and so did the journeys of 516 chosen colonies. Bug 5 came
+  from checking the advice in those games.
+- A win that takes 319 months, and a plan of 84 pieces. Aiming in that plan took under a tenth of a
+  second a move.
+- A drag that comes back to its start or ends off the floor, a two-finger tap, a pinch through zero,
+  a long press, and a drop after zooming, which landed on the right meter.
+- The timeline ticket's case 3, with its slider. Shortcuts from the slider and the tree, and after
+  the button in focus had been disabled. Escape in a dialog over a move that wasn't yet confirmed.
+- Blocked storage. The page says that it can't save, and keeps games and stars while it's open.
+- Sound, which started one tone for each new colony in a win. Still nobody has listened to it.
