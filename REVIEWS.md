@@ -99,10 +99,10 @@ all in the page, and none in the rules, the scores or the saves.
 **6. In a narrower window, Enter drops a piece under the panel.**
 - Input: in a window of 890 by 800, in a new game of First Fall, press 2, the right arrow five times,
   F, and then Enter.
-- Right answer: nothing drops, as in a window 1,280 wide. The project's own test is named "Enter
-  drops nothing once the panel has covered the place that was aimed at".
+- Right answer: nothing drops. The project's own test is named "Enter drops nothing once the panel
+  has covered the place that was aimed at", and that holds in a window 1,280 wide.
 - What it did: a skull left the cargo and started a town at (802, 280), out of sight behind the
-  family tree. A window 500 wide did the same. Undo takes it back.
+  family tree. It happens at 500 wide too. Undo takes it back.
 
 ### For the owner to decide
 
@@ -119,9 +119,9 @@ all in the page, and none in the rules, the scores or the saves.
   | (1245, 400) | 31 | 14 | 50 |
 
   That also tries a gap that README.md names: by the model, no luck puts three stars out of reach.
-- **In a window 897 to 999 pixels wide, Revise zooms in on the whale.** That takes in half of a
-  1,920-pixel screen. On The Abyss the whole floor was on show, and after Revise the town to be moved
-  was off the screen. Should opening the panel keep the player's view?
+- **In a window 897 to 999 pixels wide, Revise zooms in on the whale.** Half of a 1,920-pixel screen
+  is in that range. On The Abyss the whole floor was on show, and after Revise the town to be moved
+  was out of sight. Should opening the panel keep the player's view?
 
 ### What was tried
 
@@ -130,8 +130,8 @@ The page was the built one, in Chromium. The model was written for this review.
 - 172 games on First Fall, The Brine Lake, The Abyss and Open Water. Every row of the family tree and
   of the table of towns matched the model, and so did the journeys of 516 chosen colonies. Bug 5 came
   from checking the advice in those games.
-- A win that takes 319 months, and a plan of 84 pieces. Aiming in that plan took under a tenth of a
-  second a move.
+- A win that takes 319 months, one with 78 colonies, and a long plan of 84 pieces. Aiming in that
+  plan took under a tenth of a second a move.
 - A drag that comes back to its start or ends off the floor, a two-finger tap, a pinch through zero,
   a long press, and a drop after zooming, which landed on the right meter.
 - The timeline ticket's case 3, with its slider. Shortcuts from the slider and the tree, and after
