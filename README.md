@@ -95,6 +95,9 @@ Where the ticket was open:
 - **The forecast follows each species to its own end,** though time stops when the first dies out.
   A card says "Would" of anything that comes after that.
 - **Clearing the floor always asks first,** and a shortcut that's held down acts once, apart from N.
+- **A double click never acts on something that only came under the pointer because of its first
+  click.** What stays put acts once for each click, even a button that turns from Play to Pause. A
+  double tap is a second tap within half a second and 40 pixels of the first.
 - **Two tabs on one crossing play one game.** When either saves, the other pauses and catches up.
 - **The advice is a rule of thumb,** so following it may not win.
 - **A damaged save starts every crossing afresh,** with no stars. The old text is kept in the

@@ -1,6 +1,7 @@
 // Where the player is looking and aiming, and the gestures and keys that change that.
 import extra/gestures { Motion }
 import extra/zoomable/zoom { Zoom }
+import ./double_click
 import ./game
 import ./paint/brush { Spot }
 import ./paint/camera { Camera }
@@ -76,7 +77,7 @@ pub fn move_pointer(event: PointerEvent) {
 }
 
 pub fn lift_pointer(event: PointerEvent) {
-  is_tap = @pointers.lift(event)
+  is_tap = @pointers.lift(event) and not double_click.is_stray
   if is_tap { game.choose_place(@lens.place_under(Spot(event.x, event.y))) }
 
   // The next piece's ghost would hide the one that's sinking, so it waits for the pointer to move.

@@ -7,7 +7,7 @@ import ./crossings { Stars }
 pub view Ending() {
   match game.sea.outcome() {
     :under_way => return
-    :won => <Victory/>
+    :won => <Victory key={game.voyage.chapter}/>
     :lost(species) => <section class="ending" role="alert">
       <h2>"The {species.name} have died out"</h2>
       <p>{words.cause_of_loss(game.sea.family, species)}</p>

@@ -40,7 +40,9 @@ view Row(piece: Size, drop: Drop) {
     <span>"{drop.kind.label} " <small>{words.schedule(drop, game.last_month)}</small></span>
     <Starter subject={:month(piece)} aria-label="Reschedule {name}">"Reschedule"</Starter>
     <Starter subject={:piece(piece)} aria-label="Move {name}">"Move"</Starter>
+    // The next piece takes this one's number, and needs a button that hasn't been pressed.
     <button
+      key={game.plan.drops.size}
       class="ghost small"
       id="take-back-{piece}"
       aria-label="Take back {name}"
@@ -66,7 +68,7 @@ view Starter(subject: Subject, children: view(), ...button) {
   </button>
 }
 
-// The next piece may get this one's button, so a key that's held mustn't stay on it.
+// The button goes, so the list takes the focus.
 fn take_back(piece: Size) {
   game.revise(:take_back(piece))
   Window.focus("plan")
