@@ -364,3 +364,60 @@ test "two tabs share a game's luck, and trying again in one gives both new luck"
   expect Set.of([luck, second_luck, third_luck, none]).size == 4
   expect first_directions(one) == first_directions(other) and saved_luck(one) == third_luck
 }
+
+fn messages(tab: BrowserTab) -> Text { tab.texts(css(".toast")).join(" ") }
+
+fn stars(tab: BrowserTab) -> List<Int> {
+  tab.click(css("#crossing"))
+  earned = Chapter.all.map(chapter => Int(tab.count(css("#cross-{chapter.name} .earned"))))
+  tab.press("escape")
+  earned
+}
+
+// Wins with the chain, and returns what's saved.
+fn win(tab: BrowserTab) -> Text {
+  helpers.build_chain(tab)
+  helpers.go_to(tab, 43)
+  tab.stored(:local, "progress") else panic("nothing is saved")
+}
+
+const misspelled_abyss = `
+  {"logbook":{"stet_version":2,"chapter":"abyss","steps":[
+    {"month":0,"change":{"drop":["rbi",{"x":470,"y":330}]}}
+  ],"undone_steps":[],"month":5},"best":15}
+  `
+
+// The ticket's case 3.
+test "a misspelled piece costs only its own game, and a message says so until it's dismissed" {
+  set_time_limit(120s)
+  tab = helpers.open_game()
+  damaged = win(tab).replace(`"records":[`, `"records":[` + misspelled_abyss + ",")
+  tab.store(:local, "progress", damaged, is_heard: false)
+  tab.reload()
+  expect helpers.month(tab) == "Month 43" and helpers.tally(tab) == "6 pieces · par 6"
+  expect tab.name_of(css(".ending .stars")) == "3 of 3 stars"
+  choose(tab, :abyss)
+  expect helpers.month(tab) == "Month 0" and helpers.tally(tab) == "0 pieces · par 15"
+  tab.reload()
+  wait(1m)
+  expect messages(tab).contains("The Abyss") and not messages(tab).contains("First Fall")
+  tab.click("Dismiss")
+  tab.reload()
+  expect messages(tab) == "" and stars(tab) == [3, 0, 0, 0, 3, 0]
+  expect tab.stored(:local, "progress.unread") == damaged
+}
+
+// The ticket's case 4.
+test "a save that's cut short starts everything afresh, with a message, and its text is kept" {
+  set_time_limit(120s)
+  tab = helpers.open_game()
+  expect messages(tab) == ""
+  whole = win(tab)
+  cut = whole[..whole.size - 30]
+  tab.store(:local, "progress", cut, is_heard: false)
+  tab.reload()
+  expect helpers.month(tab) == "Month 0" and helpers.tally(tab) == "0 pieces · par 6"
+  expect stars(tab) == [0, 0, 0, 0, 0, 0] and messages(tab).contains("save couldn't be read")
+  helpers.lay(tab, ["rib"], 445, 320)
+  expect tab.stored(:local, "progress.unread") == cut
+}
