@@ -9,6 +9,7 @@ import ./rules/larder { Kind }
 import ./rules/logbook { Change }
 import ./rules/point { Point }
 import ./rules/progress { Progress }
+import ./rules/salvage { read_save }
 import ./rules/sea { Refusal }
 import ./rules/voyage { Voyage, replay }
 import ./sound
@@ -18,7 +19,7 @@ const seconds_per_month = 0.75
 const fast_pace = 3.0
 pub const months_to_rewind = 6
 
-live saved = storage.slot("progress", Progress {}, on.outside_change: follow_other_tab())
+live saved = storage.slot("progress", Progress {}, from_text: read_save, on.outside_change: follow_other_tab())
 pub live progress = @saved.value
 
 pub var voyage = take_up(@progress.current)
