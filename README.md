@@ -100,8 +100,26 @@ Where the ticket was open:
   double tap is a second tap within half a second and 40 pixels of the first.
 - **Two tabs on one crossing play one game.** When either saves, the other pauses and catches up.
 - **The advice is a rule of thumb,** so following it may not win.
-- **A damaged save starts every crossing afresh,** with no stars. The old text is kept in the
-  browser under "progress.unread".
+
+## A damaged save
+
+This must always hold: damage to one crossing's save never costs another crossing its game or its
+stars, and the player is always told of a loss.
+
+- **Every game and best score that can still be read is kept.** A game that can't be read starts
+  afresh, and a message names its crossing. If the save can't be read at all, as when it's cut
+  short, everything starts afresh and a message says so.
+- **A message stays until it's dismissed,** through reloads and in every tab. The latest damaged
+  text is kept in the browser under "progress.unread", if there's room.
+
+Where the ticket was open:
+- **A move that the rules refuse is left out,** along with whatever there was to redo. The rest of
+  its game is kept, and a message says so. A best score that can't be read gets a message too.
+- **If a crossing's name can't be read,** it loses its game and its stars, and the message can't
+  name it. If two have the same name, it gets the sounder or longer game, and the better score.
+- **A tab that's open keeps the game that it's playing,** and saves it again at the next move.
+- **Damage that leaves a good save can't be noticed,** such as one number in place of another, or a
+  best score that's cleanly gone.
 
 ## The rules, and how they're kept
 

@@ -159,6 +159,7 @@ test "a save from before there were plans opens with its pieces, month, stars an
   tab = helpers.open_game()
   tab.store(:local, "progress", save_without_plans)
   tab.reload()
+  expect messages(tab) == ""
   expect helpers.month(tab) == "Month 30" and helpers.tally(tab) == "9 pieces · par 10"
   expect helpers.fates(tab) == [25, 37, 36].map(months => "Will arrive in {months} months")
   tab.click("Rewind")
@@ -286,7 +287,7 @@ test "a game from before the current wandered keeps its currents until it's play
   tab = helpers.open_game()
   tab.store(:local, "progress", save_without_luck)
   tab.reload()
-  expect new_direction(tab) == "southeast"
+  expect new_direction(tab) == "southeast" and messages(tab) == ""
   expect helpers.fates(tab) == [50, 60, 65].map(months => "Will arrive in {months} months")
   tab.click("Undo")
   tab.click("Redo")
@@ -420,4 +421,35 @@ test "a save that's cut short starts everything afresh, with a message, and its 
   expect stars(tab) == [0, 0, 0, 0, 0, 0] and messages(tab).contains("save couldn't be read")
   helpers.lay(tab, ["rib"], 445, 320)
   expect tab.stored(:local, "progress.unread") == cut
+}
+
+test "a game of Open Water that can't be read starts afresh with luck, which lasts" {
+  set_time_limit(120s)
+  tab = helpers.open_game()
+  tab.store(:local, "progress", save_without_luck.replace("rock", "rokc"), is_heard: false)
+  tab.reload()
+  luck = saved_luck(tab)
+  expect luck is not none and helpers.tally(tab) == "0 pieces · par 12"
+  tab.reload()
+  expect saved_luck(tab) == luck and messages(tab).contains("Open Water")
+}
+
+test "tabs that are open keep their game through damage, and share its message" {
+  set_time_limit(120s)
+  (one, other) = (helpers.open_game(), helpers.open_game())
+  helpers.lay(one, ["rib"], 450, 300)
+  damaged = (one.stored(:local, "progress") else panic("nothing is saved")).replace("rib", "rbi")
+  one.store(:local, "progress", damaged)
+  for tab in [one, other] {
+    expect helpers.tally(tab) == "1 piece · par 6" and messages(tab).contains("First Fall")
+  }
+
+  helpers.step(one, 1)
+  other.click("OK")
+  expect messages(one) == "" and messages(other) == "" and helpers.month(other) == "Month 1"
+  expect one.stored(:local, "progress.unread") == damaged
+
+  // The same damage again is a new loss.
+  one.store(:local, "progress", damaged)
+  expect messages(one).contains("First Fall")
 }

@@ -5,6 +5,7 @@ import ./rules/currents { months_per_current }
 import ./rules/family { Colony, Family }
 import ./rules/larder { Kind, Material }
 import ./rules/plan { Drop, Plan }
+import ./rules/progress { Loss }
 import ./rules/sea { Refusal, Sea, canyon, joining_distance, whalefall }
 import ./rules/species { Species }
 
@@ -64,6 +65,17 @@ pub fn explain(refusal: Refusal, kind: Kind) -> Text {
     :too_close => "A town has to be over {joining_distance} m from every other."
     :not_the_players => "The whale and the wrecks stay as they are."
     :no_change => "That's how the plan is already."
+  }
+}
+
+pub fn loss(lost: Loss) -> Text {
+  match lost {
+    :game(chapter) => "Your game of {chapter.title} couldn't be read, so it starts afresh."
+    :part_of_game(chapter) =>
+      "Part of your game of {chapter.title} couldn't be read, and was left out."
+    :best_score(chapter) => "Your best score for {chapter.title} couldn't be read."
+    :unknown_crossing => "One crossing's save couldn't be read, and nor could its name."
+    :everything => "Your save couldn't be read, so every crossing starts afresh."
   }
 }
 

@@ -4,11 +4,28 @@ import ./chapters { Chapter }
 import ./logbook { Logbook }
 import ./voyage { Voyage }
 
-// `best` is the fewest pieces that this crossing has been won with.
-pub data Record { logbook: Logbook, best: Int? = none }
-Record is Json
+// `best` is the fewest pieces that this crossing has been won with. If its game couldn't be read,
+// the logbook only names the crossing, and `has_game` is false.
+pub data Record { logbook: Logbook, best: Int? = none, has_game: Bool = true }
+Record is Json { omits_defaults = true }
 
-pub data Progress { current: Chapter = :first_fall, records: List<Record> = [] }
+// What a damaged save has cost.
+pub type Loss =
+  | game(Chapter)
+  | part_of_game(Chapter)
+  | best_score(Chapter)
+  | unknown_crossing
+  | everything
+
+Loss is Json
+
+// A loss is kept until the player dismisses its message.
+pub data Progress {
+  current: Chapter = :first_fall,
+  losses: List<Loss> = [],
+  records: List<Record> = [],
+}
+
 Progress is Json { is_saved = true }
 
 fn Progress.record(self, chapter: Chapter) -> Record {
@@ -16,9 +33,10 @@ fn Progress.record(self, chapter: Chapter) -> Record {
     else Record { logbook: Logbook { chapter } }
 }
 
-// This is none until the crossing has been opened.
+// This is none until the crossing has been opened, and after its game has been lost.
 pub fn Progress.logbook(self, chapter: Chapter) -> Logbook? {
-  @records.first_where(record => record.logbook.chapter == chapter)?.logbook
+  record = try @records.first_where(it => it.logbook.chapter == chapter)
+  if record.has_game { record.logbook } else { none }
 }
 
 pub fn Progress.stars(self, chapter: Chapter) -> Int {
@@ -29,6 +47,7 @@ pub fn Progress.stars(self, chapter: Chapter) -> Int {
 pub fn Progress.keep(edit self, voyage: Voyage) {
   spec chapter = voyage.chapter
   claim @current == chapter and @logbook(chapter) == voyage.logbook()
+  claim @losses == old @losses
   claim every other: Chapter {
     if other != chapter {
       @record(other) == (old self).record(other) and @logbook(other) == (old self).logbook(other)
