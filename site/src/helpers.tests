@@ -18,12 +18,16 @@ pub fn open_game() -> BrowserTab {
 
 // Opens the page on a save of this voyage, with no stars.
 pub fn open_plan(voyage: Voyage) -> BrowserTab {
-  progress = Progress { current: voyage.chapter, records: [Record { logbook: voyage.logbook() }] }
   tab = open_game()
+  load(tab, voyage)
+  tab
+}
+
+pub fn load(tab: BrowserTab, voyage: Voyage) {
+  progress = Progress { current: voyage.chapter, records: [Record { logbook: voyage.logbook() }] }
   tab.store(:local, "progress", json.encode(progress))
   tab.reload()
   wait(500ms)
-  tab
 }
 
 // The whole chart is centered in the canvas.

@@ -1,6 +1,10 @@
 // The page on a phone's touch screen.
 import test_tabs { BoundingBox, BrowserTab, css, open_blank_tab, wait }
 import ./helpers { sea_canvas }
+import ./rules/chapters { Chapter }
+import ./rules/games { solved }
+import ./rules/point { Point }
+import ./rules/voyage { Voyage }
 
 with test_tabs
 
@@ -49,4 +53,88 @@ test "on a small phone on its side, the chain can be dropped by touch, and its c
 
   tab.tap("On to The Brine Lake")
   expect helpers.tally(tab) == "0 pieces · par 10"
+}
+
+// The ticket's three, the narrowest that shows the whole floor, and some larger ones.
+const sideways = [(568, 320), (600, 320), (667, 375), (740, 360), (720, 540), (932, 430)]
+
+// The floor has half of the screen each way, and every control and line of text is whole and clear.
+fn expect_playable(tab: BrowserTab, width: Int, height: Int) {
+  screen = BoundingBox { x: 0, y: 0, width: F64(width), height: F64(height) }
+  floor = tab.bounding_box(sea_canvas)
+  expect is_inside(floor, screen)
+  expect floor.width >= screen.width / 2.0 and floor.height >= screen.height / 2.0
+  for words in tab.bounding_boxes(css(".stage p, .stage button")) { expect is_inside(words, floor) }
+
+  // The panel scrolls, and the timeline's marks lie on its slider.
+  parts = tab.bounding_boxes(css(".game :is(button, input, p, h2):not(.almanac *, .mark)"))
+  for i, part in parts {
+    expect is_inside(part, screen)
+    expect parts[..i].filter(other => shrunk(other).overlaps(part)).map(it => (it, part)).is_empty()
+  }
+
+  expect not tab.overflows_horizontally(css("html, .game p, .cargo button"))
+}
+
+// Neighbors may share an edge.
+fn shrunk(box: BoundingBox) -> BoundingBox {
+  BoundingBox { x: box.x + 0.5, y: box.y + 0.5, width: box.width - 1.0, height: box.height - 1.0 }
+}
+
+// Where the whale is in a new game. Under 600 pixels, the view starts close in at the western edge.
+fn whale_box(tab: BrowserTab, chapter: Chapter) -> BoundingBox {
+  (floor, chart) = (tab.bounding_box(sea_canvas), chapter.chart())
+  var scale = min(floor.width / F64(chart.width), floor.height / F64(chart.height))
+  var middle = helpers.pixel(tab, F64(chart.whale.x), F64(chart.whale.y), chapter)
+  if floor.width < 600.0 {
+    scale *= F64(chart.width) / 640.0
+    middle = (F64(chart.whale.x) * scale, floor.height / 2.0)
+  }
+
+  // The skull shows that it's really there.
+  skull = tab.color_at(sea_canvas, middle.0 + 68.0 * scale, middle.1 - 18.0 * scale)
+  expect skull.a > 200 and skull.r > 150
+  BoundingBox {
+    x: floor.x + middle.0 - 145.0 * scale,
+    y: floor.y + middle.1 - 65.0 * scale,
+    width: 280.0 * scale,
+    height: 120.0 * scale,
+  }
+}
+
+test "on any phone on its side, each new game can be played, and nothing covers its whale" {
+  set_time_limit(120s)
+  (width, height) = each(sideways)
+  tab = open_phone(width, height)
+  for chapter in Chapter.all {
+    helpers.load(tab, Voyage(chapter))
+    expect_playable(tab, width, height)
+    whale = whale_box(tab, chapter)
+    expect is_inside(whale, tab.bounding_box(sea_canvas)) and tab.is_visible(css(".next-step"))
+    for words in tab.bounding_boxes(css(".stage p, .stage button")) {
+      expect not words.overlaps(whale)
+    }
+  }
+}
+
+test "on any phone on its side, a loss, a win and a revision all fit" {
+  set_time_limit(120s)
+  (width, height) = each(sideways)
+  tab = open_phone(width, height)
+
+  // This win has the longest button, and these revisions say the most.
+  var late = solved(:timber_ship).in_month(30)
+  _ = late.lay(:rib, Point(700, 210))
+  for voyage in [Voyage(:turning_tide), late.revised(:change_month(9, 100))] {
+    helpers.load(tab, voyage.in_month(999))
+    expect tab.count(css(".ending")) == 1
+    expect_playable(tab, width, height)
+  }
+
+  tab.tap("Revise")
+  for steps in [[css("#month-9"), "A month later"], [css("#move-9"), sea_canvas]] {
+    for target in steps { tab.tap(target) }
+    expect_playable(tab, width, height)
+    tab.tap("Cancel")
+  }
 }
