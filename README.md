@@ -98,6 +98,8 @@ Where the ticket was open:
 - **A double click never acts on something that only came under the pointer because of its first
   click.** What stays put acts once for each click, even a button that turns from Play to Pause. A
   double tap is a second tap within half a second and 40 pixels of the first.
+- **On a phone on its side,** from 568 by 320 up, the floor has at least half of the screen's height
+  and width. The story and the advice keep to the east of the whale. The panel and the dialogs scroll.
 - **Two tabs on one crossing play one game.** When either saves, the other pauses and catches up.
 - **The advice is a rule of thumb,** so following it may not win.
 

@@ -65,5 +65,17 @@ dialog.roomy h2 { font-size: 1.5rem }
 
 @media (max-width: 44rem) {
   .dock { grid-template: "timeline" "cargo" "outlook" / minmax(0, 1fr); gap: 0.2rem; padding: 0.5rem }
-  .toasts { --toasts-inset: auto 1rem 18rem auto }
+  .toasts { --toasts-inset: auto 1rem 18rem auto; max-height: calc(100dvh - 18rem); overflow: auto }
+}
+
+/* A phone on its side has little height to spare. */
+@media (min-width: 34rem) and (max-height: 32rem) {
+  .dock {
+    grid-template: "timeline timeline" "cargo outlook" / minmax(0, min(28rem, 60%)) minmax(0, 50rem);
+    gap: 0.2rem 0.5rem;
+    padding: 0.2rem 0.5rem;
+  }
+
+  .toasts { --toasts-inset: auto 0.2rem 0.2rem auto; width: 39vw; max-height: 100dvh; overflow: auto }
+  .toast { gap: 0.2rem; padding: 0.2rem 0.2rem 0.2rem 0.5rem; font-size: 0.75rem; line-height: 1.2 }
 }

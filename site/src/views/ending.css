@@ -17,3 +17,11 @@ p { margin: 0; font-size: 0.875rem }
 @keyframes surface {
   from { opacity: 0 }
 }
+
+@media (min-width: 34rem) and (max-height: 32rem) {
+  .ending { gap: 0.3rem; padding: 0.4rem 0.6rem }
+  h2 { font-size: 1.1rem }
+  p { font-size: 0.8rem }
+  .row { gap: 0.3rem }
+  button { padding-inline: 0.5rem; font-size: 0.85rem }
+}

@@ -42,3 +42,10 @@ p { margin: 0; font-size: 0.85rem; font-variant-numeric: tabular-nums }
   small { display: none }
   p { font-size: 0.75rem }
 }
+
+@media (min-width: 34rem) and (max-height: 32rem) {
+  .outlook { grid-template-columns: minmax(0, 1fr); gap: 0 }
+  li { grid-template-columns: 3.2rem minmax(0, 1fr); align-content: center; align-items: baseline; padding: 0 0.2rem; line-height: 1.15 }
+  canvas { display: none }
+  strong { grid-column: 1; font-size: 0.9rem }
+}

@@ -24,3 +24,11 @@ input { width: 4rem; padding-inline: 0.3rem; text-align: center }
   p { font-size: 0.75rem }
   button { padding-inline: 0.4rem }
 }
+
+@media (min-width: 34rem) and (max-height: 32rem) {
+  .reviser { gap: 0 0.4rem; padding: 0 0.2rem }
+  h2 { font-size: 0.75rem }
+  button, input { min-height: 2.1rem; height: 2.1rem; font-size: 0.85rem }
+  .icon { width: 2.1rem; min-width: 0 }
+  input { width: 3.5rem; font-size: 1rem }
+}

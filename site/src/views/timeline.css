@@ -37,4 +37,5 @@ input::-moz-range-thumb { width: 16px; height: 16px; background: var(--canyon); 
   .months { height: 38px; margin-block: -3px }
   input { height: 34px }
   .fate { margin-top: -8px }
+  .revise { min-height: 2.1rem; height: 2.1rem }
 }

@@ -24,11 +24,6 @@ h1 { margin: 0; font-size: 1.4rem; white-space: nowrap }
   .controls, .extras { gap: 0 }
 }
 
-/* Without the title, a phone on its side needs only one row. */
-@media (44rem < width <= 64rem) and (max-height: 32rem) {
-  h1 { display: none }
-}
-
 /* A phone has the title and the extras, then the crossing, and then the clock. */
 @media (max-width: 44rem) {
   .top-bar { display: grid; grid-template-columns: 1fr auto; gap: 0 }
@@ -42,4 +37,18 @@ h1 { margin: 0; font-size: 1.4rem; white-space: nowrap }
 
 @media (max-width: 22rem) {
   .controls .icon { width: 1.8rem; min-width: 0 }
+}
+
+/* Without the title, a phone on its side needs only one row. */
+@media (34rem <= width <= 64rem) and (max-height: 32rem),
+  (width >= 34rem) and (height < 40rem) and (orientation: landscape) and (pointer: coarse) {
+  .top-bar { display: grid; grid-template: "crossing controls extras" "tally controls extras" / 1fr auto auto; gap: 0; padding: 0 0.5rem }
+  h1 { display: none }
+  #crossing { grid-area: crossing; justify-self: start; gap: 0.1rem; min-height: 1.6rem; height: auto; padding: 0; font-size: 0.85rem }
+  .tally { grid-area: tally; font-size: 0.75rem; line-height: 1.2; text-align: start }
+  .controls { grid-area: controls }
+  .extras { grid-area: extras }
+  .month { flex: none; min-width: 4rem; font-size: 0.8rem }
+  .play { min-width: 5rem; min-height: 2.5rem; padding-inline: 0.3rem; font-size: 0.85rem }
+  .icon { width: min(5.4vw, 2.75rem); min-width: 0 }
 }
