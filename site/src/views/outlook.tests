@@ -104,3 +104,33 @@ test "no card promises an arrival that the end of the crossing would cut short" 
   expect fates(tab) == ["Would arrive in 3 months", "Died out", "Died out"]
   expect tab.count(css(".urgent")) == 2
 }
+
+fn caption_at(tab: BrowserTab, x: F64) -> Text {
+  aim(tab, x, 320)
+  tab.texts(css(".caption small")).join("")
+}
+
+// The ticket's case 6.
+test "the caption only promises settlers that come by the month when the crossing ends" {
+  set_time_limit(120s)
+  tab = open_game()
+  lay(tab, ["skull", "log"], 445, 320)
+  expect caption_at(tab, 740) == "Would be settled by clams"
+  expect caption_at(tab, 720) == "Will be settled by clams"
+  lay(tab, ["skull"], 740, 320)
+  tab.click(css("#hold-log"))
+  expect caption_at(tab, 740) == "Will be settled by worms. Would be settled by clams"
+}
+
+// The ticket's case 7.
+test "the advice only says that crabs will starve if they do before time stops" {
+  set_time_limit(120s)
+  tab = open_game()
+  lay(tab, ["skull"], 450, 300)
+  helpers.go_to(tab, 25)
+  lay(tab, ["rock"], 450, 300)
+  expect next_step(tab) == "Crabs would starve at Marrowgate before they spawn. Add food there."
+  for target in ["Start over", "Clear the floor"] { tab.click(target) }
+  lay(tab, ["rib", "rock"], 445, 320)
+  expect next_step(tab) == "Crabs will starve at Marrowgate before they spawn. Add food there."
+}
