@@ -1,3 +1,4 @@
+import random { Rng }
 import ./rules/chapters { Chapter }
 import ./rules/chart { Chart }
 import ./rules/currents { Luck }
@@ -249,4 +250,84 @@ test "a card says Will of just what happens before time stops" (
       expect (said, said.starts_with("Will die out")) == (said, not end.family.survives(species))
     }
   }
+}
+
+// Part of a solution, with some pieces late, changed or astray, seen from some month before its
+// end.
+fn careless_plan(chapter: Chapter, luck: Luck?, edit dice: Rng) -> Voyage {
+  var voyage = Voyage(chapter, luck)
+  for (month, place, kinds) in games.solution(chapter) {
+    at = Point(place.x + dice.below(40), place.y)
+    for kind in kinds {
+      if dice.chance(0.2) { continue }
+      voyage = voyage.in_month(if dice.chance(0.4) { dice.below(45) } else { month })
+      _ = voyage.lay(if kind == :skull and dice.chance(0.4) { :rib } else { kind }, at) catch _ {
+        continue
+      }
+    }
+  }
+
+  voyage.in_month(dice.below(voyage.in_month(999).sea.month()))
+}
+
+// What a sentence of the caption says after these words, if there's such a sentence.
+fn named_after(words: Str, said: Str) -> List<Species> {
+  sentence = (said.cut_text(words).1 else "").cut('.').0
+  Species.all.filter(species => sentence.contains(species.name))
+}
+
+// These two go by the words alone, and then play the game to its end.
+test "the caption says Will of just the settlers who come, and Would of the rest" (
+  chapter: Chapter,
+  seed: u32,
+  luck: Luck?,
+) {
+  set_time_limit(120s)
+  var dice = random.new(seed)
+  voyage = careless_plan(chapter, luck, edit dice)
+  for (_, place, kinds) in games.solution(chapter) {
+    var played = copy voyage
+    town = played.lay(kinds[0], place) catch _ { continue }
+    foreseen = played.forecast().end.family.colonies
+    played.advance_to(999)
+    [came, would_come] = [played.sea.family.colonies, foreseen].map(colonies => {
+      newcomers = colonies.filter(it => it.town == town and it.born > voyage.sea.month())
+      Species.all.filter(species => newcomers.any(it => it.species == species))
+    }) else panic("there are two")
+
+    said = preview(voyage, kinds[0], place).detail
+    expect (said, named_after("Will be", said)) == (said, came)
+    expect (said, named_after("Would be", said))
+      == (said, would_come.filter(it => not came.has(it)))
+  }
+}
+
+test "the advice says will of just the starving that happens" {
+  set_time_limit(120s)
+  var seen = Set<(Bool, Bool)>()
+  for seed in 0..3000 {
+    var dice = random.new(seed)
+    voyage = careless_plan(Chapter.all[seed % Chapter.all.size], Luck(seed), edit dice)
+    said = next_step(voyage.forecast()).lower_ascii()
+    if not said.contains("starve") { continue }
+    species = Species.all.first_where(it => said.contains(it.name)) else panic("it names one")
+    family = voyage.in_month(999).sea.family
+    is_whole_species = said.starts_with("the ")
+    starves = if is_whole_species {
+      not family.survives(species)
+    } else {
+      family.colonies.any(it => {
+        it.species == species
+          and said.contains(" at {town_name(it.town).lower_ascii()} ")
+          and voyage.sea.month() <= it.last_alive < family.month
+          and it.last_alive - it.born < species.maturity
+      })
+    }
+
+    expect (seed, said, said.contains(if starves { "will" } else { "would" })) == (seed, said, true)
+    seen.add((is_whole_species, starves))
+  }
+
+  // Both sentences came up, with both words.
+  expect seen.size == 4
 }
