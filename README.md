@@ -52,7 +52,7 @@ These must always hold:
   plan's pieces by hand in their months.
 - Every piece that's carried is either in the cargo or in the plan, once. Changing one piece never
   loses, moves or delays another.
-- What the cards say will happen does happen, if nothing is changed.
+- Whatever the page says will happen does happen, if nothing is changed.
 
 And these are the rules:
 - **The timeline** runs from month 0 to the month when the plan wins or loses, and marks each drop,
@@ -93,7 +93,8 @@ Where the ticket was open:
 - **Going back or revising builds the whole sea afresh** from the plan. Food comes back only along
   with the months in which it was eaten.
 - **The forecast follows each species to its own end,** though time stops when the first dies out.
-  A card says "Would" of anything that comes after that.
+  The cards, the caption at the pointer and the advice say "will" of what happens up to and in that
+  month, and "would" of anything later. A caption gives both if a town has settlers of both kinds.
 - **Clearing the floor always asks first,** and a shortcut that's held down acts once, apart from N.
 - **A double click never acts on something that only came under the pointer because of its first
   click.** What stays put acts once for each click, even a button that turns from Play to Pause. A

@@ -28,9 +28,19 @@ pub fn outlook(forecast: Forecast, species: Species) -> Text {
   }
 }
 
+// Whatever is said of the future takes its verb from here, since time stops when a crossing ends.
+table Tense | opening: Str {
+  will      | "Will"
+  would     | "Would"
+}
+
+fn tense(forecast: Forecast, month: Int) -> Tense {
+  if forecast.is_lost_before(month) { :would } else { :will }
+}
+
 fn foretell(forecast: Forecast, event: Str, month: Int) -> Text {
-  verb = if forecast.is_lost_before(month) { "Would" } else { "Will" }
-  "{verb} {event} in {(month - forecast.start.month()).with_noun("month", "months")}"
+  wait = (month - forecast.start.month()).with_noun("month", "months")
+  "{tense(forecast, month).opening} {event} in {wait}"
 }
 
 pub fn next_step(forecast: Forecast) -> Text {
@@ -38,10 +48,16 @@ pub fn next_step(forecast: Forecast) -> Text {
     :start_a_town =>
       "The rings show how far larvae can drift. Click inside all three to start a town."
     :let_time_run => "The chain is complete. Let time run, and watch them cross."
-    :feed_survivors(species) =>
-      "The {species.name} will starve before they can spawn. Give their town more food."
-    :feed_hungry(species, town) =>
-      "{species.label} will starve at {town_name(town)} before they spawn. Add food there."
+    :feed_survivors(species) => {
+      :dies_out(month) = forecast.fate(species) else panic("they're alive, and don't arrive")
+      verb = tense(forecast, month).name
+      "The {species.name} {verb} starve before they can spawn. Give their town more food."
+    }
+    :feed_hungry(species, town) => {
+      month = forecast.next_starving(species, town) else panic("that's why the town is hungry")
+      verb = tense(forecast, month).name
+      "{species.label} {verb} starve at {town_name(town)} before they spawn. Add food there."
+    }
     :extend_chain(species) => "{species.label} need {needs(species)} inside the {ring_color(species)} ring, toward the canyon."
     :bring_food(species, town) =>
       "{species.label} need food at {town_name(town)}, which has a rock."
@@ -85,10 +101,9 @@ pub fn preview(voyage: Voyage, kind: Kind, place: Point) -> Preview {
   }
 
   forecast = trial.forecast()
-  settlers = forecast.settlers(town)
   residents = trial.sea.family.residents(town)
-  detail = if not settlers.is_empty() {
-    "Will be settled by {listed(settlers)}"
+  detail = if not forecast.settlers(town).is_empty() {
+    settling(forecast, town)
   } else if not residents.is_empty() {
     "Home to {listed(residents)}"
   } else {
@@ -103,6 +118,21 @@ pub fn preview(voyage: Voyage, kind: Kind, place: Point) -> Preview {
   }
 
   Preview { heading, detail, forecast }
+}
+
+// As in "Will be settled by worms. Would be settled by clams".
+fn settling(forecast: Forecast, town: Size) -> Text {
+  var sentences = List<Text>()
+  for wanted in Tense.all {
+    settlers = Species.all.filter(
+      species => forecast.next_settling(species, town).map(it => tense(forecast, it)) == wanted
+    )
+    if not settlers.is_empty() {
+      sentences.push("{wanted.opening} be settled by {listed(settlers)}")
+    }
+  }
+
+  sentences.join(". ")
 }
 
 fn listed(group: [Species]) -> Text {

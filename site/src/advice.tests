@@ -16,13 +16,17 @@ test "the advice never asks for a piece when nothing of use is left" {
     == "Nothing is left for the worms. Undo some pieces, and try another way."
 }
 
+// Without a log the clams die out in month 28, and time stops before the worms can starve.
 test "a colony that lands on a crumb, with nobody behind it, is its species' last hope" {
+  has_log = each(false, true)
   var sea = Sea(Chapter.first_fall.chart())
   for _ in 0..27 { sea.advance() }
   for kind in [Kind.rib, Kind.rock] { _ = sea.lay(kind, Point(450, 300)) }
+  if has_log { _ = sea.lay(:log, Point(450, 300)) }
   sea.advance()
+  verb = if has_log { "will" } else { "would" }
   expect next_step(Forecast(sea))
-    == "The worms will starve before they can spawn. Give their town more food."
+    == "The worms {verb} starve before they can spawn. Give their town more food."
 }
 
 fn lay(edit sea: Sea, kinds: [Kind], x: Int) {

@@ -115,9 +115,18 @@ pub fn Forecast.towns_ahead(self, species: Species) -> List<Size> {
 
 // The species that are going to start a colony in this town.
 pub fn Forecast.settlers(self, town: Int) -> List<Species> {
-  Species.all.filter(
-    species => @colonies(species).any(it => it.town == town and it.born > @start.month())
-  )
+  Species.all.filter(species => @next_settling(species, town) is not none)
+}
+
+// The month in which the species next starts a colony in this town.
+pub fn Forecast.next_settling(self, species: Species, town: Int) -> Int? {
+  @colonies(species).first_where(it => it.town == town and it.born > @start.month())?.born
+}
+
+// The month in which the species next has a colony starve in this town.
+pub fn Forecast.next_starving(self, species: Species, town: Int) -> Int? {
+  months = @colonies(species).filter(it => it.town == town).map(it => it.last_alive + 1)
+  months.first_where(month => @start.month() < month <= @end.month())
 }
 
 // The town where the species' chain breaks because its last colony starves before it can spawn.

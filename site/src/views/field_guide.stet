@@ -57,7 +57,7 @@ pub view FieldGuide(on.close) {
       </Note>
       <Note title="Too late">
         "A piece that's due in the month when the crossing ends, or later, never lands. It stays out "
-        "of the cargo until you take it back. A card that says Would imagines that time went on."
+        "of the cargo until you take it back. Anything that says Would imagines that time went on."
       </Note>
     </div>
     <SpeciesTable/>

@@ -120,6 +120,9 @@ test "the caption only promises settlers that come by the month when the crossin
   lay(tab, ["skull"], 740, 320)
   tab.click(css("#hold-log"))
   expect caption_at(tab, 740) == "Will be settled by worms. Would be settled by clams"
+
+  // The page keeps 150 pixels clear on each side of the caption's middle.
+  expect tab.bounding_box(css(".caption")).width <= 300.0
 }
 
 // The ticket's case 7.

@@ -29,8 +29,9 @@ p { margin: 0 }
   position: absolute;
   display: grid;
   line-height: 1.3;
+  width: max-content;
+  max-width: 300px;  /* stage.stet keeps half of this clear on each side. */
   text-align: center;
-  white-space: nowrap;
   translate: -50%;
   pointer-events: none;
 }
