@@ -3,6 +3,7 @@ import test_tabs { BoundingBox, BrowserTab, css, open_blank_tab, wait }
 import ./helpers { sea_canvas }
 import ./rules/chapters { Chapter }
 import ./rules/games { solved }
+import ./rules/larder { Kind }
 import ./rules/point { Point }
 import ./rules/voyage { Voyage }
 
@@ -136,5 +137,28 @@ test "on any phone on its side, a loss, a win and a revision all fit" {
     for target in steps { tab.tap(target) }
     expect_playable(tab, width, height)
     tab.tap("Cancel")
+  }
+}
+
+// A game of Open Water that's still under way in month 100.
+fn long_game() -> Voyage {
+  var voyage = Voyage(:open_water, 7)
+  for i, (x, y) in [(430, 400), (670, 400), (910, 400), (910, 640), (670, 640), (430, 640)] {
+    voyage = voyage.in_month(20 * i)
+    for kind in [Kind.skull, Kind.rib, Kind.log, Kind.rock] { _ = voyage.lay(kind, Point(x, y)) }
+  }
+
+  voyage
+}
+
+// The ticket's case 8.
+test "on a narrow phone, the month can be read whole, and overlaps no button" {
+  set_time_limit(120s)
+  tab = open_phone(each(320, 360, 375, 390), 700)
+  for (voyage, month) in [(Voyage(:first_fall), 12), (long_game(), 100)] {
+    helpers.load(tab, voyage.in_month(month))
+    expect helpers.month(tab) == "Month {month}" and not tab.overflows_horizontally(css(".month"))
+    words = shrunk(tab.bounding_box(css(".month")))
+    expect not tab.bounding_boxes(css(".top-bar button")).any(button => button.overlaps(words))
   }
 }
