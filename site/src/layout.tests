@@ -69,12 +69,15 @@ fn expect_playable(tab: BrowserTab, width: Int, height: Int) {
 
   // The panel scrolls, and the timeline's marks lie on its slider.
   parts = tab.bounding_boxes(css(".game :is(button, input, p, h2):not(.almanac *, .mark)"))
-  for i, part in parts {
-    expect is_inside(part, screen)
-    expect parts[..i].filter(other => shrunk(other).overlaps(part)).map(it => (it, part)).is_empty()
-  }
-
+  expect_clear(parts, width, height)
   expect not tab.overflows_horizontally(css("html, .game p, .cargo button"))
+}
+
+fn expect_clear(parts: [BoundingBox], width: Int, height: Int) {
+  for i, part in parts {
+    expect is_inside(part, BoundingBox { x: 0, y: 0, width: F64(width), height: F64(height) })
+    expect (width, parts[..i].filter(other => shrunk(other).overlaps(part))) == (width, [])
+  }
 }
 
 // Neighbors may share an edge.
@@ -160,5 +163,18 @@ test "on a narrow phone, the month can be read whole, and overlaps no button" {
     expect helpers.month(tab) == "Month {month}" and not tab.overflows_horizontally(css(".month"))
     words = shrunk(tab.bounding_box(css(".month")))
     expect not tab.bounding_boxes(css(".top-bar button")).any(button => button.overlaps(words))
+  }
+}
+
+test "at every width, each part of the top bar is whole and clear of the others" {
+  set_time_limit(5m)
+  (is_touched, height) = each((true, 700), (true, 320), (false, 700))
+  tab = if is_touched { open_phone(320, height) } else { helpers.open_game() }
+  helpers.load(tab, long_game().in_month(100))
+  for width in 320..=1200 {
+    if width > 420 and width % 16 > 1 { continue }  // A style changes just after a whole rem.
+    tab.resize(width, height)
+    expect (width, tab.overflows_horizontally(css(".top-bar, .top-bar p"))) == (width, false)
+    expect_clear(tab.bounding_boxes(css(".top-bar :is(button, p, h1)")), width, height)
   }
 }
