@@ -101,6 +101,7 @@ Where the ticket was open:
   double tap is a second tap within half a second and 40 pixels of the first.
 - **On a phone on its side,** from 568 by 320 up, the floor has at least half of the screen's height
   and width. The story and the advice keep to the east of the whale. The panel and the dialogs scroll.
+- **At every width from 320 up,** the month and the buttons are clear of one another.
 - **Two tabs on one crossing play one game.** When either saves, the other pauses and catches up.
 - **The advice is a rule of thumb,** so following it may not win.
 

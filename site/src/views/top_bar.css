@@ -26,17 +26,16 @@ h1 { margin: 0; font-size: 1.4rem; white-space: nowrap }
 
 /* A phone has the title and the extras, then the crossing, and then the clock. */
 @media (max-width: 44rem) {
-  .top-bar { display: grid; grid-template-columns: 1fr auto; gap: 0 }
+  .top-bar { display: grid; grid-template-columns: minmax(0, 1fr) auto; gap: 0 }
   .extras { grid-area: 1 / 2; justify-self: end }
   #crossing { justify-self: start; min-height: 1.8rem; height: auto; padding: 0 }
   .tally { text-align: end }
-  .controls { grid-column: span 2; margin: 0 }
-  .month { flex: 1; min-width: 0; font-size: 0.8rem; line-height: 1.1 }
+  .controls { grid-column: span 2; min-width: 0; margin: 0 }
   .play { min-width: 5rem; padding-inline: 0.4rem }
-}
 
-@media (max-width: 22rem) {
-  .controls .icon { width: 1.8rem; min-width: 0 }
+  /* The month may take two lines, and after that it's the buttons that give way. */
+  .month { flex: 1; min-width: min-content; padding-inline-end: 0.2rem; font-size: 0.8rem; line-height: 1.1 }
+  .controls .icon { flex: 0 1 auto; min-width: 0 }
 }
 
 /* Without the title, a phone on its side needs only one row. */
