@@ -96,14 +96,20 @@ Where the ticket was open:
   The cards, the caption at the pointer and the advice say "will" of what happens up to and in that
   month, and "would" of anything later. A caption gives both if a town has settlers of both kinds.
 - **Clearing the floor always asks first,** and a shortcut that's held down acts once, apart from N.
-- **A double click never acts on something that only came under the pointer because of its first
-  click.** What stays put acts once for each click, even a button that turns from Play to Pause. A
-  double tap is a second tap within half a second and 40 pixels of the first.
-- **On a phone on its side,** from 568 by 320 up, the floor has at least half of the screen's height
-  and width. The story and the advice keep to the east of the whale. The panel and the dialogs scroll.
-- **At every width from 320 up,** the month and the buttons are clear of one another.
 - **Two tabs on one crossing play one game.** When either saves, the other pauses and catches up.
 - **The advice is a rule of thumb,** so following it may not win.
+
+## Double clicks and small screens
+
+This must always hold: a double click never acts on something that only came under the pointer
+because of its first click.
+
+- **What stays put acts once for each click,** even the button that turns from Play to Pause. A
+  double tap is a second tap within half a second and 40 pixels of the first.
+- **On a phone on its side,** from 568 by 320 up, the floor has at least half of the screen's height
+  and width. The story and the advice keep to the east of the whale. The panel and dialogs scroll,
+  and an open panel may cover the floor.
+- **At every width from 320 up,** the month and the buttons are clear of one another.
 
 ## A damaged save
 
@@ -124,6 +130,19 @@ Where the ticket was open:
 - **A tab that's open keeps the game that it's playing,** and saves it again at the next move.
 - **Damage that leaves a good save can't be noticed,** such as one number in place of another, or a
   best score that's cleanly gone.
+
+## Limits that a player can meet
+
+- The family tree's names shrink to a letter by the tenth generation, and are gone by the twelfth or
+  thirteenth.
+- In a window up to 896 pixels wide, Enter can drop a piece out of sight under the open panel. Undo
+  takes it back.
+- In a window 897 to 999 pixels wide, opening the panel zooms in on the whale.
+- If two tabs save within a few milliseconds of each other, even on different crossings, one's
+  latest move can be lost.
+- A move in a tab that's still running a build from before the current wandered, even on another
+  crossing, gives a game of Open Water the old currents.
+- A well-timed chain wins Open Water in any current.
 
 ## The rules, and how they're kept
 
@@ -224,21 +243,26 @@ and by_hand.stet says what a plan has to do. "Proved" means that a rule holds in
 - Only tested: that nothing else clears a game, so that choosing a crossing or reloading takes it up
   where it was left.
 - Only tested: that the page saves each game, the stars that a score earns, and the browser's
-  storage. If two tabs save within a few milliseconds of each other, even on different crossings,
-  one's latest move can be lost.
+  storage.
+- Proved: saving a game never dismisses a loss.
+- Only tested: reading a damaged save, and its messages. The tests try a save of three crossings
+  with one character left out, changed or added at every place in each, and cut short at every place.
 
 The rest is only tested. Each crossing can be won with three stars, though Open Water is tried in a
 hundred games and not for every luck. The rings match the larvae's reach. The forecast comes true
-for as long as the crossing lasts, in generated games on all six. Tests read back the page's figures
-and sample the canvas's pixels, in Chromium. The look was checked by eye, and nobody has listened to
-the sound.
+for as long as the crossing lasts, in generated games on all six, and so does each "will" of the
+cards, the caption and the advice. A double click is tried on the buttons of each dialog and card
+and of the plan, and test/double_tap.py tries some double taps. Phones on their side are tried at
+six sizes. Tests read back the page's figures and sample the canvas's pixels, in Chromium, and none
+has run on a real phone. The look was checked by eye, and nobody has listened to the sound.
 
 ## The code
 
 | In site/src | |
 |-|-|
-| rules/ | Food, larvae, the family tree, the month's work, the crossings and their currents, the plan, the save, the forecast and the choice of advice |
+| rules/ | Food, larvae, the family tree, the month's work, the crossings and their currents, the plan, the save and what can be read of a damaged one, the forecast and the choice of advice |
 | game.stet, draft.stet, viewport.stet | The game's state, a revision that's not yet confirmed, and where the player is looking |
+| double_click.stet | Which presses are the rest of a double click on something that's gone |
 | words.stet, advice.stet | What the page says |
 | paint/ | The canvas |
 | views/ | The page around it |
@@ -249,3 +273,5 @@ and takes the double click and the arrow keys, while this canvas is repainted at
 needs those to drop and aim. extra/undo keeps copies in memory, while the list of changes lasts
 through a reload and is shared between tabs. widgets/range_slider has two thumbs, so the timeline is
 the browser's own slider. The plan's panel is a list of buttons under each town, and not a table.
+Stet drops the rest of a double click on a button by itself, but not on a canvas or a slider, so
+double_click.stet does that.
