@@ -244,7 +244,7 @@ and by_hand.stet says what a plan has to do. "Proved" means that a rule holds in
   where it was left.
 - Only tested: that the page saves each game, the stars that a score earns, and the browser's
   storage.
-- Proved: saving a game never dismisses a loss.
+- Proved: saving a game never takes away a message about a damaged save.
 - Only tested: reading a damaged save, and its messages. The tests try a save of three crossings
   with one character left out, changed or added at every place in each, and cut short at every place.
 

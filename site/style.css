@@ -65,7 +65,7 @@ dialog.roomy h2 { font-size: 1.5rem }
 
 @media (max-width: 44rem) {
   .dock { grid-template: "timeline" "cargo" "outlook" / minmax(0, 1fr); gap: 0.2rem; padding: 0.5rem }
-  .toasts { --toasts-inset: auto 1rem 18rem auto; max-height: calc(100dvh - 18rem); overflow: auto }
+  .toasts { --toasts-inset: auto 1rem min(18rem, 50dvh) auto; max-height: 50dvh; overflow: auto }
 }
 
 /* A phone on its side has little height to spare. */
