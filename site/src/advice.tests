@@ -1,4 +1,5 @@
 import random { Rng }
+import ./helpers
 import ./rules/chapters { Chapter }
 import ./rules/chart { Chart }
 import ./rules/currents { Luck }
@@ -224,8 +225,7 @@ fn cards(voyage: Voyage) -> List<Text> {
 // The ticket's case 2.
 test "the cards follow the month of the last rock on The Brine Lake" {
   voyage = games.solved(:brine_lake)
-  expect cards(voyage.revised(:change_month(8, 19)))
-    == [52, 61, 63].map(months => "Will arrive in {months} months")
+  expect cards(voyage.revised(:change_month(8, 19))) == helpers.arrivals([52, 61, 63])
   expect cards(voyage.revised(:change_month(8, 18)))
     == ["Will arrive in 52 months", "Would arrive in 60 months", "Will die out in 55 months"]
 }

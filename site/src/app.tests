@@ -1,5 +1,8 @@
 import test_tabs { css, wait }
-import ./helpers { aim, cargo, color, go_to, lay, open_game, play_to_the_end, sea_canvas }
+import ./helpers {
+  aim, build_chain, cargo, color, finish, go_to, lay, listed, month, open_game, play_to_the_end,
+  sea_canvas, tally,
+}
 
 with test_tabs
 
@@ -112,35 +115,35 @@ test "clicking about at random breaks nothing" {
 test "a double click takes back one piece, but counts twice on Undo and Next month" {
   set_time_limit(120s)
   tab = open_game()
-  helpers.build_chain(tab)
+  build_chain(tab)
   tab.click("Revise")
   tab.double_click("Take back the skull at Marrowgate in month 0")
-  expect helpers.tally(tab) == "5 pieces · par 6"
-  expect helpers.listed(tab)[..4] == ["Marrowgate", "Rock month 0", "Log month 0", "Lantern Quay"]
+  expect tally(tab) == "5 pieces · par 6"
+  expect listed(tab)[..4] == ["Marrowgate", "Rock month 0", "Log month 0", "Lantern Quay"]
   tab.click("Undo")
-  expect helpers.tally(tab) == "6 pieces · par 6"
+  expect tally(tab) == "6 pieces · par 6"
   tab.double_click("Undo")
   tab.double_click("Next month")
-  expect helpers.tally(tab) == "4 pieces · par 6" and helpers.month(tab) == "Month 2"
+  expect tally(tab) == "4 pieces · par 6" and month(tab) == "Month 2"
 }
 
 // The ticket's case 2.
 test "a double click in a dialog or on a card drops nothing, but one on the floor drops two" {
   set_time_limit(120s)
   tab = open_game()
-  helpers.build_chain(tab)
+  build_chain(tab)
   for _ in 0..4 { tab.click("Undo") }
   tab.click(css("#crossing"))
   tab.double_click(css("#cross-first_fall"))
-  expect helpers.tally(tab) == "2 pieces · par 6"
+  expect tally(tab) == "2 pieces · par 6"
   for _ in 0..4 { tab.click("Redo") }
-  expect tab.texts(css(".finish")) == ["Wins in month 43"]
+  expect finish(tab) == "Wins in month 43"
   tab.click("Start over")
   tab.double_click("Clear the floor")
-  expect helpers.tally(tab) == "0 pieces · par 6"
+  expect tally(tab) == "0 pieces · par 6"
   go_to(tab, 28)
   tab.double_click("Go back 6 months")
-  expect helpers.month(tab) == "Month 22" and helpers.tally(tab) == "0 pieces · par 6"
+  expect month(tab) == "Month 22" and tally(tab) == "0 pieces · par 6"
   tab.click(css("#hold-rib"))
   aim(tab, 445, 320)
   tab.double_click(sea_canvas)

@@ -40,8 +40,7 @@ fn saved_games(scene: Scene) -> Text {
 
 fn set_up(tab: BrowserTab, scene: Scene, save: Str) {
   tab.resize(if scene == :narrow_plan { 500 } else { 1280 }, 800)
-  tab.store(:local, "progress", save)
-  tab.reload()
+  helpers.load_text(tab, save)
   wait(500ms)
   match scene {
     :chooser => tab.click(css("#crossing"))

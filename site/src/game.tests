@@ -10,14 +10,12 @@ test "each crossing is taken up where it was left, even after a reload" {
   tab = helpers.open_game()
   helpers.lay(tab, ["rib"], 450, 300)
   helpers.step(tab, 2)
-  tab.click(css("#crossing"))
-  tab.click(css("#cross-abyss"))
+  helpers.choose(tab, :abyss)
   tab.reload()
-  expect tab.texts(css("#crossing")) == ["The Abyss"]
+  expect helpers.crossing(tab) == "The Abyss"
   expect tab.is_visible("Current runs southeast, and turns in 12 months")
-  tab.click(css("#crossing"))
-  tab.click(css("#cross-first_fall"))
-  expect helpers.month(tab) == "Month 2" and tab.texts(css(".tally")) == ["1 piece · par 6"]
+  helpers.choose(tab, :first_fall)
+  expect helpers.month(tab) == "Month 2" and helpers.tally(tab) == "1 piece · par 6"
 }
 
 test "a best score that one tab earns is kept when another takes the win back" {
@@ -34,9 +32,8 @@ test "a best score that one tab earns is kept when another takes the win back" {
   straggler.click("Undo")
   helpers.step(straggler, 2)
   winner.reload()
-  expect helpers.month(winner) == "Month 2" and winner.texts(css(".tally")) == ["5 pieces · par 6"]
-  winner.click(css("#crossing"))
-  expect winner.count(css("#cross-first_fall .earned")) == 3
+  expect helpers.month(winner) == "Month 2" and helpers.tally(winner) == "5 pieces · par 6"
+  expect helpers.stars(winner) == [3, 0, 0, 0, 0, 0]
 }
 
 test "a tab that was left open doesn't wipe out a game that's been played in another" {
@@ -49,7 +46,7 @@ test "a tab that was left open doesn't wipe out a game that's been played in ano
   helpers.step(forgotten, 1)
   forgotten.reload()
   expect helpers.month(forgotten) == "Month 3"
-  expect forgotten.texts(css(".tally")) == ["2 pieces · par 6"]
+  expect helpers.tally(forgotten) == "2 pieces · par 6"
 }
 
 type Turn = drop | next_month | undo | redo | rewind
@@ -101,14 +98,13 @@ test "a game plays on while another crossing is saved, or the save is damaged" {
   set_time_limit(120s)
   playing = helpers.open_game()
   other = helpers.open_game()
-  other.click(css("#crossing"))
-  other.click(css("#cross-abyss"))
+  helpers.choose(other, :abyss)
   helpers.lay(playing, ["rib"], 450, 300)
   playing.click("Play")
   helpers.step(other, 1)
   playing.store(:local, "progress", "?")
-  expect playing.is_visible("Pause") and playing.texts(css(".tally")) == ["1 piece · par 6"]
-  expect other.texts(css("#crossing")) == ["The Abyss"] and helpers.month(other) == "Month 1"
+  expect playing.is_visible("Pause") and helpers.tally(playing) == "1 piece · par 6"
+  expect helpers.crossing(other) == "The Abyss" and helpers.month(other) == "Month 1"
 }
 
 test "a game that couldn't be saved isn't set back by a save of another crossing" {
@@ -119,9 +115,8 @@ test "a game that couldn't be saved isn't set back by a save of another crossing
   helpers.lay(tab, ["rib"], 450, 300)
   tab.set_storage_full(false)
   other = helpers.open_game()
-  other.click(css("#crossing"))
-  other.click(css("#cross-abyss"))
-  expect tab.texts(css(".tally")) == ["1 piece · par 6"]
+  helpers.choose(other, :abyss)
+  expect helpers.tally(tab) == "1 piece · par 6"
 }
 
 test "starting over asks first" {
@@ -130,10 +125,9 @@ test "starting over asks first" {
   helpers.lay(tab, ["rib"], 450, 300)
   tab.click("Start over")
   tab.press("escape")
-  expect tab.texts(css(".tally")) == ["1 piece · par 6"]
-  tab.click("Start over")
-  tab.click("Clear the floor")
-  expect tab.texts(css(".tally")) == ["0 pieces · par 6"]
+  expect helpers.tally(tab) == "1 piece · par 6"
+  helpers.clear_floor(tab)
+  expect helpers.tally(tab) == "0 pieces · par 6"
 }
 
 // The game wrote this before it had plans. Some pieces were dropped off their towns' middles.
@@ -157,37 +151,33 @@ const save_without_plans = `
 test "a save from before there were plans opens with its pieces, month, stars and Undo" {
   set_time_limit(120s)
   tab = helpers.open_game()
-  tab.store(:local, "progress", save_without_plans)
-  tab.reload()
-  expect messages(tab) == ""
+  helpers.load_text(tab, save_without_plans)
+  expect helpers.messages(tab) == ""
   expect helpers.month(tab) == "Month 30" and helpers.tally(tab) == "9 pieces · par 10"
-  expect helpers.fates(tab) == [25, 37, 36].map(months => "Will arrive in {months} months")
+  expect helpers.fates(tab) == helpers.arrivals([25, 37, 36])
   tab.click("Rewind")
   expect helpers.month(tab) == "Month 24"
   expect helpers.cargo(tab) == "Rib ×4, Skull ×0, Log ×2, Rock ×1"
-  expect helpers.fates(tab) == [31, 43, 42].map(months => "Will arrive in {months} months")
+  expect helpers.fates(tab) == helpers.arrivals([31, 43, 42])
   tab.click("Undo")
   expect helpers.month(tab) == "Month 25" and helpers.tally(tab) == "8 pieces · par 10"
   expect helpers.cargo(tab) == "Rib ×4, Skull ×0, Log ×2, Rock ×2"
   tab.reload()
-  tab.click(css("#crossing"))
-  expect tab.count(css("#cross-first_fall .earned")) == 3
+  expect helpers.stars(tab) == [3, 0, 0, 0, 0, 0]
 }
 
 test "a damaged save gives a fresh game" {
   set_time_limit(120s)
   tab = helpers.open_game()
-  tab.store(:local, "progress", `{"current": "atlantis", "records": 7}`)
-  tab.reload()
-  expect tab.texts(css("#crossing")) == ["First Fall"] and helpers.month(tab) == "Month 0"
+  helpers.load_text(tab, `{"current": "atlantis", "records": 7}`)
+  expect helpers.crossing(tab) == "First Fall" and helpers.month(tab) == "Month 0"
 }
 
 test "another crossing brings its own floor" {
   set_time_limit(120s)
   tab = helpers.open_game()
   mud = helpers.color(tab, 600, 200, layer: css("#floor"))
-  tab.click(css("#crossing"))
-  tab.click(css("#cross-brine_lake"))
+  helpers.choose(tab, :brine_lake)
   wait(500ms)
   brine = helpers.color(tab, 600, 200, layer: css("#floor"))
   expect mud.r < mud.g and brine.r > brine.g
@@ -224,21 +214,11 @@ fn first_directions(tab: BrowserTab) -> List<Text> {
   seen
 }
 
-fn choose(tab: BrowserTab, chapter: Chapter) {
-  tab.click(css("#crossing"))
-  tab.click(css("#cross-{chapter.name}"))
-}
-
-fn clear_floor(tab: BrowserTab, button: Str = "Start over") {
-  tab.click(button)
-  tab.click("Clear the floor")
-}
-
 // The ticket's case 1.
 test "Open Water's current holds for twelve months, and then takes another direction" {
   set_time_limit(120s)
   tab = helpers.open_game()
-  choose(tab, :open_water)
+  helpers.choose(tab, :open_water)
   expect tab.texts(css(".story")) == ["A wide plain, a full hold, and a current that wanders."]
   first = new_direction(tab)
   helpers.step(tab, 11)
@@ -253,10 +233,10 @@ test "Open Water's current holds for twelve months, and then takes another direc
 test "all eight directions come up when Open Water is started over 200 times" {
   set_time_limit(10m)
   tab = helpers.open_game()
-  choose(tab, :open_water)
+  helpers.choose(tab, :open_water)
   var seen = Set<Text>()
   for _ in 0..200 {
-    clear_floor(tab)
+    helpers.clear_floor(tab)
     seen.add(new_direction(tab))
   }
 
@@ -285,10 +265,9 @@ const save_without_luck = `
 test "a game from before the current wandered keeps its currents until it's played again" {
   set_time_limit(120s)
   tab = helpers.open_game()
-  tab.store(:local, "progress", save_without_luck)
-  tab.reload()
-  expect new_direction(tab) == "southeast" and messages(tab) == ""
-  expect helpers.fates(tab) == [50, 60, 65].map(months => "Will arrive in {months} months")
+  helpers.load_text(tab, save_without_luck)
+  expect new_direction(tab) == "southeast" and helpers.messages(tab) == ""
+  expect helpers.fates(tab) == helpers.arrivals([50, 60, 65])
   tab.click("Undo")
   tab.click("Redo")
   helpers.go_to(tab, 12)
@@ -301,38 +280,37 @@ test "a game from before the current wandered keeps its currents until it's play
   expect tab.texts(css(".ending p"))[0].starts_with("18 colonies ate")
   expect saved_luck(tab) is none
 
-  clear_floor(tab, "Play again")
+  helpers.clear_floor(tab, "Play again")
   expect saved_luck(tab) is not none and helpers.tally(tab) == "0 pieces · par 12"
-  tab.click(css("#crossing"))
-  expect tab.count(css("#cross-open_water .earned")) == 3
+  expect helpers.stars(tab) == [0, 0, 0, 0, 0, 3]
 }
 
 fn saved_luck(tab: BrowserTab) -> Luck? {
-  text = tab.stored(:local, "progress") else panic("nothing is saved")
-  (json.decode<Progress>(text).logbook(:open_water) else panic("it hasn't been opened")).luck
+  stored = json.decode<Progress>(helpers.saved_text(tab))
+  (stored.logbook(:open_water) else panic("it hasn't been opened")).luck
 }
 
 // The ticket's case 6.
 test "the other crossings' currents are the same however often they're started over" {
   set_time_limit(120s)
   tab = helpers.open_game()
-  choose(tab, :turning_tide)
+  helpers.choose(tab, :turning_tide)
   for _ in 0..3 {
     expect first_directions(tab) == ["north", "south", "north"]
-    clear_floor(tab)
+    helpers.clear_floor(tab)
   }
 
-  choose(tab, :abyss)
+  helpers.choose(tab, :abyss)
   for _ in 0..3 {
     expect first_directions(tab) == ["southeast", "west", "north"]
-    clear_floor(tab)
+    helpers.clear_floor(tab)
   }
 }
 
 test "a game keeps its luck through Undo, Redo, a reload and a visit to another crossing" {
   set_time_limit(120s)
   tab = helpers.open_game()
-  choose(tab, :open_water)
+  helpers.choose(tab, :open_water)
   luck = saved_luck(tab)
   expect luck is not none
   currents = first_directions(tab)
@@ -341,8 +319,8 @@ test "a game keeps its luck through Undo, Redo, a reload and a visit to another 
   tab.click("Undo")
   tab.reload()
   tab.click("Redo")
-  choose(tab, :abyss)
-  choose(tab, :open_water)
+  helpers.choose(tab, :abyss)
+  helpers.choose(tab, :open_water)
   tab.click("Start over")
   tab.press("escape")
   expect first_directions(tab) == currents and helpers.fates(tab) == cards
@@ -353,33 +331,24 @@ test "a game keeps its luck through Undo, Redo, a reload and a visit to another 
 test "two tabs share a game's luck, and trying again in one gives both new luck" {
   set_time_limit(120s)
   (one, other) = (helpers.open_game(), helpers.open_game())
-  choose(one, :open_water)
+  helpers.choose(one, :open_water)
   luck = saved_luck(one)
-  choose(other, :open_water)
+  helpers.choose(other, :open_water)
   expect saved_luck(other) == luck and first_directions(other) == first_directions(one)
   helpers.go_to(one, 28)
-  clear_floor(one, "Try again")
+  helpers.clear_floor(one, "Try again")
   second_luck = saved_luck(one)
-  clear_floor(other)
+  helpers.clear_floor(other)
   third_luck = saved_luck(other)
   expect Set.of([luck, second_luck, third_luck, none]).size == 4
   expect first_directions(one) == first_directions(other) and saved_luck(one) == third_luck
-}
-
-fn messages(tab: BrowserTab) -> Text { tab.texts(css(".toast")).join(" ") }
-
-fn stars(tab: BrowserTab) -> List<Int> {
-  tab.click(css("#crossing"))
-  earned = Chapter.all.map(chapter => Int(tab.count(css("#cross-{chapter.name} .earned"))))
-  tab.press("escape")
-  earned
 }
 
 // Wins with the chain, and returns what's saved.
 fn win(tab: BrowserTab) -> Text {
   helpers.build_chain(tab)
   helpers.go_to(tab, 43)
-  tab.stored(:local, "progress") else panic("nothing is saved")
+  helpers.saved_text(tab)
 }
 
 const misspelled_abyss = `
@@ -393,18 +362,18 @@ test "a misspelled piece costs only its own game, and a message says so until it
   set_time_limit(120s)
   tab = helpers.open_game()
   damaged = win(tab).replace(`"records":[`, `"records":[` + misspelled_abyss + ",")
-  tab.store(:local, "progress", damaged, is_heard: false)
-  tab.reload()
+  helpers.load_text(tab, damaged, is_heard: false)
   expect helpers.month(tab) == "Month 43" and helpers.tally(tab) == "6 pieces · par 6"
   expect tab.name_of(css(".ending .stars")) == "3 of 3 stars"
-  choose(tab, :abyss)
+  helpers.choose(tab, :abyss)
   expect helpers.month(tab) == "Month 0" and helpers.tally(tab) == "0 pieces · par 15"
   tab.reload()
   wait(1m)
-  expect messages(tab).contains("The Abyss") and not messages(tab).contains("First Fall")
+  expect helpers.messages(tab).contains("The Abyss")
+    and not helpers.messages(tab).contains("First Fall")
   tab.click("Dismiss")
   tab.reload()
-  expect messages(tab) == "" and stars(tab) == [3, 0, 0, 0, 3, 0]
+  expect helpers.messages(tab) == "" and helpers.stars(tab) == [3, 0, 0, 0, 3, 0]
   expect tab.stored(:local, "progress.unread") == damaged
 }
 
@@ -412,13 +381,13 @@ test "a misspelled piece costs only its own game, and a message says so until it
 test "a save that's cut short starts everything afresh, with a message, and its text is kept" {
   set_time_limit(120s)
   tab = helpers.open_game()
-  expect messages(tab) == ""
+  expect helpers.messages(tab) == ""
   whole = win(tab)
   cut = whole[..whole.size - 30]
-  tab.store(:local, "progress", cut, is_heard: false)
-  tab.reload()
+  helpers.load_text(tab, cut, is_heard: false)
   expect helpers.month(tab) == "Month 0" and helpers.tally(tab) == "0 pieces · par 6"
-  expect stars(tab) == [0, 0, 0, 0, 0, 0] and messages(tab).contains("save couldn't be read")
+  expect helpers.stars(tab) == [0, 0, 0, 0, 0, 0]
+    and helpers.messages(tab).contains("save couldn't be read")
   helpers.lay(tab, ["rib"], 445, 320)
   expect tab.stored(:local, "progress.unread") == cut
 }
@@ -426,30 +395,31 @@ test "a save that's cut short starts everything afresh, with a message, and its 
 test "a game of Open Water that can't be read starts afresh with luck, which lasts" {
   set_time_limit(120s)
   tab = helpers.open_game()
-  tab.store(:local, "progress", save_without_luck.replace("rock", "rokc"), is_heard: false)
-  tab.reload()
+  helpers.load_text(tab, save_without_luck.replace("rock", "rokc"), is_heard: false)
   luck = saved_luck(tab)
   expect luck is not none and helpers.tally(tab) == "0 pieces · par 12"
   tab.reload()
-  expect saved_luck(tab) == luck and messages(tab).contains("Open Water")
+  expect saved_luck(tab) == luck and helpers.messages(tab).contains("Open Water")
 }
 
 test "tabs that are open keep their game through damage, and share its message" {
   set_time_limit(120s)
   (one, other) = (helpers.open_game(), helpers.open_game())
   helpers.lay(one, ["rib"], 450, 300)
-  damaged = (one.stored(:local, "progress") else panic("nothing is saved")).replace("rib", "rbi")
+  damaged = helpers.saved_text(one).replace("rib", "rbi")
   one.store(:local, "progress", damaged)
   for tab in [one, other] {
-    expect helpers.tally(tab) == "1 piece · par 6" and messages(tab).contains("First Fall")
+    expect helpers.tally(tab) == "1 piece · par 6" and helpers.messages(tab).contains("First Fall")
   }
 
   helpers.step(one, 1)
   other.click("OK")
-  expect messages(one) == "" and messages(other) == "" and helpers.month(other) == "Month 1"
+  expect helpers.messages(one) == ""
+    and helpers.messages(other) == ""
+    and helpers.month(other) == "Month 1"
   expect one.stored(:local, "progress.unread") == damaged
 
   // The same damage again is a new loss.
   one.store(:local, "progress", damaged)
-  expect messages(one).contains("First Fall")
+  expect helpers.messages(one).contains("First Fall")
 }

@@ -25,9 +25,19 @@ pub fn open_plan(voyage: Voyage) -> BrowserTab {
 
 pub fn load(tab: BrowserTab, voyage: Voyage) {
   progress = Progress { current: voyage.chapter, records: [Record { logbook: voyage.logbook() }] }
-  tab.store(:local, "progress", json.encode(progress))
-  tab.reload()
+  load_text(tab, json.encode(progress))
   wait(500ms)
+}
+
+// Opens the page again with this as its save. If it's heard, the page first takes it for another
+// tab's.
+pub fn load_text(tab: BrowserTab, save: Str, is_heard: Bool = true) {
+  tab.store(:local, "progress", save, is_heard: is_heard)
+  tab.reload()
+}
+
+pub fn saved_text(tab: BrowserTab) -> Text {
+  tab.stored(:local, "progress") else panic("nothing is saved")
 }
 
 // The whole chart is centered in the canvas.
@@ -43,12 +53,16 @@ pub fn aim(tab: BrowserTab, x: F64, y: F64, chapter: Chapter = :first_fall) {
   tab.point_at(sea_canvas, across, down)
 }
 
+pub fn click_at(tab: BrowserTab, x: F64, y: F64, chapter: Chapter = :first_fall) {
+  aim(tab, x, y, chapter)
+  tab.pointer_down()
+  tab.pointer_up()
+}
+
 pub fn lay(tab: BrowserTab, kinds: [Str], x: F64, y: F64, chapter: Chapter = :first_fall) {
   for kind in kinds {
     tab.click(css("#hold-{kind}"))
-    aim(tab, x, y, chapter)
-    tab.pointer_down()
-    tab.pointer_up()
+    click_at(tab, x, y, chapter)
   }
 }
 
@@ -65,6 +79,8 @@ pub fn color(
 
 pub fn cargo(tab: BrowserTab) -> Text { tab.texts(css(".cargo strong")).join(", ") }
 
+pub fn crossing(tab: BrowserTab) -> Text { tab.texts(css("#crossing")).join("") }
+
 pub fn month(tab: BrowserTab) -> Text { tab.texts(css(".month")).join("") }
 
 pub fn tally(tab: BrowserTab) -> Text { tab.texts(css(".tally")).join("") }
@@ -73,8 +89,34 @@ pub fn current(tab: BrowserTab) -> Text { tab.texts(css(".current")).join("") }
 
 pub fn fates(tab: BrowserTab) -> List<Text> { tab.texts(css(".outlook p")) }
 
+// What the three cards say if each species will arrive after these many months.
+pub fn arrivals(months: [Int]) -> List<Text> { months.map(it => "Will arrive in {it} months") }
+
+// The words at the end of the timeline.
+pub fn finish(tab: BrowserTab) -> Text { tab.texts(css(".finish")).join("") }
+
+pub fn messages(tab: BrowserTab) -> Text { tab.texts(css(".toast")).join(" ") }
+
+// Opens the chooser, and counts each crossing's stars there.
+pub fn stars(tab: BrowserTab) -> List<Int> {
+  tab.click(css("#crossing"))
+  earned = Chapter.all.map(chapter => Int(tab.count(css("#cross-{chapter.name} .earned"))))
+  tab.press("escape")
+  earned
+}
+
 // The towns and pieces in the plan's panel.
 pub fn listed(tab: BrowserTab) -> List<Text> { tab.texts(css(".plan h3, .plan li > span")) }
+
+pub fn choose(tab: BrowserTab, chapter: Chapter) {
+  tab.click(css("#crossing"))
+  tab.click(css("#cross-{chapter.name}"))
+}
+
+pub fn clear_floor(tab: BrowserTab, button: Str = "Start over") {
+  tab.click(button)
+  tab.click("Clear the floor")
+}
 
 pub fn go_to(tab: BrowserTab, wanted: Int) { tab.type("Timeline", "{wanted}") }
 

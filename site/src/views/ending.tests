@@ -1,5 +1,8 @@
 import test_tabs { css, wait }
-import ../helpers { build_chain, cargo, lay, month, open_game, play_to_the_end }
+import ../helpers {
+  build_chain, cargo, choose, clear_floor, fates, lay, month, open_game, play_to_the_end, stars,
+  tally,
+}
 
 with test_tabs
 
@@ -13,17 +16,14 @@ test "a win is scored, and its stars are kept after the crossing is started agai
   expect tab.texts(css(".ending p"))
     == ["12 colonies ate 228 portions in 43 months. You used 6 pieces, and par is 6."]
   expect tab.name_of(css(".ending .stars")) == "3 of 3 stars"
-  expect tab.texts(css(".outlook p")) == List.filled(3, "Safe in the canyon")
+  expect fates(tab) == List.filled(3, "Safe in the canyon")
 
   tab.click("On to The Brine Lake")
-  expect month(tab) == "Month 0" and tab.texts(css(".tally")) == ["0 pieces · par 10"]
-  tab.click(css("#crossing"))
-  tab.click(css("#cross-first_fall"))
-  tab.click("Play again")
-  tab.click("Clear the floor")
+  expect month(tab) == "Month 0" and tally(tab) == "0 pieces · par 10"
+  choose(tab, :first_fall)
+  clear_floor(tab, "Play again")
   tab.reload()
-  tab.click(css("#crossing"))
-  expect tab.count(css("#cross-first_fall .earned")) == 3 and tab.count(css(".earned")) == 3
+  expect stars(tab) == [3, 0, 0, 0, 0, 0] and tab.count(css(".ending")) == 0
 }
 
 test "a loss stops time and takes no more pieces, and going back lets the player mend it" {
@@ -49,10 +49,9 @@ test "Try again asks before it clears the floor" {
   play_to_the_end(tab)
   tab.click("Try again")
   tab.press("escape")
-  expect month(tab) == "Month 28" and tab.texts(css(".tally")) == ["1 piece · par 6"]
-  tab.click("Try again")
-  tab.click("Clear the floor")
-  expect month(tab) == "Month 0" and tab.texts(css(".tally")) == ["0 pieces · par 6"]
+  expect month(tab) == "Month 28" and tally(tab) == "1 piece · par 6"
+  clear_floor(tab, "Try again")
+  expect month(tab) == "Month 0" and tally(tab) == "0 pieces · par 6"
 }
 
 // The last larvae all settle in month 28, and the rib is gone before the worms can spawn.

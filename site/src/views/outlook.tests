@@ -1,5 +1,7 @@
 import test_tabs { BrowserTab, TestColor, css, wait }
-import ../helpers { aim, color, fates, lay, open_game, play_to_the_end, step }
+import ../helpers {
+  aim, arrivals, clear_floor, color, fates, go_to, lay, open_game, play_to_the_end, step,
+}
 
 with test_tabs
 
@@ -35,7 +37,7 @@ test "following the advice completes the chain" {
   }
 
   expect next_step(tab) == "The chain is complete. Let time run, and watch them cross."
-  expect fates(tab) == [31, 39, 43].map(months => "Will arrive in {months} months")
+  expect fates(tab) == arrivals([31, 39, 43])
 }
 
 test "the advice names a town that has too little food" {
@@ -130,10 +132,10 @@ test "the advice only says that crabs will starve if they do before time stops" 
   set_time_limit(120s)
   tab = open_game()
   lay(tab, ["skull"], 450, 300)
-  helpers.go_to(tab, 25)
+  go_to(tab, 25)
   lay(tab, ["rock"], 450, 300)
   expect next_step(tab) == "Crabs would starve at Marrowgate before they spawn. Add food there."
-  for target in ["Start over", "Clear the floor"] { tab.click(target) }
+  clear_floor(tab)
   lay(tab, ["rib", "rock"], 445, 320)
   expect next_step(tab) == "Crabs will starve at Marrowgate before they spawn. Add food there."
 }

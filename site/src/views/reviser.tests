@@ -1,19 +1,14 @@
 import test_tabs { BrowserTab, css, wait }
-import ../helpers { cargo, fates, go_to, lay, listed, month, open_game, open_plan, tally }
+import ../helpers {
+  aim, arrivals, cargo, click_at, fates, go_to, lay, listed, month, open_game, open_plan,
+  sea_canvas, stars, tally,
+}
 import ../rules/games { solved }
 import ../rules/point { Point }
 
 with test_tabs
 
 const last_rock = "Reschedule the rock at Marrowgate in month 25"
-
-fn arrivals(months: [Int]) -> List<Text> { months.map(wait => "Will arrive in {wait} months") }
-
-fn click_at(tab: BrowserTab, x: F64, y: F64) {
-  helpers.aim(tab, x, y)
-  tab.pointer_down()
-  tab.pointer_up()
-}
 
 fn status(tab: BrowserTab) -> Text { tab.texts(css(".reviser p")).join("") }
 
@@ -86,8 +81,7 @@ test "a piece that's too late stays out of the cargo, but costs no star" {
   expect tally(tab) == "7 pieces · par 6" and cargo(tab) == "Rib ×3, Skull ×0, Log ×1, Rock ×0"
   expect tab.name_of(css(".ending .stars")) == "3 of 3 stars"
   expect tab.has_text(css(".ending"), "You used 6 pieces")
-  tab.click(css("#crossing"))
-  expect tab.count(css("#cross-first_fall .earned")) == 3
+  expect stars(tab) == [3, 0, 0, 0, 0, 0]
 }
 
 test "clicking about at random in a plan breaks nothing" {
@@ -118,7 +112,7 @@ test "a town moves with all of its pieces, and one Undo puts it back after a rel
   tab.click("Revise")
   wait(500ms)
   tab.click("Move town Lantern Quay")
-  helpers.aim(tab, 700, 300)
+  aim(tab, 700, 300)
   expect fates(tab) == arrivals([32, 38, 44]) and tab.is_disabled("Confirm")
   click_at(tab, 700, 300)
   click_at(tab, 560, 300)
@@ -127,7 +121,7 @@ test "a town moves with all of its pieces, and one Undo puts it back after a rel
 
   // Once a place is chosen, the cards stay with it while the pointer goes to Confirm.
   click_at(tab, 700, 300)
-  helpers.aim(tab, 700, 200)
+  aim(tab, 700, 200)
   expect fates(tab) == arrivals([32, 38, 44])
   tab.click("Confirm")
   expect tab.count(css(".plan section")) == 2 and tally(tab) == "6 pieces · par 6"
@@ -165,14 +159,14 @@ test "on a phone, a tap shows what a move would do, and nothing moves until Conf
   tab.tap("Move the log at Marrowgate in month 0")
 
   // This is beside the whale.
-  tab.finger_down(helpers.sea_canvas, 110, tab.bounding_box(helpers.sea_canvas).height / 2.0 + 22.0)
+  tab.finger_down(sea_canvas, 110, tab.bounding_box(sea_canvas).height / 2.0 + 22.0)
   tab.finger_up()
   expect fates(tab)[2].starts_with("Will die out")
   tab.tap("Cancel")
   expect fates(tab) == arrivals([32, 39, 43]) and not listed(tab).has("Whalefall")
 
   tab.tap("Move the log at Marrowgate in month 0")
-  tab.finger_down(helpers.sea_canvas, 110, tab.bounding_box(helpers.sea_canvas).height / 2.0 + 22.0)
+  tab.finger_down(sea_canvas, 110, tab.bounding_box(sea_canvas).height / 2.0 + 22.0)
   tab.finger_up()
   tab.tap("Confirm")
   expect listed(tab)[..2] == ["Whalefall", "Log month 0"]

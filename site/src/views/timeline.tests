@@ -1,5 +1,8 @@
 import test_tabs { BrowserTab, css, wait }
-import ../helpers { cargo, fates, go_to, month, open_game, open_plan, tally }
+import ../helpers {
+  arrivals, cargo, fates, finish, go_to, lay, month, open_game, open_plan, play_to_the_end, stars,
+  tally,
+}
 import ../rules/games { solved }
 
 with test_tabs
@@ -7,8 +10,6 @@ with test_tabs
 fn marks(tab: BrowserTab) -> List<Text> {
   List.filled_by(tab.count(css(".mark")), i => tab.name_of(css(".mark:nth-child({i + 1})")))
 }
-
-fn finish(tab: BrowserTab) -> Text { tab.texts(css(".finish")).join("") }
 
 test "with no plan, the timeline ends when everyone dies out" {
   set_time_limit(120s)
@@ -28,10 +29,10 @@ test "a rock that's dropped in month 25 is planned when it's seen from month 0, 
   tab = open_plan(solved(:brine_lake).undone()?.in_month(0) else panic("there are drops"))
   expect finish(tab) == "Loses in month 28"
   go_to(tab, 25)
-  helpers.lay(tab, ["rock"], 460, 380, chapter: :brine_lake)
+  lay(tab, ["rock"], 460, 380, chapter: :brine_lake)
   go_to(tab, 0)
   expect tally(tab) == "9 pieces · par 10" and cargo(tab) == "Rib ×4, Skull ×0, Log ×2, Rock ×1"
-  expect fates(tab) == [55, 67, 66].map(months => "Will arrive in {months} months")
+  expect fates(tab) == arrivals([55, 67, 66])
   expect tab.is_visible("The chain is complete. Let time run, and watch them cross.")
   expect finish(tab) == "Wins in month 67"
     and marks(tab) == [
@@ -42,7 +43,7 @@ test "a rock that's dropped in month 25 is planned when it's seen from month 0, 
       "Month 66: clams arrive",
     ]
 
-  helpers.play_to_the_end(tab)
+  play_to_the_end(tab)
   wait(6s)
   expect month(tab) == "Month 67" and tab.texts(css(".ending p"))[0].starts_with("15 colonies")
   expect tab.name_of(css(".ending .stars")) == "3 of 3 stars"
@@ -60,8 +61,7 @@ test "going to a month pauses, and going to the end earns the stars" {
   expect month(tab) == "Month 37"
   tab.press_in("Timeline", "home")
   expect month(tab) == "Month 0" and tally(tab) == "6 pieces · par 6"
-  tab.click(css("#crossing"))
-  expect tab.count(css("#cross-first_fall .earned")) == 3
+  expect stars(tab) == [3, 0, 0, 0, 0, 0]
 }
 
 test "on a phone the timeline fits, and a finger can drag along it" {
