@@ -222,7 +222,6 @@ fn cards(voyage: Voyage) -> List<Text> {
   Species.all.map(species => outlook(voyage.forecast(), species))
 }
 
-// The ticket's case 2.
 test "the cards follow the month of the last rock on The Brine Lake" {
   voyage = games.solved(:brine_lake)
   expect cards(voyage.revised(:change_month(8, 19))) == helpers.arrivals([52, 61, 63])

@@ -111,7 +111,6 @@ test "clicking about at random breaks nothing" {
   open_game().run_random_steps(40)
 }
 
-// The ticket's case 1.
 test "a double click takes back one piece, but counts twice on Undo and Next month" {
   set_time_limit(120s)
   tab = open_game()
@@ -127,7 +126,6 @@ test "a double click takes back one piece, but counts twice on Undo and Next mon
   expect tally(tab) == "4 pieces · par 6" and month(tab) == "Month 2"
 }
 
-// The ticket's case 2.
 test "a double click in a dialog or on a card drops nothing, but one on the floor drops two" {
   set_time_limit(120s)
   tab = open_game()

@@ -147,7 +147,6 @@ const save_without_plans = `
   ],"month":30}}]}
   `
 
-// The ticket's case 8.
 test "a save from before there were plans opens with its pieces, month, stars and Undo" {
   set_time_limit(120s)
   tab = helpers.open_game()
@@ -214,7 +213,6 @@ fn first_directions(tab: BrowserTab) -> List<Text> {
   seen
 }
 
-// The ticket's case 1.
 test "Open Water's current holds for twelve months, and then takes another direction" {
   set_time_limit(120s)
   tab = helpers.open_game()
@@ -229,7 +227,6 @@ test "Open Water's current holds for twelve months, and then takes another direc
   expect first != second and second != new_direction(tab)
 }
 
-// The ticket's case 2.
 test "all eight directions come up when Open Water is started over 200 times" {
   set_time_limit(10m)
   tab = helpers.open_game()
@@ -261,7 +258,6 @@ const save_without_luck = `
   ],"undone_steps":[],"month":0},"best":12}]}
   `
 
-// The ticket's case 5.
 test "a game from before the current wandered keeps its currents until it's played again" {
   set_time_limit(120s)
   tab = helpers.open_game()
@@ -290,7 +286,6 @@ fn saved_luck(tab: BrowserTab) -> Luck? {
   (stored.logbook(:open_water) else panic("it hasn't been opened")).luck
 }
 
-// The ticket's case 6.
 test "the other crossings' currents are the same however often they're started over" {
   set_time_limit(120s)
   tab = helpers.open_game()
@@ -357,7 +352,6 @@ const misspelled_abyss = `
   ],"undone_steps":[],"month":5},"best":15}
   `
 
-// The ticket's case 3.
 test "a misspelled piece costs only its own game, and a message says so until it's dismissed" {
   set_time_limit(120s)
   tab = helpers.open_game()
@@ -377,7 +371,6 @@ test "a misspelled piece costs only its own game, and a message says so until it
   expect tab.stored(:local, "progress.unread") == damaged
 }
 
-// The ticket's case 4.
 test "a save that's cut short starts everything afresh, with a message, and its text is kept" {
   set_time_limit(120s)
   tab = helpers.open_game()

@@ -26,7 +26,6 @@ fn is_inside(box: BoundingBox, frame: BoundingBox) -> Bool {
     and box.y + box.height <= frame.y + frame.height + 0.5
 }
 
-// The ticket's case 5.
 test "on a small phone on its side, the chain can be dropped by touch, and its card can be used" {
   set_time_limit(120s)
   (width, height, least) = each((568, 320, 160.0), (667, 375, 188.0), (740, 360, 180.0))
@@ -56,7 +55,7 @@ test "on a small phone on its side, the chain can be dropped by touch, and its c
   expect helpers.tally(tab) == "0 pieces · par 10"
 }
 
-// The ticket's three, the narrowest that shows the whole floor, and some larger ones.
+// Three small phones, the narrowest screen that shows the whole floor, and two larger ones.
 const sideways = [(568, 320), (600, 320), (667, 375), (740, 360), (720, 540), (932, 430)]
 
 // The floor has half of the screen each way, and every control and line of text is whole and clear.
@@ -154,7 +153,6 @@ fn long_game() -> Voyage {
   voyage
 }
 
-// The ticket's case 8.
 test "on a narrow phone, the month can be read whole, and overlaps no button" {
   set_time_limit(120s)
   tab = open_phone(each(320, 360, 375, 390), 700)

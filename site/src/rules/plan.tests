@@ -29,7 +29,6 @@ test "the older town is the one whose first piece lands first" {
   expect (plan.town_at(second), plan.town_at(first)) == (2, 3)
 }
 
-// The ticket's case 6.
 test "planned pieces are out of the cargo, and take up their town's places" {
   var plan = first_fall()
   for kind in List.filled(4, Kind.rib) + List.filled(3, Kind.log) { _ = plan.add(kind, first, 10) }
@@ -38,7 +37,6 @@ test "planned pieces are out of the cargo, and take up their town's places" {
   expect plan.drops.size == 7
 }
 
-// The ticket's case 5.
 test "a town stays put while it has any piece, and goes with its last" {
   var plan = first_fall()
   _ = plan.add(:skull, first, 0)

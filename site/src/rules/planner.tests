@@ -1,4 +1,4 @@
-// A slow model of planning, from the ticket's words. It shares no code with a plan or a voyage, and
+// A slow model of planning, from README.md's rules. It shares no code with a plan or a voyage, and
 // gets its sea by dropping the pieces by hand.
 import json
 import random { Rng }

@@ -41,7 +41,6 @@ test "going back keeps the later pieces in the plan, and they land again in thei
   expect earliest == voyage
 }
 
-// The ticket's case 3.
 test "a revision that ends the crossing sooner shows the end, and Undo returns to its month" {
   before = solved(:brine_lake).in_month(60)
   after = before.revised(:change_month(8, 26))
@@ -123,7 +122,6 @@ test "luck plays no part in the other five crossings, and isn't saved for them" 
   }
 }
 
-// The ticket's case 3.
 test "worms cross 300 meters of Open Water as fast as the first current lets them" {
   var tried = Set<Point>()
   for luck in 0..60 {
@@ -141,7 +139,6 @@ test "worms cross 300 meters of Open Water as fast as the first current lets the
   expect tried.size == 8
 }
 
-// The ticket's case 4.
 test "with nothing dropped, Open Water is lost in month 28, whatever the currents" (luck: Luck) {
   end = Voyage(:open_water, luck).in_month(99).sea
   expect end.outcome() is :lost(_) and end.month() == 28

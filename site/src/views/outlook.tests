@@ -112,7 +112,6 @@ fn caption_at(tab: BrowserTab, x: F64) -> Text {
   tab.texts(css(".caption small")).join("")
 }
 
-// The ticket's case 6.
 test "the caption only promises settlers that come by the month when the crossing ends" {
   set_time_limit(120s)
   tab = open_game()
@@ -127,7 +126,6 @@ test "the caption only promises settlers that come by the month when the crossin
   expect tab.bounding_box(css(".caption")).width <= 300.0
 }
 
-// The ticket's case 7.
 test "the advice only says that crabs will starve if they do before time stops" {
   set_time_limit(120s)
   tab = open_game()

@@ -35,7 +35,6 @@ test "after a win, the keyboard can take back a piece, and the crossing then end
   expect month(tab) == "Month 43" and tab.has_text(css(".ending"), "Everyone is across")
 }
 
-// The ticket's case 6.
 test "a drop is refused for the pieces that are planned for later" {
   set_time_limit(120s)
   tab = open_game()

@@ -12,7 +12,6 @@ const last_rock = "Reschedule the rock at Marrowgate in month 25"
 
 fn status(tab: BrowserTab) -> Text { tab.texts(css(".reviser p")).join("") }
 
-// The ticket's case 2.
 test "the cards show a new month before it's confirmed, and Cancel leaves the plan as it was" {
   set_time_limit(120s)
   tab = open_plan(solved(:brine_lake))
@@ -45,7 +44,6 @@ test "the cards show a new month before it's confirmed, and Cancel leaves the pl
   expect tab.is_focused("Reschedule the rock at Marrowgate in month 19")
 }
 
-// The ticket's case 3.
 test "a new month that loses sooner shows the loss, which Undo and Redo go back and forth over" {
   set_time_limit(120s)
   tab = open_plan(solved(:brine_lake))
@@ -63,7 +61,6 @@ test "a new month that loses sooner shows the loss, which Undo and Redo go back 
   expect month(tab) == "Month 33" and tab.is_visible("The crabs have died out")
 }
 
-// The ticket's case 7.
 test "a piece that's too late stays out of the cargo, but costs no star" {
   set_time_limit(120s)
   tab = open_plan(solved(:first_fall))
@@ -105,7 +102,6 @@ test "a draft is dropped when another tab changes the plan, so it can't reach th
   expect tally(other) == "6 pieces · par 6" and not other.is_disabled("Redo")
 }
 
-// The ticket's case 4.
 test "a town moves with all of its pieces, and one Undo puts it back after a reload" {
   set_time_limit(120s)
   tab = open_plan(solved(:first_fall))

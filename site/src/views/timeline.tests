@@ -23,7 +23,6 @@ test "with no plan, the timeline ends when everyone dies out" {
   expect month(tab) == "Month 28" and tab.is_visible("The worms have died out")
 }
 
-// The ticket's case 1.
 test "a rock that's dropped in month 25 is planned when it's seen from month 0, and wins" {
   set_time_limit(120s)
   tab = open_plan(solved(:brine_lake).undone()?.in_month(0) else panic("there are drops"))
