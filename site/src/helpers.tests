@@ -3,6 +3,7 @@
 import json
 import test_tabs { BrowserTab, TestColor, css, open_tab, wait }
 import ./rules/chapters { Chapter }
+import ./rules/currents { Luck }
 import ./rules/progress { Progress, Record }
 import ./rules/voyage { Voyage }
 
@@ -38,6 +39,12 @@ pub fn load_text(tab: BrowserTab, save: Str, is_heard: Bool = true) {
 
 pub fn saved_text(tab: BrowserTab) -> Text {
   tab.stored(:local, "progress") else panic("nothing is saved")
+}
+
+// The luck of the saved game of Open Water.
+pub fn saved_luck(tab: BrowserTab) -> Luck? {
+  progress = json.decode<Progress>(saved_text(tab))
+  (progress.logbook(:open_water) else panic("it hasn't been opened")).luck
 }
 
 // The whole chart is centered in the canvas.
@@ -86,6 +93,17 @@ pub fn month(tab: BrowserTab) -> Text { tab.texts(css(".month")).join("") }
 pub fn tally(tab: BrowserTab) -> Text { tab.texts(css(".tally")).join("") }
 
 pub fn current(tab: BrowserTab) -> Text { tab.texts(css(".current")).join("") }
+
+const directions: List<Text> = [
+  "north", "northeast", "east", "southeast", "south", "southwest", "west", "northwest",
+]
+
+// The direction that the floor names, in a month when the current has just turned.
+pub fn new_direction(tab: BrowserTab) -> Text {
+  line = current(tab)
+  directions.first_where(it => line == "Current runs {it}, and turns in 12 months")
+    else panic("the floor says {line}")
+}
 
 pub fn fates(tab: BrowserTab) -> List<Text> { tab.texts(css(".outlook p")) }
 
