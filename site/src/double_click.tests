@@ -1,6 +1,9 @@
 import json
 import test_tabs { BrowserTab, css, wait }
-import ./helpers { open_game }
+import ./helpers {
+  aim, build_chain, cargo, finish, go_to, lay, listed, load_text, month, open_game, sea_canvas,
+  tally,
+}
 import ./rules/games { solved }
 import ./rules/point { Point }
 import ./rules/progress { Progress }
@@ -40,7 +43,7 @@ fn saved_games(scene: Scene) -> Text {
 
 fn set_up(tab: BrowserTab, scene: Scene, save: Str) {
   tab.resize(if scene == :narrow_plan { 500 } else { 1280 }, 800)
-  helpers.load_text(tab, save)
+  load_text(tab, save)
   wait(500ms)
   match scene {
     :chooser => tab.click(css("#crossing"))
@@ -51,7 +54,7 @@ fn set_up(tab: BrowserTab, scene: Scene, save: Str) {
     :revision => {
       for target in ["Revise", css("#month-0"), "A month later"] { tab.click(target) }
     }
-    :warning => helpers.lay(tab, ["rib"], 1000, 280)
+    :warning => lay(tab, ["rib"], 1000, 280)
   }
 }
 
@@ -98,6 +101,43 @@ test "a double click on any button of a dialog, a card or a panel does just what
 test "a double click beside a dialog closes it, and doesn't reach what's behind" {
   set_time_limit(5m)
   tab = open_game()
-  behind = tab.bounding_box(each(helpers.sea_canvas, "Timeline", "Next month", css("#hold-rib")))
+  behind = tab.bounding_box(each(sea_canvas, "Timeline", "Next month", css("#hold-rib")))
   expect_one_click(tab, :chooser, behind.x + 30.0, behind.y + behind.height / 2.0)
+}
+
+test "a double click takes back one piece, but counts twice on Undo and Next month" {
+  set_time_limit(120s)
+  tab = open_game()
+  build_chain(tab)
+  tab.click("Revise")
+  tab.double_click("Take back the skull at Marrowgate in month 0")
+  expect tally(tab) == "5 pieces · par 6"
+  expect listed(tab)[..4] == ["Marrowgate", "Rock month 0", "Log month 0", "Lantern Quay"]
+  tab.click("Undo")
+  expect tally(tab) == "6 pieces · par 6"
+  tab.double_click("Undo")
+  tab.double_click("Next month")
+  expect tally(tab) == "4 pieces · par 6" and month(tab) == "Month 2"
+}
+
+test "a double click in a dialog or on a card drops nothing, but one on the floor drops two" {
+  set_time_limit(120s)
+  tab = open_game()
+  build_chain(tab)
+  for _ in 0..4 { tab.click("Undo") }
+  tab.click(css("#crossing"))
+  tab.double_click(css("#cross-first_fall"))
+  expect tally(tab) == "2 pieces · par 6"
+  for _ in 0..4 { tab.click("Redo") }
+  expect finish(tab) == "Wins in month 43"
+  tab.click("Start over")
+  tab.double_click("Clear the floor")
+  expect tally(tab) == "0 pieces · par 6"
+  go_to(tab, 28)
+  tab.double_click("Go back 6 months")
+  expect month(tab) == "Month 22" and tally(tab) == "0 pieces · par 6"
+  tab.click(css("#hold-rib"))
+  aim(tab, 445, 320)
+  tab.double_click(sea_canvas)
+  expect cargo(tab) == "Rib ×2, Skull ×2, Log ×3, Rock ×2"
 }

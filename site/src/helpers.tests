@@ -8,6 +8,7 @@ import ./rules/progress { Progress, Record }
 import ./rules/voyage { Voyage }
 
 pub const sea_canvas = css("#sea")
+pub const full_cargo = "Rib ×4, Skull ×2, Log ×3, Rock ×2"
 
 // Few frames make a long game quick to play.
 pub fn open_game() -> BrowserTab {

@@ -1,4 +1,4 @@
-// The page on a phone's touch screen.
+// The page at each size, most of all on a phone's touch screen.
 import test_tabs { BoundingBox, BrowserTab, css, open_blank_tab, wait }
 import ./helpers { sea_canvas }
 import ./rules/chapters { Chapter }
@@ -175,4 +175,18 @@ test "at every width, each part of the top bar is whole and clear of the others"
     expect (width, tab.overflows_horizontally(css(".top-bar, .top-bar p"))) == (width, false)
     expect_clear(tab.bounding_boxes(css(".top-bar :is(button, p, h1)")), width, height)
   }
+}
+
+// A phone shows 640 meters, from the western edge, so the tap is 100 meters east of the whale.
+test "on a phone everything fits, and the view starts at the whale" {
+  set_time_limit(120s)
+  tab = helpers.open_game()
+  tab.resize(360, 720)
+  wait(500ms)
+  expect not tab.overflows_horizontally(css("html"))
+  tab.finger_down(sea_canvas, 152, tab.bounding_box(sea_canvas).height / 2.0 + 22.0)
+  tab.finger_up()
+  tab.click("Family tree")
+  tab.click("Towns")
+  expect tab.texts(css("tbody tr"))[0] == "Whalefall worms, crabs, clams 124 20"
 }

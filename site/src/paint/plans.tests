@@ -1,3 +1,5 @@
+import test_tabs { BrowserTab, TestColor, wait }
+import ../helpers { color, lay, open_game }
 import ../rules/games
 import ../rules/point { Point }
 
@@ -17,4 +19,26 @@ test "in every current, larvae can reach just inside their ring and not just out
       }
     }
   }
+}
+
+// A thin line may fall between pixels, so this takes the strongest of three.
+fn line_color(tab: BrowserTab, x: F64, y: F64) -> TestColor {
+  [x - 1.0, x, x + 1.0].map(near => color(tab, near, y)).max_by(it => it.a)
+    else panic("there are three")
+}
+
+// The whale is at 170. With two neighbors, clams drift 340 meters, worms 390 and crabs 420.
+test "each ring is drawn at its larvae's range, and moves on with its chain" with test_tabs {
+  set_time_limit(120s)
+  tab = open_game()
+  (gold, pink, blue) =
+    (line_color(tab, 510, 320), line_color(tab, 560, 320), line_color(tab, 590, 320))
+  expect gold.a > 70 and gold.r > gold.g > gold.b
+  expect pink.a > 70 and pink.r > pink.b > pink.g
+  expect blue.a > 70 and blue.b > blue.g > blue.r
+
+  // Clams that live alone drift 270.
+  lay(tab, ["log"], 450, 320)
+  wait(250ms)
+  expect line_color(tab, 720, 320).a > 70 and line_color(tab, 510, 320).a < 70
 }

@@ -1,7 +1,7 @@
 import test_tabs { css, wait }
 import ../helpers {
-  build_chain, cargo, choose, clear_floor, fates, lay, month, open_game, play_to_the_end, stars,
-  tally,
+  build_chain, cargo, choose, clear_floor, fates, full_cargo, lay, month, open_game,
+  play_to_the_end, stars, tally,
 }
 
 with test_tabs
@@ -33,7 +33,7 @@ test "a loss stops time and takes no more pieces, and going back lets the player
   expect tab.is_visible("The worms have died out") and month(tab) == "Month 28"
   expect tab.is_disabled("Play") and tab.is_disabled("Next month")
   lay(tab, ["rib"], 450, 400)
-  expect cargo(tab) == "Rib ×4, Skull ×2, Log ×3, Rock ×2"
+  expect cargo(tab) == full_cargo
 
   tab.click("Go back 6 months")
   build_chain(tab)

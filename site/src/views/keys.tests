@@ -1,5 +1,5 @@
 import test_tabs { css, wait }
-import ../helpers { cargo, lay, month, open_game }
+import ../helpers { cargo, full_cargo, lay, month, open_game }
 
 with test_tabs
 
@@ -17,7 +17,7 @@ test "a piece can be chosen, aimed, dropped and undone without a pointer" {
   tab.press("n")
   expect cargo(tab) == "Rib ×4, Skull ×2, Log ×2, Rock ×2" and month(tab) == "Month 1"
   tab.press("ctrl+z")
-  expect cargo(tab) == "Rib ×4, Skull ×2, Log ×3, Rock ×2" and month(tab) == "Month 0"
+  expect cargo(tab) == full_cargo and month(tab) == "Month 0"
 }
 
 test "the field guide stops time, and gives each species' figures" {
@@ -84,7 +84,7 @@ test "Enter drops nothing once the panel has covered the place that was aimed at
   tab.press("f")
   wait(500ms)
   tab.press("enter")
-  expect cargo(tab) == "Rib ×4, Skull ×2, Log ×3, Rock ×2" and tab.count(css(".caption")) == 0
+  expect cargo(tab) == full_cargo and tab.count(css(".caption")) == 0
   tab.press("left")
   tab.press("enter")
   expect cargo(tab) == "Rib ×3, Skull ×2, Log ×3, Rock ×2"
