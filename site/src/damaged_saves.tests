@@ -89,3 +89,34 @@ test "tabs that are open keep their game through damage, and share its message" 
   one.store(:local, "progress", damaged)
   expect messages(one).contains("First Fall")
 }
+
+test "a best score that can't be read is lost with a message, and its game can earn it again" {
+  set_time_limit(120s)
+  tab = open_game()
+  _ = win(tab)
+  go_to(tab, 10)
+  load_text(tab, saved_text(tab).replace(`"best":6`, `"best":"six"`), is_heard: false)
+  expect month(tab) == "Month 10" and tally(tab) == "6 pieces · par 6"
+  expect messages(tab) == "Your best score for First Fall couldn't be read."
+  expect stars(tab) == [0, 0, 0, 0, 0, 0]
+  go_to(tab, 43)
+  expect stars(tab) == [3, 0, 0, 0, 0, 0]
+}
+
+const far_rib_without_plans = `
+  {"current":"abyss","records":[{"logbook":{"chapter":"abyss","moves":[
+    {"month":0,"kind":"rib","at":{"x":1000000,"y":330}}
+  ],"month":3},"best":15}]}
+  `
+
+test "in an old save, a drop off the chart is left out, but one past the bound costs its game" {
+  set_time_limit(120s)
+  (x, shown, said) = each(
+    ("1000000", 3, "Part of your game of The Abyss couldn't be read, and was left out."),
+    ("1000001", 0, "Your game of The Abyss couldn't be read, so it starts afresh."),
+  )
+  tab = open_game()
+  load_text(tab, far_rib_without_plans.replace("1000000", x), is_heard: false)
+  expect month(tab) == "Month {shown}" and tally(tab) == "0 pieces · par 15"
+  expect messages(tab) == said and stars(tab) == [0, 0, 0, 0, 3, 0]
+}

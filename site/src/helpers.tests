@@ -114,7 +114,10 @@ pub fn arrivals(months: [Int]) -> List<Text> { months.map(it => "Will arrive in 
 // The words at the end of the timeline.
 pub fn finish(tab: BrowserTab) -> Text { tab.texts(css(".finish")).join("") }
 
-pub fn messages(tab: BrowserTab) -> Text { tab.texts(css(".toast")).join(" ") }
+// What the messages on show say, without their buttons.
+pub fn messages(tab: BrowserTab) -> Text {
+  tab.texts(css(".toast")).join(" ").replace(" OK", "").replace(" ×", "")
+}
 
 // Opens the chooser, and counts each crossing's stars there.
 pub fn stars(tab: BrowserTab) -> List<Int> {

@@ -190,3 +190,20 @@ test "on a phone everything fits, and the view starts at the whale" {
   tab.click("Towns")
   expect tab.texts(css("tbody tr"))[0] == "Whalefall worms, crabs, clams 124 20"
 }
+
+test "a low window stacks the cards, and hides the title unless it's wide, as a touch screen does" {
+  set_time_limit(120s)
+  (is_touched, width, height, has_title, is_stacked) = each(
+    (false, 1000, 512, false, true),
+    (false, 1000, 513, true, false),
+    (false, 1000, 600, true, false),
+    (false, 1280, 512, true, true),
+    (true, 1000, 600, false, false),
+  )
+  tab = if is_touched { open_phone(width, height) } else { helpers.open_game() }
+  tab.resize(width, height)
+  cards = tab.bounding_boxes(css(".outlook li"))
+  (columns, rows) = (Set.of(cards.map(it => "{it.x}")).size, Set.of(cards.map(it => "{it.y}")).size)
+  expect tab.is_visible(css("h1")) == has_title
+  expect (columns, rows) == if is_stacked { (1, 3) } else { (3, 1) }
+}

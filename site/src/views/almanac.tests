@@ -1,5 +1,5 @@
-import test_tabs { css, role, wait }
-import ../helpers { build_chain, color, lay, open_game, play_to_the_end }
+import test_tabs { BrowserTab, css, role, wait }
+import ../helpers { build_chain, color, go_to, lay, open_game, play_to_the_end }
 
 with test_tabs
 
@@ -77,4 +77,25 @@ test "a branch that's been closed stays closed as the tree grows" {
   wait(4s)
   expect tab.texts(css(".name"))
     == ["Whalefall worms", "Whalefall crabs", "Whalefall clams", "Marrowgate clams"]
+}
+
+fn topic_on_show(tab: BrowserTab) -> Text {
+  tab.texts(css(".almanac [aria-selected=true]")).join("")
+}
+
+test "the family tree is on show under Colonies and Towns, but not under Plan" {
+  set_time_limit(120s)
+  tab = open_game()
+  build_chain(tab)
+  go_to(tab, 43)
+  tab.click("Revise")
+  expect topic_on_show(tab) == "Plan" and tab.attribute("Family tree", "aria-pressed") == "false"
+  tab.click("See the family tree")
+  expect topic_on_show(tab) == "Colonies" and not tab.is_visible("See the family tree")
+  tab.click(role(:tab, "Towns"))
+  expect topic_on_show(tab) == "Towns" and tab.attribute("Family tree", "aria-pressed") == "true"
+  for (key, shown) in [("f", ""), ("f", "Colonies"), ("e", "Plan"), ("e", "")] {
+    tab.press(key)
+    expect topic_on_show(tab) == shown
+  }
 }

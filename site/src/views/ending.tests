@@ -1,8 +1,9 @@
 import test_tabs { css, wait }
 import ../helpers {
-  build_chain, cargo, choose, clear_floor, fates, full_cargo, lay, month, open_game,
-  play_to_the_end, stars, tally,
+  build_chain, cargo, choose, clear_floor, fates, full_cargo, go_to, lay, month, open_game,
+  open_plan, play_to_the_end, stars, tally,
 }
+import ../rules/games { solved }
 
 with test_tabs
 
@@ -63,4 +64,27 @@ test "a species whose larvae found a home, and then starved there, is said to ha
   for _ in 0..6 { tab.press("n") }
   expect tab.texts(css(".ending h2")) == ["The worms have died out"]
   expect tab.texts(css(".ending p")) == ["Their last colony ran out of food."]
+}
+
+test "the card scores the plan on show, while the chooser keeps the best" {
+  set_time_limit(120s)
+  tab = open_game()
+  build_chain(tab)
+  go_to(tab, 42)
+  lay(tab, ["rib", "rib", "rib"], 445, 320)
+  for (button, pieces, earned) in [("", 9, 1), ("Undo", 8, 2), ("Redo", 9, 1)] {
+    if button != "" { tab.click(button) }
+    go_to(tab, 43)
+    expect tab.texts(css(".ending p"))
+      == ["13 colonies ate 228 portions in 43 months. You used {pieces} pieces, and par is 6."]
+    expect tab.name_of(css(".ending .stars")) == "{earned} of 3 stars"
+  }
+
+  expect stars(tab) == [2, 0, 0, 0, 0, 0]
+}
+
+test "the last crossing's card offers no next one" {
+  set_time_limit(120s)
+  tab = open_plan(solved(:open_water).in_month(99))
+  expect tab.texts(css(".ending button")) == ["See the family tree", "Play again"]
 }

@@ -1,5 +1,7 @@
 import test_tabs { css, wait }
-import ../helpers { cargo, go_to, lay, listed, month, open_game, open_plan, tally }
+import ../helpers {
+  aim, cargo, choose, go_to, lay, listed, messages, month, open_game, open_plan, tally,
+}
 import ../rules/games { solved }
 
 with test_tabs
@@ -45,4 +47,20 @@ test "a drop is refused for the pieces that are planned for later" {
   expect tab.has_text(css(".toast"), "That town has no room for more.")
   lay(tab, ["rib"], 700, 300)
   expect tab.has_text(css(".toast"), "You have no ribs left.") and tally(tab) == "7 pieces · par 6"
+}
+
+test "a wreck takes pieces like any town, but its own aren't in the plan, and it can't be moved" {
+  set_time_limit(120s)
+  tab = open_game()
+  choose(tab, :timber_ship)
+  tab.click(css("#hold-rib"))
+  aim(tab, 700, 210, chapter: :timber_ship)
+  expect tab.texts(css(".caption strong")) == ["Add to Marrowgate"]
+  lay(tab, ["rib", "rib", "rib", "rib"], 700, 210, chapter: :timber_ship)
+  expect messages(tab) == ""
+  lay(tab, ["rib"], 700, 210, chapter: :timber_ship)
+  expect messages(tab) == "That town has no room for more."
+  tab.click("Revise")
+  expect listed(tab) == ["Marrowgate", "Rib month 0", "Rib month 0", "Rib month 0", "Rib month 0"]
+  expect tab.count(css(".plan header button")) == 0
 }

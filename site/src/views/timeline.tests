@@ -77,3 +77,17 @@ test "on a phone the timeline fits, and a finger can drag along it" {
   tab.finger_up()
   expect month(tab) == "Month 43"
 }
+
+test "an arrival that would come after the end has no mark, before the end or at it" {
+  set_time_limit(120s)
+  tab = open_game()
+  for x in [445.0, 720.0] { lay(tab, ["skull"], x, 320) }
+  expect fates(tab)[0] == "Would arrive in 31 months"
+  for shown in [0, 28] {
+    go_to(tab, shown)
+    expect marks(tab) == ["Month 0: 2 skulls", "Month 28: crabs die out", "Month 28: clams die out"]
+  }
+
+  expect tab.texts(css(".ending :is(h2, p)"))
+    == ["The crabs have died out", "Their larvae found no new home in time."]
+}
