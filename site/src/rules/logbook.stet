@@ -8,7 +8,11 @@ import ./point { Point }
 // This is far outside any chart. It keeps a damaged save from overflowing a squared distance.
 const farthest = 1_000_000
 
-pub type Place = Point where -farthest <= it.x <= farthest and -farthest <= it.y <= farthest
+fn is_in_bounds(at: Point) -> Bool {
+  -farthest <= at.x <= farthest and -farthest <= at.y <= farthest
+}
+
+pub type Place = Point where is_in_bounds(it)
 
 // Pieces and towns go by the numbers that they had just before the change.
 pub type Change =
@@ -44,7 +48,6 @@ pub Logbook is Json {
 data LogbookV1 { chapter: Chapter = :first_fall, moves: List<Move> = [], month: Int = 0 }
 pub LogbookV1 is Json
 
-data Move { month: Int, kind: Kind, at: Point }
-  where -farthest <= at.x <= farthest and -farthest <= at.y <= farthest
-
+// `at` was saved as a Point, and Stet's check of saved types won't let it become a Place.
+data Move { month: Int, kind: Kind, at: Point } where is_in_bounds(at)
 pub Move is Json
