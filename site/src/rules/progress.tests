@@ -27,5 +27,11 @@ test "only a win earns stars, and nothing takes them away" {
 test "a piece that's too late to land isn't in the best score" {
   var progress = Progress {}
   progress.keep(won_with_ribs([42, 43, 43]))
-  expect progress.record(:first_fall).best == 7
+  expect progress.best(:first_fall) == 7
+}
+
+test "a crossing that was never opened has no record, and one that lost its game keeps its stars" {
+  progress = Progress { records: [Record.without_game(:abyss, 15)] }
+  expect progress.record(:first_fall) is none and progress.logbook(:first_fall) is none
+  expect progress.logbook(:abyss) is none and progress.stars(:abyss) == 3
 }

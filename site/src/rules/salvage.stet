@@ -19,9 +19,9 @@ pub fn salvage(text: Str) -> Salvage {
   parts = split_records(text) else return Salvage { progress: Progress {}, losses: [:everything] }
   found = parts.filter_map(read_record)
   var records = List<Record>(), losses = List<Loss>()
-  for chapter in Set.of(found.map(it => it.record.logbook.chapter)) {
+  for chapter in Set.of(found.map(it => it.record.chapter())) {
     // Damage can give one crossing another's name. Then the sounder or longer game is kept.
-    rivals = found.filter(it => it.record.logbook.chapter == chapter)
+    rivals = found.filter(it => it.record.chapter() == chapter)
     kept = rivals.min_by(it => (it.losses.size, -it.record.logbook.steps.size))
       else panic("it was found")
     records.push(Record { ..kept.record, best: rivals.filter_map(it => it.record.best).min() })
@@ -99,7 +99,7 @@ fn read_record(text: Str) -> Finding? {
   chapter = try Chapter.all.first_where(it => text.contains(it.name))
   (written, written_best) = (member(text, "logbook"), member(text, "best"))
   best = json.try_decode<Int>(written_best)
-  var record = Record { logbook: Logbook { chapter }, best, has_game: false }
+  var record = Record.without_game(chapter, best)
   var losses = List<Loss>()
 
   // Only the best score has digits outside the game, so they show that there was one.

@@ -26,8 +26,7 @@ fn healthy() -> Progress {
 // Every save that differs by one character, left out, changed or added, in this crossing's part.
 fn slips(chapter: Chapter) -> List<Text> {
   text = json.encode(healthy())
-  alone =
-    json.encode(Progress { records: healthy().records.filter(it => it.logbook.chapter == chapter) })
+  alone = json.encode(Progress { records: healthy().records.filter(it => it.chapter() == chapter) })
   part = (alone.cut_text(`"records":[`).1?.strip_suffix("]}")) else panic("it has a record")
   start = text.bytes.find_bytes(part) else panic("it's in the save")
   var damaged = List<Text>()
