@@ -1,9 +1,14 @@
-// Reading the save, which may have been damaged. Each crossing's part is read by itself, and
-// whatever can't be read is noted as a loss.
+// Reading the save, which may have been damaged. Each crossing's record is read by itself, and
+// whatever can't be read is noted as a loss. The text is read in four ways, each for one job:
+// - `split_records` and `member` find the text of a part, so that damage beside it does no harm.
+// - Decoding turns that text into a value. Every game and score that's kept comes this way.
+// - Parsing lists a game's field names, since decoding takes a misspelled field for a missing one.
+// - Searching tells whose record it is, and whether it had a score, even if nothing decodes.
 import json
 import ./chapters { Chapter }
 import ./logbook { Logbook }
 import ./progress { Loss, Progress, Record }
+import ./save_text { member, split_records }
 import ./voyage { replay }
 
 // `losses` are those that this reading found.
@@ -20,14 +25,12 @@ pub fn salvage(text: Str) -> Salvage {
   found = parts.filter_map(read_record)
   var records = List<Record>(), losses = List<Loss>()
   for chapter in Set.of(found.map(it => it.record.chapter())) {
-    // Damage can give one crossing another's name. Then the sounder or longer game is kept.
-    rivals = found.filter(it => it.record.chapter() == chapter)
-    kept = rivals.min_by(it => (it.losses.size, -it.record.logbook.steps.size))
-      else panic("it was found")
-    records.push(Record { ..kept.record, best: rivals.filter_map(it => it.record.best).min() })
+    kept = best_of(found.filter(it => it.record.chapter() == chapter))
+    records.push(kept.record)
     losses.extend(kept.losses)
   }
 
+  // A record that isn't kept had no name, or had another's.
   if records.size < parts.size { losses.push(:unknown_crossing) }
   progress = Progress {
     current: json.try_decode<Chapter>(member(text, "current")) else :first_fall,
@@ -38,106 +41,89 @@ pub fn salvage(text: Str) -> Salvage {
   Salvage { progress, losses }
 }
 
-// The text of each crossing's record, or none if the save can't be read at all.
-fn split_records(text: Str) -> List<Text>? {
-  json.parse(text).at("records").list(item => item.json()) catch _ {
-    if is_cut_short(text) { return none }
-    records = split_broken(text)
-    if records.is_empty() { none } else { records }
-  }
-}
-
-// A save that has only lost a quote near its end looks unfinished too.
-fn is_cut_short(text: Str) -> Bool {
-  has_lost_quote = text.ends_with("}]}") and text.bytes.count(byte => byte == '"') % 2 == 1
-  json.complete_partial(text) is some(whole) and whole != text and not has_lost_quote
-}
-
-const record_start = `{"logbook"`
-
-// One stray quote or brace stops the whole text from being JSON, so this goes by how records start.
-// If one's start is what was damaged, it's at the end of the piece before.
-fn split_broken(text: Str) -> List<Text> {
-  var records = List<Text>()
-  for i, piece in text.split_text(record_start).list() {
-    var rest: Text = piece.cut_text(`"records"`).1 else ""
-    if i > 0 {
-      whole = record_start + piece
-      is_two = whole.split_text(`"chapter"`).list().size > 2
-      record = if is_two { first_value(whole) } else { whole[..] }
-      records.push(record)
-      rest = whole[record.size..]
-    }
-
-    if rest.contains(`"chapter"`) { records.push(rest) }
-  }
-
-  records
-}
-
-// The text of a member's value, which is empty if there's no such member.
-fn member(text: Str, name: Str) -> Str {
-  first_value(text.cut_text("\"{name}\"").1?.trim().strip_prefix(":") else "").trim()
-}
-
-// No name or value in a save has a bracket or a comma in it.
-fn first_value(text: Str) -> Str {
-  var depth = 0
-  for at, byte in text.bytes {
-    if depth == 0 and byte is ',' | '}' | ']' { return text[..at] }
-    if byte is '{' | '[' { depth += 1 }
-    if byte is '}' | ']' { depth -= 1 }
-  }
-
-  text
-}
-
+// What could be read of one record, and what couldn't.
 data Finding { record: Record, losses: List<Loss> }
+
+// Damage can give one crossing another's name. It keeps the sounder or longer game, and the better
+// score.
+fn best_of(rivals: [Finding]) -> Finding {
+  kept =
+    rivals.min_by(it => (it.losses.size, -it.record.logbook.steps.size)) else panic("one was found")
+  best = rivals.filter_map(it => it.record.best).min()
+  Finding { ..kept, record: Record { ..kept.record, best } }
+}
 
 // This is none if there's no telling which crossing the record is for.
 fn read_record(text: Str) -> Finding? {
-  chapter = try Chapter.all.first_where(it => text.contains(it.name))
-  (written, written_best) = (member(text, "logbook"), member(text, "best"))
-  best = json.try_decode<Int>(written_best)
-  var record = Record.without_game(chapter, best)
-  var losses = List<Loss>()
-
-  // Only the best score has digits outside the game, so they show that there was one.
-  var had_best = written_best != "null" and text.contains(`"best"`)
-  if read_game(written, chapter) is some((logbook, is_whole)) {
-    record = Record { logbook, best, has_game: member(text, "has_game") != "false" }
-    had_best = had_best or text.replace(written, "").bytes.any(byte => byte.is_digit())
-    if not is_whole { losses.push(:part_of_game(chapter)) }
-  } else {
-    losses.push(:game(chapter))
+  chapter = try crossing_named_in(text)
+  game = read_game(member(text, "logbook"), chapter)
+  best = json.try_decode<Int>(member(text, "best"))
+  record = match game {
+    :whole(logbook) | :in_part(logbook) => Record {
+      logbook,
+      best,
+      has_game: member(text, "has_game") != "false",
+    }
+    :unreadable => Record.without_game(chapter, best)
   }
 
-  if had_best and best is none { losses.push(:best_score(chapter)) }
+  var losses = List<Loss>()
+  if game is :in_part(_) { losses.push(:part_of_game(chapter)) }
+  if game is :unreadable { losses.push(:game(chapter)) }
+  if best is none and had_best_score(text, game) { losses.push(:best_score(chapter)) }
   Finding { record, losses }
 }
 
-// Returns the game, and whether that's all of it. A misspelled name isn't an error in JSON, where
-// its field would get a default, so the names are checked here.
-fn read_game(text: Str, chapter: Chapter) -> (Logbook, Bool)? {
-  // A logbook's version is only heeded inside a Progress.
-  alone = try json.try_decode<Progress>(`{"records":[{"logbook":` + text + "}]}")
-  logbook = try alone.logbook(chapter)
-  names = field_names(text) catch _ { return none }
-  is_old = member(text, "stet_version") != "2"
-  if not member(text, if is_old { "moves" } else { "steps" }).starts_with("[") { return none }
-
-  usual = if is_old { old_names[..] } else { new_names[..] }
-  has_lost_luck = logbook.luck is none and names.any(name => not usual.has(name))
-  if chapter.is_left_to_chance() and has_lost_luck { return none }
-  if not keeps_the_rules(logbook) {
-    return (Logbook { ..replay(logbook).logbook(), undone_steps: [] }, false)
-  }
-
-  (logbook, usual.all(name => names.has(name)))
+// The name is searched for, so that it's found even if its field is damaged.
+fn crossing_named_in(record: Str) -> Chapter? {
+  Chapter.all.first_where(chapter => record.contains(chapter.name))
 }
 
-const old_names: List<Text> = ["chapter", "moves", "month"]
-const new_names: List<Text> = ["stet_version", "chapter", "steps", "undone_steps", "month"]
+// A crossing that was never won has no score to read either, so this looks for what's left of one:
+// its field, or else its digits. Nothing else in a record has digits but the game, which can only
+// be told from the rest if it was read.
+fn had_best_score(record: Str, game: Game) -> Bool {
+  if record.contains(`"best"`) and member(record, "best") != "null" { return true }
+  if game is :unreadable { return false }
+  record.replace(member(record, "logbook"), "").bytes.any(byte => byte.is_digit())
+}
+
+// How much of a logbook could be read.
+type Game = whole(Logbook) | in_part(Logbook) | unreadable
+
+// The fields that a logbook always has, before there were plans and since. Luck isn't among them.
+const old_fields: List<Text> = ["chapter", "moves", "month"]
+const new_fields: List<Text> = ["stet_version", "chapter", "steps", "undone_steps", "month"]
+
+fn read_game(text: Str, chapter: Chapter) -> Game {
+  logbook = decode_logbook(text, chapter) else return :unreadable
+  fields = field_names(text) catch _ { return :unreadable }
+  is_old = member(text, "stet_version") != "2"
+  usual = if is_old { old_fields[..] } else { new_fields[..] }
+
+  // Without its moves, it would pass for a game in which nothing was dropped.
+  if not member(text, if is_old { "moves" } else { "steps" }).starts_with("[") {
+    return :unreadable
+  }
+
+  // A strange field may be its luck, misspelled. Without that, it would get the old currents.
+  has_strange_field = fields.any(name => not usual.has(name))
+  if chapter.is_left_to_chance() and logbook.luck is none and has_strange_field {
+    return :unreadable
+  }
+
+  if not keeps_the_rules(logbook) {
+    return :in_part(Logbook { ..replay(logbook).logbook(), undone_steps: [] })
+  }
+
+  if usual.all(name => fields.has(name)) { :whole(logbook) } else { :in_part(logbook) }
+}
+
+// A logbook's version is only heeded inside a Progress, so this makes it a save of its own.
+fn decode_logbook(text: Str, chapter: Chapter) -> Logbook? {
+  alone = try json.try_decode<Progress>(`{"records":[{"logbook":` + text + "}]}")
+  alone.logbook(chapter)
+}
 
 fn field_names(text: Str) -> List<Text> {
   var names = List<Text>()
