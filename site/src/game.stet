@@ -1,5 +1,4 @@
 // The game that's being played, and everything that the player can do to it.
-import storage
 import widgets/dialog
 import widgets/toasts
 import ./draft { Draft, Subject }
@@ -8,10 +7,9 @@ import ./rules/currents { Luck }
 import ./rules/larder { Kind }
 import ./rules/logbook { Change }
 import ./rules/point { Point }
-import ./rules/progress { Progress }
-import ./rules/salvage { read_save, salvage }
 import ./rules/sea { Refusal }
 import ./rules/voyage { Voyage, replay }
+import ./saving { saved_games }
 import ./sound
 import ./words
 
@@ -19,10 +17,10 @@ const seconds_per_month = 0.75
 const fast_pace = 3.0
 pub const months_to_rewind = 6
 
-live saved =
-  storage.slot("progress", Progress {}, from_text: read_save, on.outside_change: follow_other_tab())
+// A game that damage has started afresh needs its luck saved, like any other.
+live saved = saved_games(on.outside_change: follow_other_tab(), on.damaged: save())
 
-pub live progress = @saved.value
+pub live progress = @saved.progress
 
 pub var voyage = take_up(@progress.current)
 pub live sea = @voyage.sea
@@ -86,10 +84,7 @@ fn say_why(refusal: Refusal) {
   toasts.show(words.explain(refusal, @held), kind: :warning, duration: 3s)
 }
 
-fn save() {
-  played = @voyage
-  @saved.change(it => it.keep(played))
-}
+fn save() { @saved.keep(@voyage) }
 
 // Any jump in time leaves the sea paused, so that the player can take stock.
 fn show(take other: Voyage) {
@@ -108,31 +103,8 @@ fn jump_to(take other: Voyage) {
 // A tab that fell behind would save its old game over the newer one. If the save has been cleared
 // or damaged there's nothing to follow, and this tab's game is all that's left.
 fn follow_other_tab() {
-  _ = set_damaged_text_aside()
   latest = @progress.logbook(@voyage.chapter) else return
   if latest != @voyage.logbook() { show(replay(latest)) }
-}
-
-// The next save replaces a damaged one. Returns whether there was one, and it's been copied.
-fn set_damaged_text_aside() -> Bool {
-  if @progress.losses.is_empty() { return false }
-  text = Storage.get(:local, "progress") else return false
-  not salvage(text).losses.is_empty() and Storage.set(:local, "progress.unread", text)
-}
-
-// A game that has started afresh needs its luck saved, like any other.
-task mend_save {
-  if set_damaged_text_aside() { save() }
-}
-
-task tell_of_losses {
-  restart on @progress.losses
-
-  told = copy @progress.losses
-  if told.is_empty() { return }
-  message = told.map(words.loss).join(" ")
-  _ = await toasts.show_with_button(message, "OK", kind: :error, duration: 0s)
-  @saved.change(it => it.losses.retain(loss => not told.has(loss)))
 }
 
 // This is the only place where luck is drawn, so nothing that's done in a game can change it.
