@@ -2,6 +2,7 @@
 import ./rules/forecast { Forecast }
 import ./rules/hint { Shortage, hint }
 import ./rules/larder { Kind }
+import ./rules/plan { Drop }
 import ./rules/point { Point }
 import ./rules/species { Species }
 import ./rules/voyage { Voyage }
@@ -78,10 +79,10 @@ fn trouble(species: Species, shortage: Shortage) -> Text {
   }
 }
 
-// How a revised plan would end. `month` is the new one that a piece has been given, if any.
-pub fn prospect(forecast: Forecast, month: Int? = none) -> Text {
+// How a revised plan would end. `rescheduled` is the drop that's been given a new month, if any.
+pub fn prospect(forecast: Forecast, rescheduled: Drop? = none) -> Text {
   last_month = forecast.last_month()
-  warning = if month is some(due) and due >= last_month {
+  warning = if rescheduled is some(drop) and drop.is_too_late(last_month) {
     "That's too late for it to land. "
   } else {
     ""

@@ -4,7 +4,6 @@ import ./rules/chapters { Chapter }
 import ./rules/chart { Chart }
 import ./rules/currents { Luck }
 import ./rules/games
-import ./rules/plan { Drop }
 import ./rules/sea { Sea }
 
 test "the advice never asks for a piece when nothing of use is left" {

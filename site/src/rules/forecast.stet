@@ -46,30 +46,26 @@ pub fn Forecast.fate(self, species: Species) -> Fate {
   :dies_out(months.max() else panic("every species has a founder"))
 }
 
-// Time stops when the first species dies out, though the forecast follows the others to their end.
-pub fn Forecast.is_lost_before(self, month: Int) -> Bool {
-  Species.all.any(species => match @fate(species) {
-    :arrives(_) => false
-    :dies_out(last) => last < month
-    :extinct => @start.month() < month
-  })
+// When a fate comes. For a species that's already gone, that counts as the month on show.
+pub fn Forecast.month_of(self, fate: Fate) -> Int {
+  match fate {
+    :arrives(month) | :dies_out(month) => month
+    :extinct => @start.month()
+  }
 }
 
 pub fn Forecast.is_winning(self) -> Bool { Species.all.all(species => @end.has_arrived(species)) }
 
-// The month in which the crossing is won or lost.
+// The crossing is lost when the first species dies out, or else won when the last arrives.
 pub fn Forecast.last_month(self) -> Int {
-  var last_arrival = 0
-  var losses = List<Int>()
-  for species in Species.all {
-    match @fate(species) {
-      :arrives(month) => last_arrival = max(last_arrival, month)
-      :dies_out(month) => losses.push(month)
-      :extinct => losses.push(@start.month())
-    }
-  }
+  fates = Species.all.map(species => @fate(species))
+  first_loss = fates.filter(fate => fate is not :arrives(_)).map(fate => @month_of(fate)).min()
+  first_loss else fates.map(fate => @month_of(fate)).max() else panic("there are three species")
+}
 
-  losses.min() else last_arrival
+// Time stops at a loss, though the forecast follows the other species to their end.
+pub fn Forecast.is_lost_before(self, month: Int) -> Bool {
+  not @is_winning() and @last_month() < month
 }
 
 // What's in the towns now, together with the pieces that will land before the crossing ends.

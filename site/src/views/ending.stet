@@ -23,12 +23,13 @@ pub view Ending() {
 
 view Victory() {
   (sea, chapter) = (game.sea, game.voyage.chapter)
+  used = game.voyage.score() else return
 
   <section class="ending" role="alert">
-    <h2>"Everyone is across" <Stars count={chapter.stars(sea.laid.size)}/></h2>
+    <h2>"Everyone is across" <Stars count={chapter.stars(used)}/></h2>
     <p>
       "{sea.family.colonies.size} colonies ate {sea.larder.eaten} portions in {sea.month()} months. "
-      "You used {sea.laid.size} pieces, and par is {chapter.par}."
+      "You used {used} pieces, and par is {chapter.par}."
     </p>
     <div class="row">
       if chapter.next() is some(next) {

@@ -3,6 +3,7 @@ import icons { Icon }
 import ../advice
 import ../draft { Subject, Trial, try_out }
 import ../game
+import ../rules/plan { Drop }
 import ../viewport
 import ../words
 
@@ -76,6 +77,7 @@ view MoveNote(name: Str) {
 view MonthField(piece: Size) {
   live drop = game.plan.drops[piece]
   var month: Int? = game.plan.drops[piece].month
+  live rescheduled = @month.map(it => Drop { ..@drop, month: it })
 
   // A phone's keyboard would cover the cards.
   var is_touched = Window.matches_media("(pointer: coarse)")
@@ -94,7 +96,7 @@ view MonthField(piece: Size) {
         :refused(:no_change)
       ) => "Choose another month, and the cards will show what comes of it."
       some(:refused(why)) => "{words.explain(why, @drop.kind)}"
-      some(:possible(_, ahead)) => "{advice.prospect(ahead, @month)}"
+      some(:possible(_, ahead)) => "{advice.prospect(ahead, @rescheduled)}"
     }
   </p>
   <div class="row">

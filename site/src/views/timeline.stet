@@ -54,12 +54,8 @@ view Drops() {
 
 view Fates() {
   for species in Species.all {
-    (month, has_arrived) = match game.forecast.fate(species) {
-      :arrives(when) => (when, true)
-      :dies_out(when) => (when, false)
-      :extinct => (game.last_month, false)
-    }
-
+    fate = game.forecast.fate(species)
+    (month, has_arrived) = (game.forecast.month_of(fate), fate is :arrives(_))
     if month > game.last_month { continue }
     <Mark
       class="fate species-{species.name}"
