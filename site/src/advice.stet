@@ -1,4 +1,5 @@
 // What the page tells the player about what's going to happen, and what to do about it.
+import ./rules/family { Colony }
 import ./rules/forecast { Forecast }
 import ./rules/hint { Shortage, hint }
 import ./rules/larder { Kind }
@@ -103,8 +104,9 @@ pub fn preview(voyage: Voyage, kind: Kind, place: Point) -> Preview {
 
   forecast = trial.forecast()
   residents = trial.sea.family.residents(town)
-  detail = if not forecast.settlers(town).is_empty() {
-    settling(forecast, town)
+  settlers = forecast.settlers(town)
+  detail = if not settlers.is_empty() {
+    settling(forecast, settlers)
   } else if not residents.is_empty() {
     "Home to {listed(residents)}"
   } else {
@@ -122,14 +124,12 @@ pub fn preview(voyage: Voyage, kind: Kind, place: Point) -> Preview {
 }
 
 // As in "Will be settled by worms. Would be settled by clams".
-fn settling(forecast: Forecast, town: Size) -> Text {
+fn settling(forecast: Forecast, settlers: [Colony]) -> Text {
   var sentences = List<Text>()
   for wanted in Tense.all {
-    settlers = Species.all.filter(
-      species => forecast.next_settling(species, town).map(it => tense(forecast, it)) == wanted
-    )
-    if not settlers.is_empty() {
-      sentences.push("{wanted.opening} be settled by {listed(settlers)}")
+    group = settlers.filter(it => tense(forecast, it.born) == wanted).map(it => it.species)
+    if not group.is_empty() {
+      sentences.push("{wanted.opening} be settled by {listed(group)}")
     }
   }
 

@@ -109,14 +109,11 @@ pub fn Forecast.towns_ahead(self, species: Species) -> List<Size> {
   ahead
 }
 
-// The species that are going to start a colony in this town.
-pub fn Forecast.settlers(self, town: Int) -> List<Species> {
-  Species.all.filter(species => @next_settling(species, town) is not none)
-}
-
-// The month in which the species next starts a colony in this town.
-pub fn Forecast.next_settling(self, species: Species, town: Int) -> Int? {
-  @colonies(species).first_where(it => it.town == town and it.born > @start.month())?.born
+// For each species that's going to settle in this town, the next colony that it starts there.
+pub fn Forecast.settlers(self, town: Int) -> List<Colony> {
+  Species.all.filter_map(
+    species => @colonies(species).first_where(it => it.town == town and it.born > @start.month())
+  )
 }
 
 // The month in which the species next has a colony starve in this town.

@@ -30,7 +30,7 @@ test "a log halfway moves only the clams on, and not far enough" {
   forecast = Forecast(sea)
   expect forecast.fate(:clams) == :dies_out(41)
   expect forecast.frontier(:clams) == halfway and forecast.frontier(:worms) == plain.whale
-  expect forecast.settlers(town) == [:clams]
+  expect forecast.settlers(town).map(it => (it.species, it.born)) == [(:clams, 15)]
 }
 
 // The worms land in month 11 and the crabs in 13, and the rib is gone by 16. Crabs need until 19.
@@ -50,7 +50,7 @@ test "crabs that share one rib with worms starve before they spawn" {
 // Everyone's last larvae are lost in month 28, unless they settle in it.
 test "a planned piece is forecast to feed nobody until its month" {
   rib = Drop { month: 27, kind: :rib, at: halfway }
-  expect Forecast(Sea(plain), [rib]).settlers(2) == [:worms]
+  expect Forecast(Sea(plain), [rib]).settlers(2).map(it => it.species) == [:worms]
   expect Forecast(Sea(plain), [Drop { ..rib, month: 28 }]).settlers(2).is_empty()
 }
 
@@ -118,7 +118,8 @@ fn check_forecast(now: Sea) {
   newcomers = sea.family.colonies[now.family.colonies.size..]
   for town in 0..now.towns.size {
     settlers = newcomers.filter(colony => colony.town == town).map(colony => colony.species)
-    expect forecast.settlers(town) == Species.all.filter(species => settlers.has(species))
+    expect forecast.settlers(town).map(colony => colony.species)
+      == Species.all.filter(species => settlers.has(species))
   }
 
   for brood in now.family.adrift {
