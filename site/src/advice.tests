@@ -1,13 +1,13 @@
 import random { Rng }
 import ./helpers
-import ./rules/chapters { Chapter }
+import ./rules/chapters { Chapter, old_currents }
 import ./rules/chart { Chart }
 import ./rules/currents { Luck }
-import ./rules/games
+import ./rules/games { any_luck }
 import ./rules/sea { Sea }
 
 test "the advice never asks for a piece when nothing of use is left" {
-  var sea = Sea(Chart { ..Chapter.first_fall.chart(), cargo: [(:log, 2)] })
+  var sea = Sea(Chart { ..Chapter.first_fall.chart(any_luck), cargo: [(:log, 2)] })
   _ = sea.lay(:log, Point(450, 300))
   expect next_step(Forecast(sea))
     == "No food is left for the worms. The rest of the cargo may help, or you can undo some pieces."
@@ -19,7 +19,7 @@ test "the advice never asks for a piece when nothing of use is left" {
 // Without a log the clams die out in month 28, and time stops before the worms can starve.
 test "a colony that lands on a crumb, with nobody behind it, is its species' last hope" {
   has_log = each(false, true)
-  var sea = Sea(Chapter.first_fall.chart())
+  var sea = Sea(Chapter.first_fall.chart(any_luck))
   for _ in 0..27 { sea.advance() }
   for kind in [Kind.rib, Kind.rock] { _ = sea.lay(kind, Point(450, 300)) }
   if has_log { _ = sea.lay(:log, Point(450, 300)) }
@@ -34,11 +34,11 @@ fn lay(edit sea: Sea, kinds: [Kind], x: Int) {
 }
 
 fn first_fall_with(cargo: List<(Kind, Int)>) -> Sea {
-  Sea(Chart { ..Chapter.first_fall.chart(), cargo })
+  Sea(Chart { ..Chapter.first_fall.chart(any_luck), cargo })
 }
 
 test "once the rocks are gone, the advice doesn't ask for one" {
-  var sea = Sea(Chapter.first_fall.chart())
+  var sea = Sea(Chapter.first_fall.chart(any_luck))
   for x in [350, 550] { lay(edit sea, [:skull, :log, :rock], x) }
   lay(edit sea, [:rib, :log], 770)
   expect next_step(Forecast(sea))
@@ -46,7 +46,7 @@ test "once the rocks are gone, the advice doesn't ask for one" {
 }
 
 test "if the last rock already lies ahead, the advice asks only for food there" {
-  var sea = Sea(Chapter.first_fall.chart())
+  var sea = Sea(Chapter.first_fall.chart(any_luck))
   lay(edit sea, [:skull, :log], 350)
   lay(edit sea, [:rock, :rock], 580)
   expect next_step(Forecast(sea)) == "Crabs need food at Lantern Quay, which has a rock."
@@ -96,7 +96,7 @@ test "a species' last hope can't be fed without food, or without room" {
 
 // Crabs eat bone before wood, so a rib leaves more of the log for the clams.
 test "the advice doesn't give up on the clams while a rib would save them" {
-  var sea = Sea(Chapter.first_fall.chart())
+  var sea = Sea(Chapter.first_fall.chart(any_luck))
   lay(edit sea, [:skull, :log, :log, :rock], 450)
   lay(edit sea, [:rib, :log, :rock], 730)
   expect next_step(Forecast(sea))
@@ -110,7 +110,7 @@ fn planned(kinds: [Kind], x: Int, month: Int) -> List<Drop> {
 }
 
 test "the advice allows for pieces that are only planned" {
-  sea = Sea(Chapter.first_fall.chart())
+  sea = Sea(Chapter.first_fall.chart(any_luck))
   expect next_step(Forecast(sea, planned([:rib, :rock], 470, 3)))
     == "Crabs will starve at Marrowgate before they spawn. Add food there."
   chain = planned([:skull, :log, :rock], 450, 3) + planned([:skull, :log, :rock], 730, 12)
@@ -119,7 +119,7 @@ test "the advice allows for pieces that are only planned" {
 }
 
 test "the advice doesn't count on a rock that's too late, or ask for it again" {
-  var sea = Sea(Chapter.first_fall.chart())
+  var sea = Sea(Chapter.first_fall.chart(any_luck))
   lay(edit sea, [:skull, :log], 350)
   lay(edit sea, [:rib], 580)
   expect next_step(Forecast(sea, planned([:rock, :rock], 580, 99)))
@@ -184,7 +184,7 @@ fn can_drop(sea: Sea, kind: Kind, place: Point) -> Bool {
 
 test "the advice never gives up on a player who is following a solution" {
   for chapter in Chapter.all {
-    var sea = Sea(chapter.chart())
+    var sea = Sea(chapter.chart(old_currents))
     for (month, place, kinds) in games.solution(chapter) {
       while sea.month() < month { sea.advance() }
       for kind in kinds {
@@ -198,13 +198,13 @@ test "the advice never gives up on a player who is following a solution" {
 }
 
 test "a preview names the residents of a town, or says why a piece can't go there" {
-  voyage = Voyage(:brine_lake)
+  voyage = Voyage(:brine_lake, any_luck)
   expect preview(voyage, :rib, voyage.sea.chart.whale).detail == "Home to worms, crabs and clams"
   expect preview(voyage, :rib, Point(700, 200)).heading == "Nothing can live in the brine."
 }
 
 test "a preview allows for a town that's only planned, and for what's to land in it" {
-  var voyage = Voyage(:first_fall).in_month(10)
+  var voyage = Voyage(:first_fall, any_luck).in_month(10)
   _ = voyage.lay(:log, Point(450, 300))
   shown = preview(voyage.in_month(0), :rock, Point(540, 300))
   expect (shown.heading, shown.detail)
@@ -212,7 +212,7 @@ test "a preview allows for a town that's only planned, and for what's to land in
 }
 
 test "a preview calls a planned town by the name on its sign" {
-  var voyage = Voyage(:first_fall).in_month(10)
+  var voyage = Voyage(:first_fall, any_luck).in_month(10)
   for x in [450, 730] { _ = voyage.lay(:log, Point(x, 300)) }
   expect preview(voyage.in_month(0), :rock, Point(730, 300)).heading == "Add to Lantern Quay"
 }
@@ -222,14 +222,14 @@ fn cards(voyage: Voyage) -> List<Text> {
 }
 
 test "the cards follow the month of the last rock on The Brine Lake" {
-  voyage = games.solved(:brine_lake)
+  voyage = games.solved(:brine_lake, any_luck)
   expect cards(voyage.revised(:change_month(8, 19))) == helpers.arrivals([52, 61, 63])
   expect cards(voyage.revised(:change_month(8, 18)))
     == ["Will arrive in 52 months", "Would arrive in 60 months", "Will die out in 55 months"]
 }
 
 test "a card counts down to the last month" {
-  var sea = Sea(Chapter.first_fall.chart())
+  var sea = Sea(Chapter.first_fall.chart(any_luck))
   for _ in 0..27 { sea.advance() }
   expect outlook(Forecast(sea), :worms) == "Will die out in 1 month"
   sea.advance()

@@ -4,7 +4,7 @@ import ./helpers {
   aim, build_chain, cargo, finish, go_to, lay, listed, load_text, month, open_game, sea_canvas,
   tally,
 }
-import ./rules/games { solved }
+import ./rules/games { any_luck, solved }
 import ./rules/point { Point }
 import ./rules/progress { Progress }
 import ./rules/voyage { Voyage }
@@ -27,13 +27,13 @@ table Scene   | buttons: Str {
 // The next crossing has been won too, so its card has a button where this one's was. The two ribs
 // are alike, and Open Water already has its luck.
 fn saved_games(scene: Scene) -> Text {
-  var ribs = Voyage(:first_fall)
+  var ribs = Voyage(:first_fall, any_luck)
   for _ in 0..2 { _ = ribs.lay(:rib, Point(450, 300)) }
   var progress = Progress {}
-  progress.keep(Voyage(:open_water, 7))
-  progress.keep(solved(:brine_lake).in_month(99))
+  progress.keep(Voyage(:open_water, any_luck))
+  progress.keep(solved(:brine_lake, any_luck).in_month(99))
   progress.keep(match scene {
-    :won => solved(:first_fall).in_month(99)
+    :won => solved(:first_fall, any_luck).in_month(99)
     :lost => ribs.in_month(99)
     else => ribs
   })

@@ -51,7 +51,7 @@ pub fn saved_luck(tab: BrowserTab) -> Luck? {
 // The whole chart is centered in the canvas.
 pub fn pixel(tab: BrowserTab, x: F64, y: F64, chapter: Chapter = :first_fall) -> (F64, F64) {
   box = tab.bounding_box(sea_canvas)
-  (width, height) = (F64(chapter.chart().width), F64(chapter.chart().height))
+  (width, height) = (F64(chapter.floor().width), F64(chapter.floor().height))
   scale = min(box.width / width, box.height / height)
   (box.width / 2.0 + (x - width / 2.0) * scale, box.height / 2.0 + (y - height / 2.0) * scale)
 }

@@ -1,8 +1,8 @@
 // The page at each size, most of all on a phone's touch screen.
 import test_tabs { BoundingBox, BrowserTab, css, open_blank_tab, wait }
 import ./helpers { sea_canvas }
-import ./rules/chapters { Chapter }
-import ./rules/games { solved }
+import ./rules/chapters { Chapter, old_currents }
+import ./rules/games { any_luck, solved }
 import ./rules/larder { Kind }
 import ./rules/point { Point }
 import ./rules/voyage { Voyage }
@@ -86,7 +86,7 @@ fn shrunk(box: BoundingBox) -> BoundingBox {
 
 // Where the whale is in a new game. Under 600 pixels, the view starts close in at the western edge.
 fn whale_box(tab: BrowserTab, chapter: Chapter) -> BoundingBox {
-  (floor, chart) = (tab.bounding_box(sea_canvas), chapter.chart())
+  (floor, chart) = (tab.bounding_box(sea_canvas), chapter.floor())
   var scale = min(floor.width / F64(chart.width), floor.height / F64(chart.height))
   var middle = helpers.pixel(tab, F64(chart.whale.x), F64(chart.whale.y), chapter)
   if floor.width < 600.0 {
@@ -109,10 +109,11 @@ test "on any phone on its side, each new game can be played, and nothing covers 
   set_time_limit(120s)
   (width, height) = each(sideways)
   tab = open_phone(width, height)
-  for chapter in Chapter.all {
-    helpers.load(tab, Voyage(chapter))
+  new_games = Chapter.all.map(chapter => Voyage(chapter, any_luck))
+  for voyage in new_games + [Voyage(:open_water, old_currents)] {
+    helpers.load(tab, voyage)
     expect_playable(tab, width, height)
-    whale = whale_box(tab, chapter)
+    whale = whale_box(tab, voyage.chapter)
     expect is_inside(whale, tab.bounding_box(sea_canvas)) and tab.is_visible(css(".next-step"))
     for words in tab.bounding_boxes(css(".stage p, .stage button")) {
       expect not words.overlaps(whale)
@@ -126,9 +127,9 @@ test "on any phone on its side, a loss, a win and a revision all fit" {
   tab = open_phone(width, height)
 
   // This win has the longest button, and these revisions say the most.
-  var late = solved(:timber_ship).in_month(30)
+  var late = solved(:timber_ship, any_luck).in_month(30)
   _ = late.lay(:rib, Point(700, 210))
-  for voyage in [Voyage(:turning_tide), late.revised(:change_month(9, 100))] {
+  for voyage in [Voyage(:turning_tide, any_luck), late.revised(:change_month(9, 100))] {
     helpers.load(tab, voyage.in_month(999))
     expect tab.count(css(".ending")) == 1
     expect_playable(tab, width, height)
@@ -156,7 +157,7 @@ fn long_game() -> Voyage {
 test "on a narrow phone, the month can be read whole, and overlaps no button" {
   set_time_limit(120s)
   tab = open_phone(each(320, 360, 375, 390), 700)
-  for (voyage, month) in [(Voyage(:first_fall), 12), (long_game(), 100)] {
+  for (voyage, month) in [(Voyage(:first_fall, any_luck), 12), (long_game(), 100)] {
     helpers.load(tab, voyage.in_month(month))
     expect helpers.month(tab) == "Month {month}" and not tab.overflows_horizontally(css(".month"))
     words = shrunk(tab.bounding_box(css(".month")))

@@ -3,6 +3,7 @@ import random
 import test_tabs { BrowserTab, css }
 import ./game { months_to_rewind }
 import ./helpers { build_chain, cargo, choose, crossing, lay, month, open_game, stars, step, tally }
+import ./rules/games { any_luck }
 import ./rules/point { Point }
 import ./rules/voyage { Voyage }
 
@@ -72,7 +73,7 @@ test "two tabs that take turns at one crossing play a single game" {
   var turns = Turn.all[..] + [:drop, :drop, :next_month, :next_month, :next_month]
   dice.shuffle(edit turns)
   tabs = [open_game(), open_game()]
-  var alone = Voyage(:first_fall)
+  var alone = Voyage(:first_fall, any_luck)
   for i, turn in turns {
     take_turn(turn, tabs[i % 2], edit alone)
     for tab in tabs {

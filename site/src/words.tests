@@ -1,12 +1,12 @@
 import ./rules/chapters { Chapter }
 import ./rules/currents { Luck }
-import ./rules/games
+import ./rules/games { any_luck }
 import ./rules/point { Point }
 
 expect Set.of(List.filled_by(145, town => town_name(town))).size == 145
 
 test "a town's sign counts its bone and its wood apart" {
-  var sea = Sea(Chapter.first_fall.chart())
+  var sea = Sea(Chapter.first_fall.chart(any_luck))
   town = sea.lay(:rock, Point(450, 300))
   expect town_name(town) == "Marrowgate" and provisions(sea, town) == "no food"
   sea.advance()
@@ -17,10 +17,14 @@ const late_rib = Drop { month: 43, kind: :rib, at: Point(450, 300) }
 
 expect schedule(late_rib, 44) == "month 43" and schedule(late_rib, 43) == "month 43, too late"
 
-expect current(Chapter.first_fall.chart(), 3) == "Still water"
-expect current(Chapter.timber_ship.chart(), 3) == "Current runs northwest"
-expect current(Chapter.turning_tide.chart(), 11) == "Current runs north, and turns in 1 month"
-expect current(Chapter.turning_tide.chart(), 12) == "Current runs south, and turns in 12 months"
+expect current(Chapter.first_fall.chart(any_luck), 3) == "Still water"
+expect current(Chapter.timber_ship.chart(any_luck), 3) == "Current runs northwest"
+
+expect current(Chapter.turning_tide.chart(any_luck), 11)
+  == "Current runs north, and turns in 1 month"
+
+expect current(Chapter.turning_tide.chart(any_luck), 12)
+  == "Current runs south, and turns in 12 months"
 
 test "a wandering current is named for the way that it runs" (luck: Luck, month: u8) {
   chart = Chapter.open_water.chart(luck)
@@ -52,7 +56,7 @@ test "a loss is put down to what became of the last of the species" (
 
 // The crabs land in month 18, and the worms finish the rib before their first turn to eat.
 test "a colony that never got a meal isn't said to have had a last one" {
-  var sea = Sea(Chapter.first_fall.chart())
+  var sea = Sea(Chapter.first_fall.chart(any_luck))
   _ = sea.lay(:rib, Point(450, 300))
   for _ in 0..17 { sea.advance() }
   _ = sea.lay(:rock, Point(450, 300))
@@ -64,7 +68,7 @@ test "a colony that never got a meal isn't said to have had a last one" {
 
 // The later the rock comes, the less there is for the crabs.
 test "each dead colony's biography ends with the last meal that it was seen to eat" {
-  var sea = Sea(Chapter.first_fall.chart())
+  var sea = Sea(Chapter.first_fall.chart(any_luck))
   _ = sea.lay(each(Kind.rib, Kind.skull, Kind.log), Point(450, 300))
   rock_month = each(0..28)
   var last_meals = Map<Int, Size>()

@@ -1,7 +1,7 @@
 // The crossings that can be played.
 import json { Json }
 import ./chart { Chart, shore }
-import ./currents { Luck }
+import ./currents { Currents, Luck }
 import ./point { Point }
 
 // A crossing that uses no more than `par` pieces earns every star.
@@ -38,19 +38,39 @@ pub table story(chapter: Chapter) -> Str {
 
 pub fn Chapter.is_left_to_chance(self) -> Bool { self == :open_water }
 
-// A game of Open Water that has no luck was begun before its current wandered.
-pub fn Chapter.chart(self, luck: Luck? = none) -> Chart {
+// Pass this as the luck to mean a game that was saved before Open Water's current wandered.
+pub const old_currents: Luck? = none
+
+// The crossing as a game with this luck finds it.
+pub fn Chapter.chart(self, luck: Luck?) -> Chart { Chart { ..@floor(), currents: @currents(luck) } }
+
+// The crossing in still water, for a caller that has no game and only wants the floor.
+pub fn Chapter.floor(self) -> Chart {
   match self {
     :first_fall => first_fall
     :brine_lake => brine_lake
     :timber_ship => timber_ship
     :turning_tide => turning_tide
     :abyss => abyss
-    :open_water => Chart { ..open_water, currents: :wandering(luck else return open_water) }
+    :open_water => open_water
   }
 }
 
-// This goes for a game with no luck too.
+fn Chapter.currents(self, luck: Luck?) -> Currents {
+  match self {
+    :first_fall | :brine_lake => :in_turn([Point(0, 0)])
+    :timber_ship => :in_turn([Point(-8, -5)])
+    :turning_tide => :in_turn([Point(4, -18), Point(4, 18)])
+    :abyss => :in_turn([Point(8, 6), Point(-10, 0), Point(0, -12)])
+    :open_water => if luck is some(drawn) {
+      :wandering(drawn)
+    } else {
+      :in_turn([Point(6, 4), Point(6, -4)])  // These are the old currents.
+    }
+  }
+}
+
+// This goes for the old currents too.
 pub proof fn open_water_turns_yearly(luck: Luck?, month: Size) {
   require month > 0
 
@@ -61,9 +81,9 @@ pub proof fn open_water_turns_yearly(luck: Luck?, month: Size) {
 pub proof fn luck_only_moves_open_water(chapter: Chapter, luck: Luck) {
   claim chapter.chart(luck)
     == if chapter == :open_water {
-      Chart { ..chapter.chart(), currents: :wandering(luck) }
+      Chart { ..chapter.chart(old_currents), currents: :wandering(luck) }
     } else {
-      chapter.chart()
+      chapter.chart(old_currents)
     }
 }
 
@@ -97,7 +117,6 @@ const timber_ship = Chart {
   whale: Point(170, 480),
   canyon: Point(1300, 430),
   cargo: [(:rib, 5), (:skull, 2), (:log, 4), (:rock, 3)],
-  currents: :in_turn([Point(-8, -5)]),
   shores: [
     shore([(560, 440), (740, 370), (930, 440), (1010, 620), (860, 800), (600, 760), (500, 600)]),
   ],
@@ -114,7 +133,6 @@ const turning_tide = Chart {
   whale: Point(160, 400),
   canyon: Point(1400, 400),
   cargo: [(:rib, 5), (:skull, 3), (:log, 5), (:rock, 3)],
-  currents: :in_turn([Point(4, -18), Point(4, 18)]),
   shores: [
     shore([
       (330, -200), (250, 130), (340, 400), (270, 650), (360, 960), (1240, 960), (1310, 640),
@@ -134,7 +152,6 @@ const abyss = Chart {
   whale: Point(170, 260),
   canyon: Point(1800, 620),
   cargo: [(:rib, 7), (:skull, 2), (:log, 7), (:rock, 5)],
-  currents: :in_turn([Point(8, 6), Point(-10, 0), Point(0, -12)]),
   shores: [
     shore([(430, -150), (380, 160), (520, 370), (760, 400), (880, 200), (850, -150)]),
     shore([
@@ -151,5 +168,4 @@ const open_water = Chart {
   whale: Point(190, 400),
   canyon: Point(1500, 400),
   cargo: [(:rib, 30), (:skull, 15), (:log, 25), (:rock, 15)],
-  currents: :in_turn([Point(6, 4), Point(6, -4)]),  // Only a game with no luck has these.
 }

@@ -8,7 +8,7 @@ import ./voyage { Voyage }
 
 test "every crossing can be won with all of its stars" {
   for chapter in Chapter.all {
-    var sea = Sea(chapter.chart())
+    var sea = Sea(chapter.chart(old_currents))
     for (month, place, kinds) in solution(chapter) {
       while sea.month() < month { sea.advance() }
       for kind in kinds { _ = sea.lay(kind, place) }
@@ -58,14 +58,14 @@ test "Open Water can be won with all of its stars, in each of a hundred games" {
 
 test "no crossing wins itself" {
   for chapter in Chapter.all {
-    var sea = Sea(chapter.chart())
+    var sea = Sea(chapter.chart(old_currents))
     while sea.outcome() == :under_way { sea.advance() }
     expect sea.outcome() is :lost(_)
   }
 }
 
 test "every pool has a label, and every label is in brine" {
-  for chart in Chapter.all.map(chapter => chapter.chart()) {
+  for chart in Chapter.all.map(chapter => chapter.floor()) {
     expect chart.brine_labels.all(place => chart.is_brine(place))
     for pool in chart.shores.filter(it => not chart.islands().has(it)) {
       expect chart.brine_labels.any(place => Chart { ..chart, shores: [pool] }.is_brine(place))
@@ -73,7 +73,7 @@ test "every pool has a label, and every label is in brine" {
   }
 }
 
-expect Chapter.all.map(chapter => chapter.chart().islands().size) == [0, 0, 0, 4, 0, 0]
+expect Chapter.all.map(chapter => chapter.floor().islands().size) == [0, 0, 0, 4, 0, 0]
 
 // The proof of reach_misses_nothing needs this, and so does the drawing of the rings.
 test "larvae outswim every current" {
@@ -83,3 +83,10 @@ test "larvae outswim every current" {
 }
 
 expect [6, 7, 8, 9].map(pieces => Chapter.first_fall.stars(pieces)) == [3, 2, 2, 1]
+
+test "a crossing's floor has no current, so it can't be taken for a game from an old save" {
+  for chapter in Chapter.all {
+    expect chapter.floor()
+      == Chart { ..chapter.chart(old_currents), currents: :in_turn([Point(0, 0)]) }
+  }
+}

@@ -1,14 +1,18 @@
 // Whole games for the tests to look over: a solution to each crossing, and games that stray from
 // it.
 import random { Rng }
-import ./chapters { Chapter }
+import ./chapters { Chapter, old_currents }
 import ./currents { Luck, compass_points }
 import ./larder { Kind }
 import ./point { Point }
 import ./sea { Sea, whalefall }
 import ./voyage { Voyage }
 
-// Each row is a month, a place, and the pieces to drop there.
+// For a test that wants a new game, and doesn't mind which.
+pub const any_luck: Luck = 7
+
+// Each row is a month, a place, and the pieces to drop there. Open Water's is sure to win only in
+// its old currents.
 pub fn solution(chapter: Chapter) -> List<(Int, Point, List<Kind>)> {
   match chapter {
     :first_fall => [
@@ -58,14 +62,15 @@ pub fn solution(chapter: Chapter) -> List<(Int, Point, List<Kind>)> {
 
 // Every current that larvae can set out in.
 pub fn all_currents() -> List<Point> {
-  charted =
-    Chapter.all.flat_map(chapter => List.filled_by(120, month => chapter.chart().current_in(month)))
+  charted = Chapter.all.flat_map(
+    chapter => List.filled_by(120, month => chapter.chart(old_currents).current_in(month))
+  )
   Set.of(charted + compass_points).keys()
 }
 
 // The solution as a plan, seen from month 0.
-pub fn solved(chapter: Chapter) -> Voyage {
-  var voyage = Voyage(chapter)
+pub fn solved(chapter: Chapter, luck: Luck?) -> Voyage {
+  var voyage = Voyage(chapter, luck)
   for (month, place, kinds) in solution(chapter) {
     voyage.advance_to(month)
     for kind in kinds { _ = voyage.lay(kind, place) }
@@ -76,7 +81,7 @@ pub fn solved(chapter: Chapter) -> Voyage {
 
 // The sea at the start, and after each piece and each month, until the crossing is won or lost.
 // The seed decides how careless the player is.
-pub fn play(chapter: Chapter, seed: Int, luck: Luck? = none) -> List<Sea> {
+pub fn play(chapter: Chapter, seed: Int, luck: Luck?) -> List<Sea> {
   var dice = random.new(seed)
   carelessness = dice.float().powi(2) / 2.0
   var sea = Sea(chapter.chart(luck))
@@ -122,7 +127,10 @@ fn oddments(edit dice: Rng) -> List<Kind> {
 // Games that all ended at the whale would show the other tests very little.
 test "on every crossing, some of these games are won and some are lost" {
   for chapter in Chapter.all {
-    wins = List.filled_by(30, seed => play(chapter, seed).any(sea => sea.outcome() == :won))
+    wins = List.filled_by(
+      30,
+      seed => play(chapter, seed, old_currents).any(sea => sea.outcome() == :won),
+    )
     expect (chapter, wins.has(true), wins.has(false)) == (chapter, true, true)
   }
 }

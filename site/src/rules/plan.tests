@@ -1,9 +1,10 @@
 import ./chapters { Chapter }
+import ./games { any_luck }
 
 const first = Point(450, 300)
 const second = Point(730, 300)
 
-fn first_fall() -> Plan { Plan(Chapter.first_fall.chart()) }
+fn first_fall() -> Plan { Plan(Chapter.first_fall.chart(any_luck)) }
 
 test "drops land by their months, and then in the order in which they were given them" {
   var plan = first_fall()
@@ -80,7 +81,7 @@ test "a piece is moved under the rules for a drop, but is never in its own way" 
 }
 
 test "a town moves to firm floor that's over 110 meters from every other, even a planned one" {
-  var plan = Plan(Chapter.timber_ship.chart())
+  var plan = Plan(Chapter.timber_ship.chart(any_luck))
   (town, planned, wreck) = (Point(400, 100), Point(400, 400), Point(700, 210))
   for (place, month) in [(town, 0), (wreck, 0), (town, 7), (planned, 99)] {
     _ = plan.add(:rib, place, month)

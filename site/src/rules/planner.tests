@@ -2,7 +2,7 @@
 // gets its sea by dropping the pieces by hand.
 import json
 import random { Rng }
-import ./chapters { Chapter }
+import ./chapters { Chapter, old_currents }
 import ./currents { Luck }
 import ./forecast { Forecast }
 import ./games
@@ -213,7 +213,7 @@ test "however a solution is revised, the sea, the cargo and the cards match drop
   seed: u32,
 ) {
   set_time_limit(120s)
-  revise_at_random(chapter, none, seed)
+  revise_at_random(chapter, old_currents, seed)
 }
 
 test "the same goes for Open Water, whatever its luck" (luck: Luck, seed: u32) {

@@ -1,9 +1,9 @@
-import ./games { solved }
+import ./games { any_luck, solved }
 import ./point { Point }
 
 // First Fall's solution has six pieces, and wins in month 43. These ribs are out of everyone's way.
 fn won_with_ribs(months: [Int]) -> Voyage {
-  var voyage = solved(:first_fall)
+  var voyage = solved(:first_fall, any_luck)
   for month in months {
     voyage = voyage.in_month(month)
     _ = voyage.lay(:rib, Point(900, 550))
@@ -14,11 +14,11 @@ fn won_with_ribs(months: [Int]) -> Voyage {
 
 test "only a win earns stars, and nothing takes them away" {
   var progress = Progress {}
-  progress.keep(solved(:first_fall).in_month(42))
+  progress.keep(solved(:first_fall, any_luck).in_month(42))
   expect progress.stars(:first_fall) == 0
   progress.keep(won_with_ribs([42, 42]))
   progress.keep(won_with_ribs([42, 42, 42]))
-  progress.keep(Voyage(:first_fall).in_month(28))
+  progress.keep(Voyage(:first_fall, any_luck).in_month(28))
   expect progress.stars(:first_fall) == 2 and progress.stars(:abyss) == 0
   progress.keep(won_with_ribs([]))
   expect progress.stars(:first_fall) == 3

@@ -1,6 +1,6 @@
-import ./chapters { Chapter }
+import ./chapters { Chapter, old_currents }
 import ./currents { Luck }
-import ./games
+import ./games { any_luck }
 import ./larder { Kind }
 import ./logbook { Step }
 import ./point { Point }
@@ -88,7 +88,7 @@ test "an undamaged save is read as it was written" (
   set_time_limit(120s)
   var progress = Progress {}
   for (chapter, luck, best, changes) in crossings {
-    steps = games.solved(chapter).steps + changes
+    steps = games.solved(chapter, old_currents).steps + changes
     voyage = replay(Logbook { ..Voyage(chapter, luck).logbook(), steps })
     progress.keep(voyage.undone() else voyage)
     last = progress.records.size - 1
@@ -131,8 +131,8 @@ test "a move that the rules refuse is left out, and the rest of its game is kept
 
 test "a crossing keeps its game and its stars if another's record takes its name" {
   var progress = Progress {}
-  progress.keep(games.solved(:abyss))
-  progress.keep(games.solved(:first_fall).in_month(43))
+  progress.keep(games.solved(:abyss, any_luck))
+  progress.keep(games.solved(:first_fall, any_luck).in_month(43))
   after = read_save(json.encode(progress).replace(`"abyss"`, `"first_fall"`))
   expect after
     == Progress { ..progress, losses: [:unknown_crossing], records: progress.records[1..] }

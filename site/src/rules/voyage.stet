@@ -38,7 +38,8 @@ spec fn is_same_game(later: Voyage, earlier: Voyage) -> Bool {
     and later.sea.chart.currents == earlier.sea.chart.currents
 }
 
-pub fn Voyage.new(chapter: Chapter, luck: Luck? = none) -> Voyage {
+// Only Open Water keeps its luck.
+pub fn Voyage.new(chapter: Chapter, luck: Luck?) -> Voyage {
   claim result.chapter == chapter and if chapter == :open_water { result.luck == luck }
 
   replay(Logbook { chapter, luck: if chapter.is_left_to_chance() { luck } else { none } })

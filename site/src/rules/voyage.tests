@@ -1,5 +1,5 @@
 import json
-import ./games { solved }
+import ./games { any_luck, solved }
 import ./sea { Refusal }
 
 const halfway = Point(450, 300)
@@ -8,7 +8,7 @@ const halfway = Point(450, 300)
 fn state(voyage: Voyage) -> (Plan, Sea, List<Step>) { (voyage.plan, voyage.sea, voyage.steps) }
 
 test "undoing a piece also takes back the months in which it was eaten" {
-  var voyage = Voyage(:first_fall)
+  var voyage = Voyage(:first_fall, any_luck)
   expect voyage.undone() is none
   voyage.advance_to(4)
   before = copy voyage
@@ -18,7 +18,7 @@ test "undoing a piece also takes back the months in which it was eaten" {
 }
 
 test "Redo makes a change again in its month, until a new one is made" {
-  var voyage = Voyage(:first_fall).in_month(4)
+  var voyage = Voyage(:first_fall, any_luck).in_month(4)
   _ = voyage.lay(:rib, halfway)
   expect voyage.redone() is none
   var earlier = (voyage.undone() else panic("there's a drop")).in_month(9)
@@ -29,7 +29,7 @@ test "Redo makes a change again in its month, until a new one is made" {
 }
 
 test "going back keeps the later pieces in the plan, and they land again in their month" {
-  var voyage = Voyage(:first_fall)
+  var voyage = Voyage(:first_fall, any_luck)
   _ = voyage.lay(:rib, halfway)
   voyage.advance_to(9)
   _ = voyage.lay(:log, halfway)
@@ -42,14 +42,14 @@ test "going back keeps the later pieces in the plan, and they land again in thei
 }
 
 test "a revision that ends the crossing sooner shows the end, and Undo returns to its month" {
-  before = solved(:brine_lake).in_month(60)
+  before = solved(:brine_lake, any_luck).in_month(60)
   after = before.revised(:change_month(8, 26))
   expect after.sea.month() == 33 and after.sea.outcome() == :lost(:crabs)
   expect after.undone().map(state) == state(before) and after.undone()?.redone() == after
 }
 
 test "a drop for the month of the win never lands, but one for the month before does" {
-  var voyage = solved(:first_fall).in_month(42)
+  var voyage = solved(:first_fall, any_luck).in_month(42)
   _ = voyage.lay(:rib, halfway)
   voyage.advance_to(43)
   expect voyage.sea.outcome() == :won and voyage.sea.laid.size == 7
@@ -59,11 +59,11 @@ test "a drop for the month of the win never lands, but one for the month before 
 }
 
 test "every step can be undone after a reload, however many there are" {
-  var voyage = solved(:first_fall)
+  var voyage = solved(:first_fall, any_luck)
   for month in 1..=150 { voyage = voyage.revised(:change_month(5, month)) }
   voyage = replay(json.decode<Logbook>(json.encode(voyage.logbook())))
   for _ in 0..150 { voyage = voyage.undone() else panic("a step was forgotten") }
-  expect state(voyage) == state(solved(:first_fall))
+  expect state(voyage) == state(solved(:first_fall, any_luck))
 }
 
 test "a forged logbook gets no extra cargo, and can't run for ever" {
@@ -118,7 +118,8 @@ test "Undo and Rewind give back exactly what there was" (
 
 test "luck plays no part in the other five crossings, and isn't saved for them" (luck: Luck) {
   for chapter in Chapter.all.filter(it => it != :open_water) {
-    expect Voyage(chapter, luck) == Voyage(chapter) and chapter.chart(luck) == chapter.chart()
+    expect Voyage(chapter, luck) == Voyage(chapter, none)
+      and chapter.chart(luck) == chapter.chart(none)
   }
 }
 

@@ -45,7 +45,7 @@ pub view Crossings(on.close) {
 
 fn paint_thumbnail(canvas: HTMLCanvasElement, chapter: Chapter) {
   pen = canvas.get_context("2d") else return
-  sea = Sea(chapter.chart())
+  sea = Sea(chapter.floor())
   scale = F64(canvas.width) / F64(sea.chart.width)
   pen.scale(scale, scale)
   paint_floor(pen, sea.chart)

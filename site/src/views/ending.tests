@@ -3,6 +3,7 @@ import ../helpers {
   build_chain, cargo, choose, clear_floor, fates, full_cargo, go_to, lay, month, open_game,
   open_plan, play_to_the_end, stars, tally,
 }
+import ../rules/chapters { old_currents }
 import ../rules/games { solved }
 
 with test_tabs
@@ -85,6 +86,6 @@ test "the card scores the plan on show, while the chooser keeps the best" {
 
 test "the last crossing's card offers no next one" {
   set_time_limit(120s)
-  tab = open_plan(solved(:open_water).in_month(99))
+  tab = open_plan(solved(:open_water, old_currents).in_month(99))
   expect tab.texts(css(".ending button")) == ["See the family tree", "Play again"]
 }

@@ -2,7 +2,7 @@ import test_tabs { css, wait }
 import ../helpers {
   aim, cargo, choose, go_to, lay, listed, messages, month, open_game, open_plan, tally,
 }
-import ../rules/games { solved }
+import ../rules/games { any_luck, solved }
 
 with test_tabs
 
@@ -26,7 +26,7 @@ test "the plan lists each town's pieces, and any one of them can be taken back" 
 
 test "after a win, the keyboard can take back a piece, and the crossing then ends sooner" {
   set_time_limit(120s)
-  tab = open_plan(solved(:first_fall).in_month(43))
+  tab = open_plan(solved(:first_fall, any_luck).in_month(43))
   tab.press("e")
   expect tab.is_focused(css("#plan"))
   tab.press_in("Take back the rock at Marrowgate in month 0", "enter")

@@ -3,7 +3,7 @@ import ../helpers {
   aim, arrivals, cargo, click_at, fates, go_to, lay, listed, month, open_game, open_plan,
   sea_canvas, stars, tally,
 }
-import ../rules/games { solved }
+import ../rules/games { any_luck, solved }
 import ../rules/point { Point }
 
 with test_tabs
@@ -14,7 +14,7 @@ fn status(tab: BrowserTab) -> Text { tab.texts(css(".reviser p")).join("") }
 
 test "the cards show a new month before it's confirmed, and Cancel leaves the plan as it was" {
   set_time_limit(120s)
-  tab = open_plan(solved(:brine_lake))
+  tab = open_plan(solved(:brine_lake, any_luck))
   tab.click("Revise")
   tab.click(last_rock)
   expect tab.value("New month") == "25" and tab.is_disabled("Confirm")
@@ -46,7 +46,7 @@ test "the cards show a new month before it's confirmed, and Cancel leaves the pl
 
 test "a new month that loses sooner shows the loss, which Undo and Redo go back and forth over" {
   set_time_limit(120s)
-  tab = open_plan(solved(:brine_lake))
+  tab = open_plan(solved(:brine_lake, any_luck))
   go_to(tab, 60)
   tab.click("Revise")
   tab.click(last_rock)
@@ -63,7 +63,7 @@ test "a new month that loses sooner shows the loss, which Undo and Redo go back 
 
 test "a piece that's too late stays out of the cargo, but costs no star" {
   set_time_limit(120s)
-  tab = open_plan(solved(:first_fall))
+  tab = open_plan(solved(:first_fall, any_luck))
   go_to(tab, 42)
   lay(tab, ["rib"], 450, 300)
   go_to(tab, 43)
@@ -83,7 +83,7 @@ test "a piece that's too late stays out of the cargo, but costs no star" {
 
 test "clicking about at random in a plan breaks nothing" {
   set_time_limit(120s)
-  tab = open_plan(solved(:brine_lake).in_month(20))
+  tab = open_plan(solved(:brine_lake, any_luck).in_month(20))
   tab.click("Revise")
   tab.click(last_rock)
   tab.run_random_steps(40)
@@ -91,7 +91,7 @@ test "clicking about at random in a plan breaks nothing" {
 
 test "a draft is dropped when another tab changes the plan, so it can't reach the wrong piece" {
   set_time_limit(120s)
-  tab = open_plan(solved(:first_fall))
+  tab = open_plan(solved(:first_fall, any_luck))
   other = open_game()
   for it in [tab, other] { it.click("Revise") }
   tab.click("Reschedule the rock at Lantern Quay in month 0")
@@ -104,7 +104,7 @@ test "a draft is dropped when another tab changes the plan, so it can't reach th
 
 test "a town moves with all of its pieces, and one Undo puts it back after a reload" {
   set_time_limit(120s)
-  tab = open_plan(solved(:first_fall))
+  tab = open_plan(solved(:first_fall, any_luck))
   tab.click("Revise")
   wait(500ms)
   tab.click("Move town Lantern Quay")
@@ -129,7 +129,9 @@ test "a town moves with all of its pieces, and one Undo puts it back after a rel
 
 test "after a loss, the keyboard can move a piece to another town, and it keeps its month" {
   set_time_limit(120s)
-  astray = solved(:first_fall).revised(:change_month(5, 3)).revised(:move_piece(5, Point(730, 450)))
+  astray = solved(:first_fall, any_luck)
+    .revised(:change_month(5, 3))
+    .revised(:move_piece(5, Point(730, 450)))
   tab = open_plan(astray.in_month(99))
   expect tab.is_visible("The crabs have died out")
   tab.press("e")
@@ -147,7 +149,7 @@ test "after a loss, the keyboard can move a piece to another town, and it keeps 
 
 test "on a phone, a tap shows what a move would do, and nothing moves until Confirm" {
   set_time_limit(120s)
-  tab = open_plan(solved(:first_fall))
+  tab = open_plan(solved(:first_fall, any_luck))
   tab.resize(360, 720)
   wait(500ms)
   tab.tap("Revise")

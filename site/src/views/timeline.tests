@@ -3,7 +3,7 @@ import ../helpers {
   arrivals, cargo, fates, finish, go_to, lay, month, open_game, open_plan, play_to_the_end, stars,
   tally,
 }
-import ../rules/games { solved }
+import ../rules/games { any_luck, solved }
 
 with test_tabs
 
@@ -25,7 +25,7 @@ test "with no plan, the timeline ends when everyone dies out" {
 
 test "a rock that's dropped in month 25 is planned when it's seen from month 0, and wins" {
   set_time_limit(120s)
-  tab = open_plan(solved(:brine_lake).undone()?.in_month(0) else panic("there are drops"))
+  tab = open_plan(solved(:brine_lake, any_luck).undone()?.in_month(0) else panic("there are drops"))
   expect finish(tab) == "Loses in month 28"
   go_to(tab, 25)
   lay(tab, ["rock"], 460, 380, chapter: :brine_lake)
@@ -50,7 +50,7 @@ test "a rock that's dropped in month 25 is planned when it's seen from month 0, 
 
 test "going to a month pauses, and going to the end earns the stars" {
   set_time_limit(120s)
-  tab = open_plan(solved(:first_fall))
+  tab = open_plan(solved(:first_fall, any_luck))
   tab.click("Play")
   tab.click("Month 39: crabs arrive")
   wait(1s)
@@ -65,7 +65,7 @@ test "going to a month pauses, and going to the end earns the stars" {
 
 test "on a phone the timeline fits, and a finger can drag along it" {
   set_time_limit(120s)
-  tab = open_plan(solved(:first_fall))
+  tab = open_plan(solved(:first_fall, any_luck))
   tab.resize(320, 640)
   wait(500ms)
   box = tab.bounding_box("Timeline")
