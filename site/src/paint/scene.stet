@@ -9,7 +9,7 @@ import ../rules/sea { Sea, canyon, whalefall }
 import ../words
 import ./brush { Pen, Spot, black, glow, line, placed, white }
 import ./pieces { material_tint, paint_piece }
-import ./plans { paint_rings }
+import ./forecasts { paint_rings }
 import ./routes { paint_brood, paint_thread, paint_welcome }
 import ./towns { paint_town, plot, plot_of }
 import ./water { paint_water }

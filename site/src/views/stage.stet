@@ -6,7 +6,7 @@ import ../game
 import ../paint/brush { Pen, Spot }
 import ../paint/camera { Camera, max_zoom }
 import ../paint/floor
-import ../paint/plans { paint_coming_journeys }
+import ../paint/forecasts { paint_coming_journeys }
 import ../paint/routes { paint_ancestry }
 import ../paint/scene { Frame, paint_draft, paint_ghost, paint_scene, paint_tags }
 import ../rules/chapters { story }
