@@ -86,6 +86,16 @@ pub fn line(pen: Pen, path: Str, width: F64, color: Str) {
   pen.stroke(Path2D(path))
 }
 
+// Centered words, with a dark edge that sets them off from the floor.
+pub fn write(pen: Pen, text: Str, y: F64, color: Str) {
+  pen.text_align = :center
+  pen.line_width = 3
+  pen.stroke_style = black.css(0.55)
+  pen.stroke_text(text, 0, y)
+  pen.fill_style = color
+  pen.fill_text(text, 0, y)
+}
+
 // The SVG path that goes round these corners.
 pub fn outline(corners: [Spot]) -> Text {
   "M" + corners.map(corner => "{corner.x} {corner.y}").join(" ") + "Z"

@@ -7,8 +7,9 @@ import ../paint/brush { Pen, Spot }
 import ../paint/camera { Camera, max_zoom }
 import ../paint/floor
 import ../paint/forecasts { paint_coming_journeys }
+import ../paint/plans { paint_draft, paint_ghost, paint_tags }
 import ../paint/routes { paint_ancestry }
-import ../paint/scene { Frame, paint_draft, paint_ghost, paint_scene, paint_tags }
+import ../paint/scene { Frame, paint_scene }
 import ../rules/chapters { story }
 import ../viewport
 import ../words
