@@ -16,6 +16,9 @@ pub var is_open = false
 var topic = Topic.family
 pub live shows_plan = @is_open and @topic == :plan
 
+// The table of towns counts as part of the family tree, and shares its button.
+pub live shows_family_tree = @is_open and @topic != :plan
+
 fn close() {
   @is_open = false
   game.trace_ancestry(none)
@@ -26,8 +29,8 @@ fn open(wanted: Topic) {
   @topic = wanted
 }
 
-pub fn toggle() {
-  if @is_open and not @shows_plan { close() } else { open(:family) }
+pub fn toggle_family_tree() {
+  if @shows_family_tree { close() } else { open(:family) }
 }
 
 pub fn toggle_plan() {

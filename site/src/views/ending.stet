@@ -35,8 +35,8 @@ view Victory() {
       if chapter.next() is some(next) {
         <button class="primary" on.click={game.open(next)}>"On to {next.title}"</button>
       }
-      if not almanac.is_open or almanac.shows_plan {
-        <button on.click={almanac.toggle()}>"See the family tree"</button>
+      if not almanac.shows_family_tree {
+        <button on.click={almanac.toggle_family_tree()}>"See the family tree"</button>
       }
       <button on.click={game.ask_to_start_over()}>"Play again"</button>
     </div>

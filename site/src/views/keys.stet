@@ -40,6 +40,6 @@ pub fn press(event: KeyEvent) {
     :undo => game.undo()
     :redo => game.redo()
     :revise => almanac.toggle_plan()
-    :family_tree => almanac.toggle()
+    :family_tree => almanac.toggle_family_tree()
   }
 }

@@ -29,8 +29,8 @@ pub view TopBar() {
     <div class="extras">
       <Tool
         label="Family tree"
-        aria-pressed={almanac.is_open and not almanac.shows_plan}
-        on.click={almanac.toggle()}
+        aria-pressed={almanac.shows_family_tree}
+        on.click={almanac.toggle_family_tree()}
       >
         <Icon name={icons.network}/>
       </Tool>
