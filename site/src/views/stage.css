@@ -30,7 +30,6 @@ p { margin: 0 }
   display: grid;
   line-height: 1.3;
   width: max-content;
-  max-width: 300px;  /* stage.stet keeps half of this clear on each side. */
   text-align: center;
   translate: -50%;
   pointer-events: none;

@@ -144,13 +144,28 @@ view Guidance() {
   <p class="next-step" role="status">{advice.next_step(game.forecast)}</p>
 }
 
+// These are in pixels. The caption is centered on the pointer, and is never wider than this.
+const caption_width = 300.0
+
+// Its top is this far above the pointer, which leaves room for its two lines and for the ghost of
+// the piece in hand, which stands up from there.
+const caption_rise = 125.0
+
+// It goes below instead if it would come this near the top, where the first line of guidance is.
+const guidance_height = 65.0
+
+// Below, it only has the pointer itself to clear.
+const caption_fall = 40.0
+
 // The caption follows the pointer, but stays inside the frame.
 view Caption() {
   (some(pixel), some(shown)) = (viewport.cursor, @preview) else return
-  left = max(min(pixel.x, viewport.lens.frame.x - 150.0), 150.0)
-  top = if pixel.y > 190.0 { pixel.y - 125.0 } else { pixel.y + 40.0 }
+  margin = caption_width / 2.0
+  left = max(min(pixel.x, viewport.lens.frame.x - margin), margin)
+  has_room_above = pixel.y > guidance_height + caption_rise
+  top = if has_room_above { pixel.y - caption_rise } else { pixel.y + caption_fall }
 
-  <p class="caption" style.left="{left}px" style.top="{top}px">
+  <p class="caption" style.left="{left}px" style.top="{top}px" style.max-width="{caption_width}px">
     <strong>{shown.heading}</strong>
     <small>{shown.detail}</small>
   </p>

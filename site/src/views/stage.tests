@@ -1,6 +1,6 @@
 // The words that float over the floor: the advice, and the caption at the pointer.
 import test_tabs { BrowserTab, css }
-import ../helpers { aim, arrivals, clear_floor, fates, go_to, lay, open_game }
+import ../helpers { aim, arrivals, clear_floor, fates, go_to, lay, open_game, sea_canvas }
 
 with test_tabs
 
@@ -92,4 +92,20 @@ test "the caption only promises settlers that come by the month when the crossin
 
   // The page keeps 150 pixels clear on each side of the caption's middle.
   expect tab.bounding_box(css(".caption")).width <= 300.0
+}
+
+test "the caption is above the pointer, but below it near the top, and keeps off the sides" {
+  set_time_limit(120s)
+  tab = open_game()
+  floor = tab.bounding_box(sea_canvas)
+  for (x, y, middle, top) in [
+    (600.0, 191.0, 600.0, 66.0),
+    (600.0, 189.0, 600.0, 229.0),
+    (10.0, 400.0, 150.0, 275.0),
+    (floor.width - 10.0, 400.0, floor.width - 150.0, 275.0),
+  ] {
+    tab.point_at(sea_canvas, x, y)
+    box = tab.bounding_box(css(".caption"))
+    expect ((box.x + box.width / 2.0).round(), (box.y - floor.y).round()) == (middle, top)
+  }
 }
