@@ -2,6 +2,37 @@
 
 @palette { color: #5af5be; gray: cool }
 
+/* These are all of the layouts. CSS can't name a query, so each one in this sheet and in src/views
+   is made of these very words, under a line that names them. src/layout.tests checks that.
+
+   narrow = (max-width: 44rem)
+     An upright phone. The top bar and the dock stack their parts.
+
+   low = (max-height: 32rem)
+     Any low window, however narrow. The timeline is thinner. Words are smaller here and in narrow.
+
+   sideways = (min-width: 34rem) and (max-height: 32rem)
+     A phone on its side, or a window as low. Everything tightens to leave the floor half of the
+     height, and the cards lie one above another. This comes after narrow, and overrides it.
+
+   sideways-touch = (min-width: 34rem) and (height < 40rem) and (orientation: landscape) and (pointer: coarse)
+     A touch screen on its side, which may be too tall for sideways but still has large buttons.
+     Only the top bar, the cargo and the words on the floor tighten, since that's room enough.
+
+   The rest each change one part:
+
+   no-portraits = (max-width: 68rem)
+     The species' cards have no room for their pictures.
+
+   small-title = (max-width: 64rem)
+     The top bar is short of room. A sideways window that's any wider keeps its title.
+
+   panel-on-top = (max-width: 56rem)
+     The panel lies over the floor, and not beside it.
+
+   close-in = (width < 600px)
+     The view starts close in on the whale. This has to match narrow_frame in src/viewport.stet. */
+
 :root {
   --font-heading: "Iowan Old Style", "Palatino Linotype", Palatino, Georgia, serif;
   --abyss: #01040a;
@@ -63,12 +94,13 @@ dialog.roomy { width: min(56rem, 100vw - 1.5rem); max-width: none }
 dialog.roomy > header { display: flex; align-items: center; justify-content: space-between }
 dialog.roomy h2 { font-size: 1.5rem }
 
+/* Layout: narrow */
 @media (max-width: 44rem) {
   .dock { grid-template: "timeline" "cargo" "outlook" / minmax(0, 1fr); gap: 0.2rem; padding: 0.5rem }
   .toasts { --toasts-inset: auto 1rem min(18rem, 50dvh) auto; max-height: 50dvh; overflow: auto }
 }
 
-/* A phone on its side has little height to spare. */
+/* Layout: sideways */
 @media (min-width: 34rem) and (max-height: 32rem) {
   .dock {
     grid-template: "timeline timeline" "cargo outlook" / minmax(0, min(28rem, 60%)) minmax(0, 50rem);

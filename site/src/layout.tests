@@ -6,6 +6,7 @@ import ./rules/games { any_luck, solved }
 import ./rules/larder { Kind }
 import ./rules/point { Point }
 import ./rules/voyage { Voyage }
+import ./viewport { narrow_frame }
 
 with test_tabs
 
@@ -207,4 +208,28 @@ test "a low window stacks the cards, and hides the title unless it's wide, as a 
   (columns, rows) = (Set.of(cards.map(it => "{it.x}")).size, Set.of(cards.map(it => "{it.y}")).size)
   expect tab.is_visible(css("h1")) == has_title
   expect (columns, rows) == if is_stacked { (1, 3) } else { (3, 1) }
+}
+
+const main_sheet: Str = embed "../style.css"
+const view_files = embed "views/"
+
+// The query that style.css gives for a layout.
+fn query_for(layout: Str) -> Str {
+  (main_sheet.cut_text("\n   {layout} = ").1 else panic("{layout} isn't listed")).cut('\n').0
+}
+
+test "every media query is made of the layouts that it names, as style.css spells them" {
+  view_sheets = view_files.filter(it => it.0.ends_with(".css")).map(it => it.1.utf8_lossy())
+  parts = (main_sheet + view_sheets.join("")).split_text("@media ").list()
+  expect parts.size > 1
+  for i in 1..parts.size {
+    label = parts[i - 1].split_text("/* Layout: ").list().last()?.strip_suffix(" */\n")
+    alternatives = (label else panic("a query names no layout")).split_text(", ").list()
+    meant = alternatives.map(it => it.split_text(" and ").list().map(query_for).join(" and "))
+    expect parts[i].cut('{').0.words().list().join(" ") == meant.join(", ")
+  }
+}
+
+test "the close-in layout starts at the width where the view does" {
+  expect query_for("close-in") == "(width < {narrow_frame.to_fixed(0)}px)"
 }

@@ -6,6 +6,10 @@ import ./game
 import ./paint/brush { Spot }
 import ./paint/camera { Camera }
 
+// A frame of fewer pixels across than this is narrow. views/stage.css has the same width in its
+// close-in layout, which style.css lists.
+pub const narrow_frame = 600.0
+
 // This is enough to show the whale and all of its rings.
 const meters_in_narrow_frame = 640.0
 
@@ -20,7 +24,7 @@ pub live cursor = if @pointed_at is some(pixel) and is_in_frame(pixel) { pixel }
 
 fn is_in_frame(pixel: Spot) -> Bool { 0.0 <= pixel.x <= @frame.x and 0.0 <= pixel.y <= @frame.y }
 
-live is_narrow = @frame.x < 600.0
+live is_narrow = @frame.x < narrow_frame
 live floor_size = Spot(F64(game.sea.chart.width), F64(game.sea.chart.height))
 pub live lens = Camera { frame: @frame, floor: @floor_size, zoom: @framing }
 

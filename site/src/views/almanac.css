@@ -12,6 +12,7 @@ header { display: flex; align-items: center; justify-content: space-between; mar
 
 .almanac :global(td) { white-space: normal }
 
+/* Layout: panel-on-top */
 @media (max-width: 56rem) {
   .almanac { grid-area: stage; justify-self: end; z-index: 2 }
 

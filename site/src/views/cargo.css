@@ -24,13 +24,15 @@ small { font-size: 0.75rem; color: var(--muted-foreground) }
 .spent canvas { opacity: 0.25 }
 .spent span { color: var(--muted-foreground) }
 
+/* Layout: narrow, low */
 @media (max-width: 44rem), (max-height: 32rem) {
   canvas { width: 2.8rem }
   strong { font-size: 0.85rem }
 }
 
+/* Layout: sideways, sideways-touch */
 @media (min-width: 34rem) and (max-height: 32rem),
-  (width >= 34rem) and (height < 40rem) and (orientation: landscape) and (pointer: coarse) {
+  (min-width: 34rem) and (height < 40rem) and (orientation: landscape) and (pointer: coarse) {
   .cargo { gap: 0.25rem }
   button { padding: 0.1rem 0 0.15rem; line-height: 1.15 }
   canvas { width: 2.1rem }

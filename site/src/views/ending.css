@@ -18,6 +18,7 @@ p { margin: 0; font-size: 0.875rem }
   from { opacity: 0 }
 }
 
+/* Layout: sideways */
 @media (min-width: 34rem) and (max-height: 32rem) {
   .ending { gap: 0.3rem; padding: 0.4rem 0.6rem }
   h2 { font-size: 1.1rem }

@@ -32,10 +32,12 @@ p { margin: 0; font-size: 0.85rem; font-variant-numeric: tabular-nums }
 .urgent { border-color: #ff7a66; background-color: #ff7a661a }
 .urgent p { color: #ffb0a4 }
 
+/* Layout: no-portraits */
 @media (max-width: 68rem) {
   canvas { display: none }
 }
 
+/* Layout: narrow, low */
 @media (max-width: 44rem), (max-height: 32rem) {
   li { align-content: start; padding: 0.2rem }
   strong { font-size: 1rem }
@@ -43,6 +45,7 @@ p { margin: 0; font-size: 0.85rem; font-variant-numeric: tabular-nums }
   p { font-size: 0.75rem }
 }
 
+/* Layout: sideways */
 @media (min-width: 34rem) and (max-height: 32rem) {
   .outlook { grid-template-columns: minmax(0, 1fr); gap: 0 }
   li { grid-template-columns: 3.2rem minmax(0, 1fr); align-content: center; align-items: baseline; padding: 0 0.2rem; line-height: 1.15 }

@@ -19,12 +19,14 @@ p { min-height: 2.4em; font-size: 0.8rem }
 .row { flex-wrap: nowrap; gap: 0.2rem }
 input { width: 4rem; padding-inline: 0.3rem; text-align: center }
 
+/* Layout: narrow, low */
 @media (max-width: 44rem), (max-height: 32rem) {
   h2 { font-size: 0.85rem }
   p { font-size: 0.75rem }
   button { padding-inline: 0.4rem }
 }
 
+/* Layout: sideways */
 @media (min-width: 34rem) and (max-height: 32rem) {
   .reviser { gap: 0 0.4rem; padding: 0 0.2rem }
   h2 { font-size: 0.75rem }

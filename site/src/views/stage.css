@@ -45,21 +45,25 @@ p { margin: 0 }
   pointer-events: none;
 }
 
+/* Layout: narrow, low */
 @media (max-width: 44rem), (max-height: 32rem) {
   .story { font-size: 1rem }
   .next-step { font-size: 0.8rem }
 }
 
 /* The words keep to the east of the whale, which a low floor leaves no room to pass above. */
+/* Layout: sideways, sideways-touch */
 @media (min-width: 34rem) and (max-height: 32rem),
-  (width >= 34rem) and (height < 40rem) and (orientation: landscape) and (pointer: coarse) {
+  (min-width: 34rem) and (height < 40rem) and (orientation: landscape) and (pointer: coarse) {
   .guidance { inset: 0.3rem 0.5rem auto; gap: 0.2rem }
   .story, .next-step { margin-left: calc(50% - 4.5rem); padding: 0.15rem 0.6rem; line-height: 1.25 }
   .story { font-size: 0.85rem }
   .current { bottom: 0.2rem; line-height: 1.2 }
 }
 
-/* A floor that's this narrow starts close in, with the whale's sign in that corner. */
-@media (34rem <= width < 600px) and (max-height: 32rem) {
+/* A floor that starts close in has the whale's sign in that corner. The 600px has to match
+   narrow_frame in viewport.stet, which decides that. */
+/* Layout: sideways and close-in */
+@media (min-width: 34rem) and (max-height: 32rem) and (width < 600px) {
   .current { left: calc(50% - 4rem) }
 }

@@ -26,13 +26,14 @@ input::-moz-range-thumb { width: 16px; height: 16px; background: var(--canyon); 
 .finish small { display: block; color: var(--muted-foreground) }
 .safe { color: var(--canyon) }
 
+/* Layout: narrow */
 @media (max-width: 44rem) {
   .timeline { gap: 0.4rem }
   .revise { padding-inline: 0.45rem; font-size: 0.8rem }
   .revise :global(svg) { display: none }
 }
 
-/* A phone on its side has little height to spare. */
+/* Layout: low */
 @media (max-height: 32rem) {
   .months { height: 38px; margin-block: -3px }
   input { height: 34px }

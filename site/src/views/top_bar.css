@@ -18,6 +18,7 @@ h1 { margin: 0; font-size: 1.4rem; white-space: nowrap }
 .tally { margin: 0; font-size: 0.85rem; color: var(--muted-foreground) }
 .extras { display: flex; gap: 0.25rem }
 
+/* Layout: small-title */
 @media (max-width: 64rem) {
   .top-bar { gap: 0.2rem 0.3rem; padding: 0.3rem 0.6rem }
   h1 { font-size: 1.05rem }
@@ -25,6 +26,7 @@ h1 { margin: 0; font-size: 1.4rem; white-space: nowrap }
 }
 
 /* A phone has the title and the extras, then the crossing, and then the clock. */
+/* Layout: narrow */
 @media (max-width: 44rem) {
   .top-bar { display: grid; grid-template-columns: minmax(0, 1fr) auto; gap: 0 }
   .extras { grid-area: 1 / 2; justify-self: end }
@@ -39,8 +41,9 @@ h1 { margin: 0; font-size: 1.4rem; white-space: nowrap }
 }
 
 /* Without the title, a phone on its side needs only one row. */
-@media (34rem <= width <= 64rem) and (max-height: 32rem),
-  (width >= 34rem) and (height < 40rem) and (orientation: landscape) and (pointer: coarse) {
+/* Layout: sideways and small-title, sideways-touch */
+@media (min-width: 34rem) and (max-height: 32rem) and (max-width: 64rem),
+  (min-width: 34rem) and (height < 40rem) and (orientation: landscape) and (pointer: coarse) {
   .top-bar { display: grid; grid-template: "crossing controls extras" "tally controls extras" / 1fr auto auto; gap: 0; padding: 0 0.5rem }
   h1 { display: none }
   #crossing { grid-area: crossing; justify-self: start; gap: 0.1rem; min-height: 1.6rem; height: auto; padding: 0; font-size: 0.85rem }
