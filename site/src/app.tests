@@ -1,5 +1,5 @@
-import test_tabs { css }
-import ./helpers { color, open_game }
+import test_tabs { css, wait }
+import ./helpers { color, lay, month, open_game }
 
 with test_tabs
 
@@ -17,4 +17,16 @@ test "the first screen has a whale in the west, dark blue mud, and a green canyo
 test "clicking about at random breaks nothing" {
   set_time_limit(120s)
   open_game().run_random_steps(40)
+}
+
+// The gold ring is at 510, and the canyon's light is at (1000, 280).
+test "First Fall can be won just as README.md tells a newcomer" {
+  set_time_limit(120s)
+  tab = open_game()
+  lay(tab, ["skull", "rock", "log"], 490, 320)
+  lay(tab, ["skull", "rock", "log"], 745, 300)
+  expect tab.is_visible("The chain is complete. Let time run, and watch them cross.")
+  tab.click("Play")
+  wait(35s)
+  expect month(tab) == "Month 43" and tab.name_of(css(".ending .stars")) == "3 of 3 stars"
 }

@@ -1,5 +1,5 @@
 import random
-import ./games { all_currents, solution }
+import ./games { all_currents, any_luck, solution }
 import ./larder { Kind }
 import ./logbook { Change }
 import ./sea { Sea }
@@ -88,5 +88,18 @@ test "a crossing's floor has no current, so it can't be taken for a game from an
   for chapter in Chapter.all {
     expect chapter.floor()
       == Chart { ..chapter.chart(old_currents), currents: :in_turn([Point(0, 0)]) }
+  }
+}
+
+test "README.md's way to win First Fall allows for rough aim" {
+  first = Point(each(480, 490, 500), each(290, 320, 350))
+  for off in [-40, -20, 0, 20, 40] {
+    var voyage = Voyage(:first_fall, any_luck)
+    for at in [first, Point((first.x + 1000) / 2 + off, (first.y + 280) / 2)] {
+      for kind in [Kind.skull, Kind.rock, Kind.log] { _ = voyage.lay(kind, at) }
+    }
+
+    end = voyage.in_month(99).sea
+    expect end.outcome() == :won and 42 <= end.month() <= 44
   }
 }
