@@ -18,8 +18,8 @@ Chromium.
 
 The game opens on First Fall, with time stopped. The whale is on the left, and the canyon's green
 light is on the right. The three rings show how far each species' larvae can drift. Worms need bone,
-clams need wood, and crabs need a rock and either food. On a phone, first press the **Show all**
-button in the corner of the floor, to see all of this.
+clams need wood, and crabs need a rock and either food. On a phone the view starts close in, so
+first press the button to the right of **+** and **−** to see the whole floor.
 
 1. Choose **Skull** at the bottom of the page. Click the floor straight to the right of the whale,
    just inside the gold ring, which is the smallest. That starts a town called Marrowgate.

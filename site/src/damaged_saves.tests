@@ -52,7 +52,7 @@ test "a save that's cut short starts everything afresh, with a message, and its 
   expect tab.stored(:local, "progress.unread") == cut
 }
 
-test "so does a save that's JSON but has no list of crossings, and First Fall is on show" {
+test "a save with no list of crossings opens on a new First Fall, with a message" {
   set_time_limit(120s)
   tab = open_game()
   load_text(tab, `{"current": "atlantis", "records": 7}`)
